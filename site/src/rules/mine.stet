@@ -1,0 +1,27 @@
+// What it means for a pit to be allowed, and what it's worth. These are the rules of the brief,
+// block by block. The search for the best pit is judged by them.
+import ./ground { Block, Ground, Rock, block_size }
+import ./terms { Cents, Price, Rise, Terms }
+
+pub data Mine { ground: Ground, terms: Terms }
+
+// How many blocks are gone from the top of each column, counting air. A block can't be dug from
+// under another, so every pit can be written this way.
+pub data Pit { depths: List<Int> }
+
+pub fn Pit.has(self, block: Block) -> Bool { block.row < @depths[block.column] }
+
+// Whether `other` is in the wedge that widens upward from `block`, measured between their centers.
+pub fn requires(block: Block, other: Block, rise: Rise) -> Bool {
+  (block.column - other.column).abs() * rise <= (block.row - other.row) * block_size
+}
+
+pub fn Mine.block_value(self, block: Block, price: Price) -> Cents {
+  @terms.block_value(@ground.at(block), block.row, price)
+}
+
+// The rock that has to come out to mine a block, including that block.
+pub fn Mine.wedge(self, block: Block) -> List<Block> {
+  @ground.blocks()
+    .filter(other => requires(block, other, @terms.rise) and @ground.at(other) != :air)
+}
