@@ -1,0 +1,81 @@
+// Two slow ways to find the best pit, written from the brief. They know nothing of floors, and they
+// share no code with the search.
+import graph
+import ./ground { Block, Rock }
+import ./mine { Mine }
+
+pub fn rock_blocks(mine: Mine) -> List<Block> {
+  mine.ground.blocks().filter(block => mine.ground.at(block) != :air)
+}
+
+pub fn value_in_cents(mine: Mine, block: Block, price: Int) -> Int {
+  terms = mine.terms
+  grade = match mine.ground.at(block) {
+    :low => terms.low.units
+    :medium => terms.medium.units
+    :high => terms.high.units
+    :bonanza => terms.bonanza.units
+    else => 0
+  }
+
+  copper_grams = 10_000 * 1_000_000 * grade / 10_000 * terms.recovery / 100
+  digging = 10_000 * (terms.mining.units + terms.hauling.units * max(0, block.row - 5))
+  if_milled = copper_grams * price * 100 / 1_000_000 - 10_000 * terms.processing.units - digging
+  max(if_milled, -digging)
+}
+
+fn must_come_off(mine: Mine, above: Block, below: Block) -> Bool {
+  meters_up = (below.row - above.row) * 10
+  meters_up > 0 and (above.column - below.column).abs() <= meters_up / mine.terms.rise
+}
+
+// Every set of blocks that keeps the rules. Going from the top down, a block can join any set that
+// already has all that it needs.
+pub fn allowed_pits(mine: Mine) -> List<List<Block>> {
+  blocks = rock_blocks(mine)
+  var pits: List<List<Block>> = [[]]
+  for block in blocks.sorted_by(block => block.row) {
+    if mine.ground.at(block) == :protected { continue }
+    needed = blocks.filter(above => must_come_off(mine, above, block))
+    pits += pits.filter(pit => needed.all(above => pit.has(above))).map(pit => pit + [block])
+  }
+
+  pits
+}
+
+// Of the most valuable pits, the one with the fewest blocks.
+pub fn best_by_trying(mine: Mine, pits: [List<Block>], price: Int) -> List<Block> {
+  best = pits.min_by(pit => (-pit.sum(block => value_in_cents(mine, block, price)), pit.size))
+  (best else []).sorted_by(block => (block.column, block.row))
+}
+
+// The same pit, as the minimum cut of a network. Capacities are in whole dollars, so the price has
+// to be a multiple of 100.
+pub fn best_by_cutting(mine: Mine, price: Int) -> List<Block> {
+  require price % 100 == 0
+
+  blocks = rock_blocks(mine)
+  (source, sink) = (blocks.size, blocks.size + 1)
+  var edges = List<(Int, Int)>(), capacities = List<u32>()
+  for node, block in blocks {
+    dollars = value_in_cents(mine, block, price) / 100
+    is_protected = mine.ground.at(block) == :protected
+    edges.push(if dollars > 0 { (source, node) } else { (node, sink) })
+    capacities.push(if is_protected { u32.max_value() } else { u32(dollars.abs()) })
+    for other, above in blocks {
+      if must_come_off(mine, above, block) {
+        edges.push((node, other))
+        capacities.push(u32.max_value())
+      }
+    }
+  }
+
+  network = graph.Network.from_edges(blocks.size + 2, edges) else panic("every node exists")
+  is_dug = network.max_flow(source, sink, capacities).is_source_side
+  var pit = List<Block>()
+  for node, block in blocks {
+    if is_dug[node] { pit.push(block) }
+  }
+
+  pit
+}
