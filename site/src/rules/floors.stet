@@ -6,27 +6,71 @@ import ./mine { Mine, Pit }
 
 pub type Floor = List<Int>
 
+pub spec fn is_gentle(floor: [Int], rise: Int) -> Bool {
+  every column in 1..floor.size { -rise <= floor[column] - floor[column - 1] <= rise }
+}
+
+pub spec fn is_floor(mine: Mine, floor: [Int]) -> Bool {
+  floor.size == mine.ground.width()
+    and is_gentle(floor, mine.terms.rise)
+    and every column in 0..floor.size { 0 <= floor[column] <= depth_limit(mine, column) }
+}
+
+pub spec fn is_above(upper: [Int], lower: [Int]) -> Bool {
+  upper.size == lower.size and every column in 0..upper.size { upper[column] <= lower[column] }
+}
+
 pub fn pit_above(floor: [Int]) -> Pit { Pit { depths: floor.map(depth => depth / block_size) } }
 
 // The floor of the pit that digs nothing.
-pub fn highest_floor(mine: Mine) -> Floor { List.filled(mine.ground.width(), 0) }
+pub fn highest_floor(mine: Mine) -> Floor {
+  claim is_floor(mine, result)
+  claim every other: Floor {
+    if is_floor(mine, other) { is_above(result, other) }
+  }
+
+  List.filled(mine.ground.width(), 0)
+}
 
 // The floor of the pit that digs all that can be dug.
 pub fn lowest_floor(mine: Mine) -> Floor {
+  claim is_floor(mine, result)
+  claim every other: Floor {
+    if is_floor(mine, other) { is_above(other, result) }
+  }
+
   var floor = List.filled_by(mine.ground.width(), column => depth_limit(mine, column))
   for column in 1..floor.size {
+    invariant is_limit(mine, floor)
+    invariant every done in 1..column { floor[done] <= floor[done - 1] + mine.terms.rise }
+
     floor[column] = min(floor[column], floor[column - 1] + mine.terms.rise)
   }
 
   for column in reverse 1..floor.size {
+    invariant is_limit(mine, floor)
+    invariant every at in 1..floor.size { floor[at] <= floor[at - 1] + mine.terms.rise }
+    invariant every done in column + 1..floor.size {
+      floor[done - 1] <= floor[done] + mine.terms.rise
+    }
+
     floor[column - 1] = min(floor[column - 1], floor[column] + mine.terms.rise)
   }
 
   floor
 }
 
+// These depths dig nothing that's protected, and no floor goes below them.
+spec fn is_limit(mine: Mine, depths: [Int]) -> Bool {
+  depths.size == mine.ground.width()
+    and (every column in 0..depths.size { 0 <= depths[column] <= depth_limit(mine, column) })
+    and every other: Floor {
+      if is_floor(mine, other) { is_above(other, depths) }
+    }
+}
+
 // A floor has to stop short of the bottom of the first block that can't be dug.
-fn depth_limit(mine: Mine, column: Int) -> Int {
+pub fn depth_limit(mine: Mine, column: Int) -> Int {
   row = mine.ground.columns[column].find(:protected) else mine.ground.height
   (row + 1) * block_size - 1
 }

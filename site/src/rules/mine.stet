@@ -1,5 +1,4 @@
-// What it means for a pit to be allowed, and what it's worth. These are the rules of the brief,
-// block by block. The search for the best pit is judged by them.
+// A slice together with its terms, and the pits that might be dug in it.
 import ./ground { Block, Ground, Rock, block_size }
 import ./terms { Cents, Price, Rise, Terms }
 

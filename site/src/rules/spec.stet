@@ -1,0 +1,61 @@
+// The rules of the brief, block by block. None of this runs. It's what the search is proved to do.
+import ./ground { Block }
+import ./mine { Mine, Pit, requires }
+import ./terms { Price }
+
+pub spec fn fits(mine: Mine, pit: Pit) -> Bool {
+  pit.depths.size == mine.ground.width()
+    and every depth in pit.depths { 0 <= depth <= mine.ground.height }
+}
+
+pub spec fn is_dug(mine: Mine, pit: Pit, block: Block) -> Bool {
+  mine.ground.has(block) and pit.has(block)
+}
+
+// A block is mined only if every block that its slope requires is mined too.
+pub spec fn keeps_slope(mine: Mine, pit: Pit) -> Bool {
+  every block: Block {
+    every other: Block {
+      if is_dug(mine, pit, block)
+          and mine.ground.has(other)
+          and requires(block, other, mine.terms.rise) {
+        pit.has(other)
+      }
+    }
+  }
+}
+
+// Protected ground is never disturbed.
+pub spec fn spares_protected(mine: Mine, pit: Pit) -> Bool {
+  every block: Block {
+    if is_dug(mine, pit, block) { mine.ground.at(block) != :protected }
+  }
+}
+
+pub spec fn is_allowed(mine: Mine, pit: Pit) -> Bool {
+  fits(mine, pit) and keeps_slope(mine, pit) and spares_protected(mine, pit)
+}
+
+// The sum of the top `depth` blocks of a column.
+pub spec fn column_value(mine: Mine, price: Price, column: Int, depth: Int) -> Int {
+  range_list(0, depth).sum(row => mine.block_value(Block { column, row }, price))
+}
+
+// A pit's value is the exact sum of its blocks.
+pub spec fn value(mine: Mine, price: Price, pit: Pit) -> Int {
+  range_list(0, pit.depths.size)
+    .sum(column => column_value(mine, price, column, pit.depths[column]))
+}
+
+pub spec fn is_inside(inner: Pit, outer: Pit) -> Bool {
+  every column in 0..inner.depths.size { inner.depths[column] <= outer.depths[column] }
+}
+
+// No pit is worth more, and any that's worth as much digs all of this one.
+pub spec fn is_best(mine: Mine, price: Price, pit: Pit) -> Bool {
+  is_allowed(mine, pit) and every other: Pit {
+    if is_allowed(mine, other) and value(mine, price, other) >= value(mine, price, pit) {
+      value(mine, price, other) == value(mine, price, pit) and is_inside(pit, other)
+    }
+  }
+}
