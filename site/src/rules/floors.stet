@@ -3,6 +3,8 @@
 // search, and yet the pits that floors give are exactly those that the wedges allow.
 import ./ground { block_size }
 import ./mine { Mine, Pit }
+import ./spec
+import ./terms { Price }
 
 pub type Floor = List<Int>
 
@@ -18,6 +20,26 @@ pub spec fn is_floor(mine: Mine, floor: [Int]) -> Bool {
 
 pub spec fn is_above(upper: [Int], lower: [Int]) -> Bool {
   upper.size == lower.size and every column in 0..upper.size { upper[column] <= lower[column] }
+}
+
+pub spec fn is_between(mine: Mine, upper: [Int], floor: [Int], lower: [Int]) -> Bool {
+  is_floor(mine, floor) and is_above(upper, floor) and is_above(floor, lower)
+}
+
+// What the first `count` columns of a floor's pit are worth.
+pub spec fn worth(mine: Mine, price: Price, floor: [Int], count: Int) -> Int {
+  require count <= floor.size
+  decreases count
+
+  if count <= 0 { return 0 }
+  last = spec.column_value(mine, price, count - 1, floor[count - 1] / block_size)
+  worth(mine, price, floor, count - 1) + last
+}
+
+// A floor beats another if it's worth more, or is worth the same and is nowhere deeper.
+pub spec fn beats(mine: Mine, price: Price, floor: [Int], other: [Int]) -> Bool {
+  lead = worth(mine, price, floor, floor.size) - worth(mine, price, other, other.size)
+  lead > 0 or (lead == 0 and is_above(floor, other))
 }
 
 pub fn pit_above(floor: [Int]) -> Pit { Pit { depths: floor.map(depth => depth / block_size) } }

@@ -1,33 +1,41 @@
 // Finds the most valuable floor by dynamic programming, a column at a time from the left. This is
 // Lerchs and Grossmann's method for a cross section, with depths in meters so that it's exact for
 // walls of any angle.
-import ./floors { Floor }
+import ./floors { Floor, beats, is_above, is_between, is_floor }
 import ./ground { Block, block_size }
 import ./mine { Mine }
+import ./scores { Scores }
+import ./search_proofs { is_table, is_traced, spans, traced_floor_wins }
+import ./spec
 import ./terms { Cents, Price }
-
-// For each depth that the floor may have in one column, from `top` down, the most that this column
-// and those to its left can be worth.
-type Scores { top: Int, values: List<Cents> }
-
-fn Scores.bottom(self) -> Int { @top + @values.size - 1 }
-
-fn Scores.at(self, depth: Int) -> Cents { @values[depth - @top] }
-
-// The depth in `from..=to` that scores best. The shallowest wins a tie.
-fn Scores.best_depth(self, from: Int, to: Int) -> Int {
-  var best = max(from, @top)
-  for depth in best + 1..=min(to, @bottom()) {
-    if @at(depth) > @at(best) { best = depth }
-  }
-
-  best
-}
 
 // The best floor that lies between `upper` and `lower`.
 pub fn best_floor(mine: Mine, price: Price, upper: [Int], lower: [Int]) -> Floor {
+  proved require is_floor(mine, upper), is_floor(mine, lower), is_above(upper, lower)
+  claim is_between(mine, upper, result, lower)
+  claim every other: Floor {
+    if is_between(mine, upper, other, lower) { beats(mine, price, result, other) }
+  }
+
+  table = score_table(mine, price, upper, lower)
+  floor = trace_back(table, mine.terms.rise)
+  prove every other: Floor {
+    if is_between(mine, upper, other, lower) { beats(mine, price, floor, other) }
+  } by {
+    if is_between(mine, upper, other, lower) { traced_floor_wins(mine, price, table, floor, other) }
+  }
+
+  floor
+}
+
+fn score_table(mine: Mine, price: Price, upper: [Int], lower: [Int]) -> List<Scores> {
+  proved require is_floor(mine, upper), is_floor(mine, lower), is_above(upper, lower)
+  claim result.size == upper.size and spans(result, upper, lower) and is_table(mine, price, result)
+
   var table = List<Scores>()
   for column in 0..upper.size {
+    invariant table.size == column and spans(table, upper, lower) and is_table(mine, price, table)
+
     var scores = column_scores(mine, price, column, upper[column], lower[column])
     if column > 0 {
       scores.add_best_neighbors(table[column - 1], mine.terms.rise)
@@ -36,32 +44,51 @@ pub fn best_floor(mine: Mine, price: Price, upper: [Int], lower: [Int]) -> Floor
     table.push(scores)
   }
 
-  trace_back(table, mine.terms.rise)
+  table
 }
 
 // What one column is worth by itself, at each depth.
 fn column_scores(mine: Mine, price: Price, column: Int, top: Int, bottom: Int) -> Scores {
+  proved require 0 <= column < mine.ground.width()
+  proved require 0 <= top <= bottom and bottom / block_size <= mine.ground.height
+  claim result.top == top and result.bottom() == bottom
+  claim every at, score in result.values {
+    score == spec.column_value(mine, price, column, (top + at) / block_size)
+  }
+
   var totals: List<Cents> = [0]
   for row in 0..bottom / block_size {
+    invariant totals.size == row + 1
+    invariant every count, total in totals {
+      total == spec.column_value(mine, price, column, count)
+    }
+
     totals.push(totals[row] + mine.block_value(Block { column, row }, price))
   }
 
-  Scores { top, values: List.filled_by(bottom - top + 1, at => totals[(top + at) / block_size]) }
-}
-
-fn Scores.add_best_neighbors(edit self, left: Scores, rise: Int) {
-  for at in 0..@values.size {
-    depth = @top + at
-    @values[at] += left.at(left.best_depth(depth - rise, depth + rise))
+  Scores {
+    top: Size(top),
+    values: List.filled_by(bottom - top + 1, at => totals[(top + at) / block_size]),
   }
 }
 
 // Starts from the best score of the last column, and follows the choices that led to it.
 fn trace_back(table: [Scores], rise: Int) -> Floor {
+  proved require table.size > 0 and table[table.size - 1].values.size > 0
+  proved require every column in 0..table.size - 1 {
+    table[column].reaches(table[column + 1], rise)
+  }
+
+  claim result.size == table.size and is_traced(table, rise, result, 0)
+
   last = table.size - 1
   var floor = List.filled(table.size, 0)
   floor[last] = table[last].best_depth(table[last].top, table[last].bottom())
   for column in reverse 0..last {
+    invariant floor.size == table.size and is_traced(table, rise, floor, column)
+    invariant table[column].top <= floor[column] <= table[column].bottom()
+
+    prove table[column].reaches(table[column + 1], rise)
     floor[column] = table[column].best_depth(floor[column + 1] - rise, floor[column + 1] + rise)
   }
 
