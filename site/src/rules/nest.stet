@@ -3,42 +3,150 @@
 import ./floors { Floor, highest_floor, lowest_floor, pit_above }
 import ./ground { Block, block_size }
 import ./mine { Mine, Pit }
+import ./nest_proofs {
+  beats_all, best_between_is_best, best_floor_gives_best_pit, best_floors_nest, stays_best,
+}
 import ./search { best_floor }
+import ./spec
 import ./terms { Price, max_price }
 
 // A floor that's the best at every price in `from..=to`.
 pub data Shell { from: Price, to: Price, floor: Floor }
 
 pub type Nest { pub readonly mine: Mine, pub readonly shells: List<Shell> }
+  claim reach(@mine, @shells, max_price)
 
-pub fn Nest.new(mine: Mine) -> Nest {
-  (upper, lower) = (highest_floor(mine), lowest_floor(mine))
-  var shells: List<Shell> = [Shell { from: 0, to: 0, floor: best_floor(mine, 0, upper, lower) }]
-  extend(edit shells, mine, max_price, best_floor(mine, max_price, upper, lower))
+// The shells cover each price from 0 to `price`, in order.
+spec fn reach(mine: Mine, shells: [Shell], price: Int) -> Bool {
+  shells.size > 0
+    and shells[0].from == 0
+    and shells[shells.size - 1].to == price
+    and (every at in 1..shells.size { shells[at].from == shells[at - 1].to + 1 })
+    and every shell in shells { is_sound(mine, shell) }
+}
+
+spec fn is_sound(mine: Mine, shell: Shell) -> Bool {
+  shell.from <= shell.to
+    and beats_all(mine, shell.from, shell.floor)
+    and beats_all(mine, shell.to, shell.floor)
+}
+
+pub fn Nest.new(take mine: Mine) -> Nest {
+  claim identical(result.mine, mine)
+
+  var shells: List<Shell> = [Shell { from: 0, to: 0, floor: best_of_all(mine, 0) }]
+  prove is_sound(mine, shells[0])
+  extend(edit shells, mine, max_price, best_of_all(mine, max_price))
+  prove reach(mine, shells, max_price)
   Nest { mine, shells }
+}
+
+fn best_of_all(mine: Mine, price: Price) -> Floor {
+  claim beats_all(mine, price, result)
+
+  best_floor(mine, price, highest_floor(mine), lowest_floor(mine))
 }
 
 // Adds shells until they reach `price`, where `floor` is the best. The best floor for a price in
 // between lies between that one and the last shell's, so each search has less ground to cover.
 fn extend(edit shells: List<Shell>, mine: Mine, price: Price, take floor: Floor) {
+  proved require shells.size > 0 and shells[shells.size - 1].to < price
+  proved require reach(mine, shells, shells[shells.size - 1].to), beats_all(mine, price, floor)
+  claim reach(mine, shells, price)
+
   last = shells.size - 1
+  reached = shells[last].to
   if shells[last].floor == floor {
     shells[last].to = price
-  } else if shells[last].to + 1 == price {
+  } else if reached + 1 == price {
     shells.push(Shell { from: price, to: price, floor })
   } else {
-    middle = (shells[last].to + price) / 2
-    extend(edit shells, mine, middle, best_floor(mine, middle, shells[last].floor, floor))
+    middle = (reached + price) / 2
+    proof best_floors_nest(mine, reached, shells[last].floor, price, floor)
+    between = best_floor(mine, middle, shells[last].floor, floor)
+    proof best_between_is_best(mine, reached, shells[last].floor, middle, between, price, floor)
+    extend(edit shells, mine, middle, between)
     extend(edit shells, mine, price, floor)
   }
 }
 
+fn Nest.shell_index(self, price: Price) -> Size {
+  claim result < @shells.size and @shells[result].from <= price <= @shells[result].to
+  claim beats_all(@mine, price, @shells[result].floor)
+
+  at = @shells.find_where(shell => price <= shell.to) else panic("the shells cover every price")
+  proof stays_best(@mine, @shells[at].from, price, @shells[at].to, @shells[at].floor)
+  at
+}
+
 pub fn Nest.pit_at(self, price: Price) -> Pit {
-  shell = @shells.first_where(shell => price <= shell.to) else panic("the shells cover every price")
-  pit_above(shell.floor)
+  claim spec.is_best(@mine, price, result)
+
+  floor = @shells[@shell_index(price)].floor
+  proof best_floor_gives_best_pit(@mine, price, floor)
+  pit_above(floor)
 }
 
 // The lowest price at which a block is in the pit, or none if no price is high enough.
 pub fn Nest.join_price(self, block: Block) -> Price? {
-  @shells.first_where(shell => shell.floor[block.column] / block_size > block.row)?.from
+  require @mine.ground.has(block)
+  claim every price: Price {
+    @pit_at(price).has(block) == (result is some(from) and from <= price)
+  }
+
+  first = @shells.find_where(shell => shell.has(block))
+  prove every price: Price {
+    @pit_at(price).has(block) == (first is some(at) and @shells[at].from <= price)
+  } by {
+    first_shell_decides(self, block, first, price)
+  }
+
+  @shells[try first].from
+}
+
+fn Shell.has(self, block: Block) -> Bool { block.row < @floor[block.column] / block_size }
+
+// A higher price never gives back a block.
+pub proof fn pits_nest(nest: Nest, low: Price, high: Price) {
+  require low <= high
+  claim spec.is_inside(nest.pit_at(low), nest.pit_at(high))
+
+  inner = nest.shells[nest.shell_index(low)].floor
+  best_floors_nest(nest.mine, low, inner, high, nest.shells[nest.shell_index(high)].floor)
+}
+
+proof fn first_shell_decides(nest: Nest, block: Block, found: Size?, price: Price) {
+  require nest.mine.ground.has(block)
+  require if found is some(first) { first < nest.shells.size and nest.shells[first].has(block) }
+  require every at in 0..(found else nest.shells.size) { not nest.shells[at].has(block) }
+  claim nest.pit_at(price).has(block) == (found is some(first) and nest.shells[first].from <= price)
+
+  at = nest.shell_index(price)
+  if found is some(first) {
+    shell = nest.shells[first]
+    prove is_sound(nest.mine, shell)
+    if shell.from <= price {
+      best_floors_nest(nest.mine, shell.from, shell.floor, price, nest.shells[at].floor)
+    }
+
+    if first <= at { starts_in_order(nest.mine, nest.shells, first, at) }
+  }
+}
+
+proof fn starts_in_order(mine: Mine, shells: [Shell], earlier: Int, later: Int) {
+  require reach(mine, shells, max_price), 0 <= earlier <= later < shells.size
+  claim shells[earlier].from <= shells[later].from
+  decreases later
+
+  if earlier < later { starts_in_order(mine, shells, earlier, later - 1) }
+}
+
+// The pit never loses money, and if no pit makes any, nothing is dug.
+pub proof fn never_loses_money(nest: Nest, price: Price) {
+  claim spec.value(nest.mine, price, nest.pit_at(price)) > 0
+    or every depth in nest.pit_at(price).depths { depth == 0 }
+
+  nothing = Pit { depths: List.filled(nest.mine.ground.width(), 0) }
+  prove spec.is_allowed(nest.mine, nothing) and spec.value(nest.mine, price, nothing) == 0
+  prove spec.beats(nest.mine, price, nest.pit_at(price), nothing)
 }

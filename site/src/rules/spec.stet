@@ -51,11 +51,15 @@ pub spec fn is_inside(inner: Pit, outer: Pit) -> Bool {
   every column in 0..inner.depths.size { inner.depths[column] <= outer.depths[column] }
 }
 
-// No pit is worth more, and any that's worth as much digs all of this one.
+// A pit beats another if it's worth more, or is worth the same and digs nothing that the other
+// doesn't.
+pub spec fn beats(mine: Mine, price: Price, pit: Pit, other: Pit) -> Bool {
+  lead = value(mine, price, pit) - value(mine, price, other)
+  lead > 0 or (lead == 0 and is_inside(pit, other))
+}
+
 pub spec fn is_best(mine: Mine, price: Price, pit: Pit) -> Bool {
   is_allowed(mine, pit) and every other: Pit {
-    if is_allowed(mine, other) and value(mine, price, other) >= value(mine, price, pit) {
-      value(mine, price, other) == value(mine, price, pit) and is_inside(pit, other)
-    }
+    if is_allowed(mine, other) { beats(mine, price, pit, other) }
   }
 }
