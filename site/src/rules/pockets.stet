@@ -1,0 +1,81 @@
+// Separate bodies of ore, and the price at which each joins the pit.
+import graph
+import ./floors { lowest_floor, pit_above }
+import ./ground { Block, Ground }
+import ./nest { Nest }
+import ./terms { Price }
+
+// Ore blocks that touch, at an edge or a corner.
+pub data Pocket { key name: Text, blocks: List<Block>, outlook: Outlook, all_in_at: Price? }
+
+// When the pit first takes any of some blocks. They're `locked` if no pit could take one without
+// disturbing protected ground.
+pub type Outlook = joins(Price) | too_costly | locked
+
+// The pockets are lettered from left to right.
+pub fn find_pockets(nest: Nest) -> List<Pocket> {
+  var pockets = List<Pocket>()
+  for index, blocks in ore_bodies(nest.mine.ground) {
+    pockets.push(Pocket {
+      name: letters(index),
+      outlook: outlook(nest, blocks),
+      all_in_at: all_in_at(nest, blocks),
+      blocks: copy blocks,
+    })
+  }
+
+  pockets
+}
+
+pub fn outlook(nest: Nest, blocks: [Block]) -> Outlook {
+  claim every price: Price {
+    blocks.any(block => nest.pit_at(price).has(block)) == (result is :joins(from) and from <= price)
+  }
+
+  var lowest: Price? = none
+  for at, block in blocks {
+    invariant every price: Price {
+      blocks[..at].any(done => nest.pit_at(price).has(done))
+        == (lowest is some(from) and from <= price)
+    }
+
+    if nest.join_price(block) is some(price) { lowest = min(price, lowest else price) }
+  }
+
+  if lowest is some(price) { return :joins(price) }
+  largest = pit_above(lowest_floor(nest.mine))
+  if blocks.any(block => largest.has(block)) { :too_costly } else { :locked }
+}
+
+fn all_in_at(nest: Nest, blocks: [Block]) -> Price? {
+  var highest: Price = 0
+  for block in blocks { highest = max(highest, try nest.join_price(block)) }
+  highest
+}
+
+fn ore_bodies(ground: Ground) -> List<List<Block>> {
+  var bodies = List<List<Block>>(), seen = Set<Block>()
+  for start in ground.blocks() {
+    if not ground.at(start).is_ore() or seen.has(start) { continue }
+    body = graph.reachable([start], block => ore_around(ground, block))
+    for block in body { seen.add(block) }
+    bodies.push(body.keys())
+  }
+
+  bodies
+}
+
+fn ore_around(ground: Ground, block: Block) -> List<Block> {
+  around = List.filled_by(9, at => Block {
+    column: block.column + at % 3 - 1,
+    row: block.row + at / 3 - 1,
+  })
+
+  around.filter(other => ground.has(other) and ground.at(other).is_ore())
+}
+
+// A to Z, and then AA, AB and so on.
+fn letters(index: Int) -> Text {
+  last = "{Char(u8('A') + u8(index % 26))}"
+  if index < 26 { last } else { letters(index / 26 - 1) + last }
+}
