@@ -1,0 +1,24 @@
+// How the page writes its numbers.
+import ./rules/ground { block_size }
+import ./rules/terms { Cents, block_tonnes, datum_row }
+
+pub fn dollars(amount: Int) -> Text { "{sign(amount)}${amount.abs().with_commas()}" }
+
+// Nothing is rounded, but a whole number of dollars is written without its cents.
+pub fn money(amount: Cents) -> Text {
+  whole = "{sign(amount)}${(amount.abs() / 100).with_commas()}"
+  if amount % 100 == 0 { whole } else { "{whole}.{(amount.abs() % 100).zero_pad(2)}" }
+}
+
+fn sign(amount: Int) -> Str {
+  if amount < 0 { "−" } else { "" }
+}
+
+// The weight of some blocks, in millions of tonnes.
+pub fn megatonnes(blocks: Int) -> Text { "{(F64(blocks * block_tonnes) / 1e6).to_fixed(2)} Mt" }
+
+// How far the top of a row is below level ground. It's negative in a hill.
+pub fn depth_of(row: Int) -> Int { (row - datum_row) * block_size }
+
+expect [0, 5, -250, 123_456_700].map(money) == ["$0", "$0.05", "−$2.50", "$1,234,567"]
+expect megatonnes(1234) == "12.34 Mt"

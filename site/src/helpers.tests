@@ -1,0 +1,20 @@
+// Ways for page tests to read back what the page shows.
+import test_tabs { BrowserTab, css }
+import ./rules/ground { Block }
+
+// The whole numbers in a text, in order.
+pub fn numbers_in(text: Str) -> List<Int> {
+  spaced = text.bytes.map(byte => if byte.is_digit() { byte } else { u8(' ') }).utf8_lossy()
+  spaced.words().list().filter_map(word => word.to_int())
+}
+
+// The blocks that a path fills, a column at a time.
+pub fn drawn_blocks(tab: BrowserTab, selector: Str) -> List<Block> {
+  path = tab.attribute(css(selector), "d") else panic("that isn't a path")
+  numbers_in(path).chunks(5).list().flat_map(rectangle => {
+    (column, top, bottom) = (rectangle[0] / 10, rectangle[1] / 10, rectangle[3] / 10)
+    List.filled_by(bottom - top, down => Block { column, row: top + down })
+  })
+}
+
+pub fn pit_value(tab: BrowserTab) -> Text { tab.texts(css(".results .value")).join("") }

@@ -1,0 +1,45 @@
+.slice {
+  display: grid;
+  grid-template-columns: var(--gutter) minmax(0, 1fr);
+}
+
+.axis { position: relative; }
+
+.axis span {
+  position: absolute;
+  right: 6px;
+  translate: 0 -50%;
+  font-size: var(--tick-size);
+  color: var(--muted-foreground);
+  white-space: nowrap;
+}
+
+.picture {
+  position: relative;
+  container-type: inline-size;
+  border-radius: 6px;
+  overflow: hidden;
+  background: linear-gradient(var(--sky), var(--horizon) 22%);
+}
+
+svg { display: block; width: 100%; }
+
+.shallow { stop-color: var(--waste); }
+.deep { stop-color: var(--waste-deep); }
+.joints { fill: none; stroke: rgb(40 25 10 / 0.13); stroke-width: 0.5; }
+.hatch-ground { fill: var(--protected); }
+.hatch { stroke: var(--protected-line); stroke-width: 1; }
+
+.rock { fill: var(--rock); }
+.rock[data-rock="protected"] { fill: url(#hatching); }
+
+/* A ghost of the ore stays in the pit, to show what it was dug for. */
+.dug { fill: var(--horizon); fill-opacity: 0.74; }
+
+.outline {
+  fill: none;
+  stroke: var(--outline);
+  stroke-width: 1.8;
+  stroke-linejoin: round;
+  stroke-linecap: round;
+}

@@ -1,0 +1,63 @@
+// The picture of the slice and its pit.
+import ../deposits { slice_height, slice_width }
+import ../figures
+import ../project
+import ../rules/ground { Ground, Rock, block_size }
+import ../rules/terms { datum_row }
+import ../shapes
+import ./scenery { Scenery }
+
+const width = slice_width * block_size
+const height = slice_height * block_size
+
+pub view Slice() {
+  live ground = project.mine.ground
+
+  <div class="slice">
+    <DepthAxis/>
+    <div class="picture">
+      <svg viewBox="0 0 {width} {height}" role="img" aria-label="The slice of ground">
+        <Patterns/>
+        <Rocks ground={@ground}/>
+        <path class="dug" d={shapes.pit_area(@ground, project.pit)}/>
+        <path class="outline" d={shapes.pit_outline(@ground, project.pit)}/>
+        <Scenery ground={@ground}/>
+      </svg>
+    </div>
+  </div>
+}
+
+view DepthAxis() {
+  <div class="axis" aria-hidden="true">
+    for row in datum_row..slice_height by 5 {
+      <span style.top="{F64(row) * 100.0 / F64(slice_height)}%">"{figures.depth_of(row)} m"</span>
+    }
+  </div>
+}
+
+view Patterns() {
+  <defs>
+    <linearGradient id="bedrock" gradientUnits="userSpaceOnUse" x1="0" y1="0" x2="0" y2={height}>
+      <stop class="shallow" offset="0.1"/>
+      <stop class="deep" offset="1"/>
+    </linearGradient>
+    <pattern id="joints" width={block_size} height={block_size} patternUnits="userSpaceOnUse">
+      <path class="joints" d="M0 0H10V10H0z"/>
+    </pattern>
+    <pattern id="hatching" width="5" height="5" patternUnits="userSpaceOnUse">
+      <rect class="hatch-ground" width="5" height="5"/>
+      <path class="hatch" d="M-1 1L1 -1M0 5L5 0M4 6L6 4"/>
+    </pattern>
+  </defs>
+}
+
+view Rocks(ground: Ground) {
+  live solid = shapes.area(ground.blocks().filter(block => ground.at(block) != :air))
+
+  // Waste rock is drawn behind everything, so that no sky shows in the seams between rocks.
+  <path d={@solid} fill="url(#bedrock)"/>
+  for rock in [Rock.low, :medium, :high, :bonanza, :protected] {
+    <path class="rock" data-rock={rock} d={shapes.rock_area(ground, rock)}/>
+  }
+  <path d={@solid} fill="url(#joints)"/>
+}
