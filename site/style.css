@@ -30,6 +30,15 @@
   --rock: repeating-linear-gradient(135deg, var(--protected) 0 3px, var(--protected-line) 3px 4.5px);
 }
 
+.swatch {
+  flex: none;
+  width: 1rem;
+  height: 1rem;
+  border-radius: 3px;
+  background: var(--rock);
+  box-shadow: inset 0 0 0 1px light-dark(rgb(0 0 0 / 0.2), rgb(255 255 255 / 0.3));
+}
+
 :root, body { background: var(--paper); }
 
 .page {
@@ -54,6 +63,7 @@
   align-items: baseline;
 }
 
+.actions { display: flex; flex-wrap: wrap; gap: 0.25rem; }
 .page h1 { font-size: 1.6rem; }
 .page > header p { margin: 0; color: var(--muted-foreground); }
 

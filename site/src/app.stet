@@ -1,18 +1,23 @@
+import widgets/tooltips
+import ./painter
 import ./project
 import ./rules/terms { max_price }
+import ./views/actions { Actions }
 import ./views/results { Results }
 import ./views/slice { Slice }
+import ./views/toolbar { Toolbar }
 
 view Page() {
-  <div class="page">
+  <div class="page" on.keydown.escape={painter.abandon()}>
     <header>
       <hgroup>
         <h1>"Ore Pit Outline"</h1>
         <p>"Paint the ground, and see the most profitable pit that could be dug in it."</p>
       </hgroup>
+      <Actions/>
     </header>
     <main>
-      <section class="panel stage" aria-label="The slice"><Slice/></section>
+      <section class="panel stage" aria-label="The slice"><Toolbar/><Slice/></section>
       <div class="panel summary"><Results/></div>
       <div class="panel prices">
         <input
@@ -26,5 +31,6 @@ view Page() {
         />
       </div>
     </main>
+    <tooltips.Tooltips/>
   </div>
 }

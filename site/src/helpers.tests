@@ -18,3 +18,18 @@ pub fn drawn_blocks(tab: BrowserTab, selector: Str) -> List<Block> {
 }
 
 pub fn pit_value(tab: BrowserTab) -> Text { tab.texts(css(".results .value")).join("") }
+
+pub fn point_at_block(tab: BrowserTab, column: Int, row: Int) {
+  tab.point_at(css(".picture > svg"), F64(column * 10 + 5), F64(row * 10 + 5))
+}
+
+pub fn click_block(tab: BrowserTab, column: Int, row: Int) {
+  point_at_block(tab, column, row)
+  tab.pointer_down()
+  tab.pointer_up()
+}
+
+// Where a rock is drawn, as (column, row).
+pub fn places_of(tab: BrowserTab, rock: Str) -> List<(Int, Int)> {
+  drawn_blocks(tab, "path[data-rock={rock}]").map(block => (block.column, block.row))
+}

@@ -1,16 +1,51 @@
 // The slice, the terms and the price that the person is working with, and all that follows from
 // them.
+import extra/undo
 import ./deposits { Deposit }
 import ./rules/ledger { Ledger }
 import ./rules/mine { Mine }
 import ./rules/nest { Nest }
 import ./rules/terms { Price, Terms }
 
-pub var mine = Mine { ground: Deposit.ridge.ground(), terms: Terms {} }
+var kept = Mine { ground: Deposit.ridge.ground(), terms: Terms {} }
+var history = undo.History<Mine>.new(max_steps: 200)
+
+// The mine as it stands partway through a stroke, or a slider's drag.
+var draft: Mine? = none
+
 pub var price: Price = 9000
 
+pub live mine = @draft else @kept
 pub live nest = Nest(@mine)
 pub live pit = @nest.pit_at(@price)
 pub live ledger = Ledger.of_pit(@mine, @pit, @price)
 
+pub live can_undo = @history.can_undo()
+pub live can_redo = @history.can_redo()
+
 pub fn set_price(new_price: Price) { @price = new_price }
+
+// Shows a change that isn't finished. However many there are, `commit` makes them one step to undo.
+pub fn preview(take changed: Mine) {
+  if changed != @mine {
+    @draft = if changed == @kept { none } else { changed }
+  }
+}
+
+pub fn commit() {
+  changed = @draft.take() else return
+  @history.record(@kept)
+  @kept = changed
+}
+
+pub fn discard() { @draft = none }
+
+pub fn step_back() {
+  commit()
+  @history.undo(edit @kept)
+}
+
+pub fn step_forward() {
+  commit()
+  @history.redo(edit @kept)
+}

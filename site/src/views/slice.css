@@ -22,7 +22,8 @@
   background: linear-gradient(var(--sky), var(--horizon) 22%);
 }
 
-svg { display: block; width: 100%; }
+svg { display: block; width: 100%; cursor: crosshair; touch-action: none; user-select: none; }
+svg:focus-visible { outline-offset: -2px; }
 
 .shallow { stop-color: var(--waste); }
 .deep { stop-color: var(--waste-deep); }
@@ -43,3 +44,5 @@ svg { display: block; width: 100%; }
   stroke-linejoin: round;
   stroke-linecap: round;
 }
+
+.brush { fill: rgb(255 255 255 / 0.35); stroke: var(--outline); stroke-width: 0.4; }

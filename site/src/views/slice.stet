@@ -1,8 +1,9 @@
 // The picture of the slice and its pit.
 import ../deposits { slice_height, slice_width }
 import ../figures
+import ../painter
 import ../project
-import ../rules/ground { Ground, Rock, block_size }
+import ../rules/ground { Block, Ground, Rock, block_size }
 import ../rules/terms { datum_row }
 import ../shapes
 import ./scenery { Scenery }
@@ -16,15 +17,53 @@ pub view Slice() {
   <div class="slice">
     <DepthAxis/>
     <div class="picture">
-      <svg viewBox="0 0 {width} {height}" role="img" aria-label="The slice of ground">
+      <svg
+        viewBox="0 0 {width} {height}"
+        role="application"
+        aria-label="The slice of ground. The arrow keys move the brush, and Space paints."
+        tabindex="0"
+        on.pointerdown={if event.button == 0 { painter.press(event.id, block_under(event)) }}
+        on.pointermove={painter.move(event.id, block_under(event))}
+        on.pointerup={painter.release(event.id)}
+        on.pointercancel={painter.lose(event.id)}
+        on.pointerleave={if not event.touch { painter.hide_cursor() }}
+        on.blur={painter.hide_cursor()}
+        on.keydown={steer(event)}
+      >
         <Patterns/>
         <Rocks ground={@ground}/>
         <path class="dug" d={shapes.pit_area(@ground, project.pit)}/>
         <path class="outline" d={shapes.pit_outline(@ground, project.pit)}/>
         <Scenery ground={@ground}/>
+        if painter.cursor is some(block) {
+          <path class="brush" d={shapes.area(painter.held.footprint(@ground, block))}/>
+        }
       </svg>
     </div>
   </div>
+}
+
+// This may be outside the slice, since a stroke goes on past its edges.
+fn block_under(event: PointerEvent) -> Block {
+  scale = F64(slice_width) / event.width
+  Block {
+    column: (event.x * scale).floor().to_int_clamped(-slice_width, 2 * slice_width),
+    row: (event.y * scale).floor().to_int_clamped(-slice_height, 2 * slice_height),
+  }
+}
+
+fn steer(event: KeyEvent) {
+  if event.ctrl or event.meta or event.alt { return }
+  match event.key {
+    "ArrowLeft" => painter.nudge(-1, 0)
+    "ArrowRight" => painter.nudge(1, 0)
+    "ArrowUp" => painter.nudge(0, -1)
+    "ArrowDown" => painter.nudge(0, 1)
+    " " | "Enter" => painter.dab_at_cursor()
+    else => return
+  }
+
+  event.prevent_default()
 }
 
 view DepthAxis() {

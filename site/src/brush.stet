@@ -1,0 +1,61 @@
+// What each tool does to the ground.
+import ./rules/ground { Block, Ground, Rock }
+
+pub type Tool = paint(Rock) | surface | inspect
+
+// A brush's width, in blocks.
+pub table Tip | label: Str     | width: Int {
+  small       | "Small brush"  | 1
+  medium      | "Medium brush" | 3
+  large       | "Large brush"  | 5
+}
+
+pub data Brush { tool: Tool, tip: Tip }
+
+// The blocks of the slice that are under the brush. Only paint has a width.
+pub fn Brush.footprint(self, ground: Ground, center: Block) -> List<Block> {
+  radius = if @tool is :paint(_) { @tip.width / 2 } else { 0 }
+  var blocks = List<Block>()
+  for right in -radius..=radius {
+    for down in -radius..=radius {
+      block = Block { column: center.column + right, row: center.row + down }
+      if right * right + down * down <= radius * (radius + 1) and ground.has(block) {
+        blocks.push(block)
+      }
+    }
+  }
+
+  blocks
+}
+
+// A pointer reports only a few points of a quick stroke, so this fills in the line between two.
+pub fn Brush.drag(self, edit ground: Ground, from: Block, to: Block) {
+  steps = max((to.column - from.column).abs(), (to.row - from.row).abs())
+  for step in 0..=steps {
+    column = part_way(from.column, to.column, step, steps)
+    @dab(edit ground, Block { column, row: part_way(from.row, to.row, step, steps) })
+  }
+}
+
+fn part_way(from: Int, to: Int, step: Int, steps: Int) -> Int {
+  if steps == 0 { from } else { from + (2 * (to - from) * step + steps).floor_div(2 * steps) }
+}
+
+fn Brush.dab(self, edit ground: Ground, center: Block) {
+  match @tool {
+    // Paint stays out of the sky, or a wide brush would raise hills by accident.
+    :paint(rock) => for block in @footprint(ground, center) {
+      if ground.at(block) != :air { ground.paint(block, rock) }
+    }
+    :surface =>
+      set_surface(edit ground, Block { ..center, row: center.row.clamp(0, ground.height - 1) })
+    :inspect => {}
+  }
+}
+
+// Makes a block the highest rock of its column.
+fn set_surface(edit ground: Ground, top: Block) {
+  if not ground.has(top) { return }
+  ground.paint(Block { ..top, row: top.row - 1 }, :air)
+  if ground.at(top) == :air { ground.paint(top, :waste) }
+}

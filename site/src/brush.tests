@@ -1,0 +1,39 @@
+import ./rules/helpers { mine_of }
+
+fn dragged(tool: Tool, tip: Tip, from: (Int, Int), to: (Int, Int)) -> List<Text> {
+  var ground = mine_of(["_______", "x.....x", "x.....x", "x..l..x"]).ground
+  Brush { tool, tip }.drag(
+    edit ground,
+    Block { column: from.0, row: from.1 },
+    Block { column: to.0, row: to.1 },
+  )
+  ground.lines()
+}
+
+test "a quick stroke leaves no gaps, in either direction" {
+  line: List<Text> = ["_______", "xhh...x", "x..hhhx", "x..l..x"]
+  expect dragged(:paint(:high), :small, (1, 1), (5, 2)) == line
+  expect dragged(:paint(:high), :small, (5, 2), (1, 1)) == line
+}
+
+test "a wide brush paints neither the sky nor the ends" {
+  expect dragged(:paint(:bonanza), :medium, (1, 1), (1, 1))
+    == ["_______", "xbb...x", "xbb...x", "x..l..x"]
+}
+
+test "the large brush is round" {
+  center = Block { column: 4, row: 4 }
+  expect Tip.all.map(tip => Brush { tool: :paint(:low), tip }.footprint(Ground(9, 9), center).size)
+    == [1, 9, 21]
+}
+
+test "the surface tool raises hills and cuts valleys, and keeps the rock that it stops on" {
+  expect dragged(:surface, :large, (1, -2), (1, -2)) == ["_._____", "x.....x", "x.....x", "x..l..x"]
+  expect dragged(:surface, :large, (2, 2), (3, 3)) == ["_______", "x.__..x", "x.._..x", "x..l..x"]
+}
+
+test "inspecting, or a stroke outside the slice, changes nothing" {
+  untouched: List<Text> = ["_______", "x.....x", "x.....x", "x..l..x"]
+  expect dragged(:inspect, :large, (1, 1), (5, 3)) == untouched
+  expect dragged(each(Tool.surface, :paint(:high)), :small, (-3, 1), (-1, 9)) == untouched
+}

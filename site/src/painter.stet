@@ -1,0 +1,78 @@
+// The brush that's in hand, and the stroke that it's making.
+import ./brush { Brush, Tip, Tool }
+import ./project
+import ./rules/ground { Block }
+
+// Only the pointer that began a stroke can go on with it, so a second finger does nothing.
+data Stroke { pointer: Int, last: Block }
+
+var stroke: Stroke? = none
+
+pub var held = Brush { tool: :paint(:high), tip: :medium }
+
+// The block that the pointer is over, or that the arrow keys have moved to.
+pub var cursor: Block? = none
+
+pub live is_painting = @stroke is not none and @held.tool != :inspect
+
+pub fn pick_tool(tool: Tool) { @held.tool = tool }
+
+pub fn pick_tip(tip: Tip) { @held.tip = tip }
+
+pub fn press(pointer: Int, block: Block) {
+  if @stroke is some(begun) and begun.pointer != pointer { return }
+  @stroke = Stroke { pointer, last: block }
+  move(pointer, block)
+}
+
+pub fn move(pointer: Int, block: Block) {
+  if @stroke is some(begun) {
+    if begun.pointer != pointer { return }
+    paint(begun.last, block)
+    @stroke = Stroke { pointer, last: block }
+  }
+
+  @cursor = if project.mine.ground.has(block) { block } else { none }
+}
+
+pub fn release(pointer: Int) {
+  if @stroke?.pointer != pointer { return }
+  @stroke = none
+  project.commit()
+}
+
+// Takes back a stroke that's still being made.
+pub fn abandon() {
+  if @stroke.take() is not none { project.discard() }
+}
+
+// The browser has taken a pointer over.
+pub fn lose(pointer: Int) {
+  if @stroke?.pointer == pointer { abandon() }
+}
+
+pub fn hide_cursor() { @cursor = none }
+
+// The first press of an arrow key only brings the cursor to the middle of the slice.
+pub fn nudge(right: Int, down: Int) {
+  ground = project.mine.ground
+  @cursor = match @cursor {
+    none => Block { column: ground.width() / 2, row: ground.height / 2 }
+    some(block) => Block {
+      column: (block.column + right).clamp(0, ground.width() - 1),
+      row: (block.row + down).clamp(0, ground.height - 1),
+    }
+  }
+}
+
+pub fn dab_at_cursor() {
+  block = @cursor else return
+  paint(block, block)
+  project.commit()
+}
+
+fn paint(from: Block, to: Block) {
+  var mine = project.mine
+  @held.drag(edit mine.ground, from, to)
+  project.preview(mine)
+}

@@ -1,0 +1,100 @@
+import test_tabs { BrowserTab, css, open_blank_tab, open_tab }
+import ./helpers { click_block, drawn_blocks, pit_value, places_of, point_at_block }
+
+with test_tabs
+
+// The protected blocks in the bottom row, apart from the ends. Copper Ridge starts with none.
+fn marks(tab: BrowserTab) -> List<Int> {
+  places_of(tab, "protected")
+    .filter(((column, row)) => row == 29 and 0 < column < 63)
+    .map(it => it.0)
+}
+
+fn pick_marker(tab: BrowserTab) {
+  tab.click("Protected")
+  tab.click("Small brush")
+}
+
+fn begin_stroke(tab: BrowserTab, from: Int, to: Int) {
+  point_at_block(tab, from, 29)
+  tab.pointer_down()
+  point_at_block(tab, to, 29)
+}
+
+test "a stroke is one step to undo and redo, and moving afterward paints nothing" {
+  tab = open_tab("/")
+  pick_marker(tab)
+  expect tab.is_disabled("Undo")
+  begin_stroke(tab, 3, 5)
+  point_at_block(tab, 6, 29)
+  tab.pointer_up()
+  point_at_block(tab, 9, 29)
+  expect marks(tab) == [3, 4, 5, 6]
+
+  tab.click("Undo")
+  expect marks(tab) == [] and tab.is_disabled("Undo")
+  tab.click("Redo")
+  expect marks(tab) == [3, 4, 5, 6] and tab.is_disabled("Redo")
+}
+
+test "the pit moves off ground as soon as it's protected" {
+  tab = open_tab("/")
+  before = pit_value(tab)
+  expect drawn_blocks(tab, ".dug").has(Block { column: 42, row: 14 })
+  pick_marker(tab)
+  point_at_block(tab, 42, 6)
+  tab.pointer_down()
+  expect not drawn_blocks(tab, ".dug").any(block => block.column == 42 and block.row >= 6)
+  expect pit_value(tab) != before
+}
+
+test "Escape takes back a stroke, and the rest of the drag does nothing" {
+  tab = open_tab("/")
+  pick_marker(tab)
+  begin_stroke(tab, 3, 5)
+  expect marks(tab) == [3, 4, 5]
+  tab.press("escape")
+  point_at_block(tab, 8, 29)
+  tab.pointer_up()
+  expect marks(tab) == [] and tab.is_disabled("Undo")
+}
+
+test "a stroke that changes nothing leaves nothing to undo" {
+  tab = open_tab("/")
+  click_block(tab, 5, 1)
+  tab.click("Inspect")
+  click_block(tab, 5, 20)
+  expect tab.is_disabled("Undo")
+}
+
+test "a stroke that's let go outside the slice is kept" {
+  tab = open_tab("/")
+  pick_marker(tab)
+  begin_stroke(tab, 2, -2)
+  tab.pointer_up()
+  expect marks(tab) == [1, 2] and tab.is_enabled("Undo")
+}
+
+test "a second finger neither paints nor ends the first one's stroke" {
+  tab = open_blank_tab()
+  tab.add_touch_screen()
+  tab.visit("/")
+  pick_marker(tab)
+  slice = css(".picture > svg")
+  tab.finger_down(slice, 35, 295)
+  tab.finger_down(slice, 405, 295, finger: 2)
+  tab.finger_move(slice, 425, 295, finger: 2)
+  tab.finger_up(finger: 2)
+  tab.finger_move(slice, 55, 295)
+  tab.finger_up()
+  expect marks(tab) == [3, 4, 5]
+}
+
+test "the keyboard can paint" {
+  tab = open_tab("/")
+  pick_marker(tab)
+  tab.focus(css(".picture > svg"))
+  for _ in 0..20 { tab.press("down") }
+  for key in ["space", "left", "left", "enter"] { tab.press(key) }
+  expect marks(tab) == [30, 32]
+}

@@ -1,0 +1,55 @@
+// The tools to paint with.
+import icons { Icon }
+import ../brush { Tip, Tool }
+import ../painter
+import ../project
+import ../rules/ground { Rock }
+
+pub view Toolbar() {
+  <div class="toolbar">
+    <div class="group" role="group" aria-label="Tools">
+      for rock in Rock.all {
+        if rock == :air { continue }
+        <ToolButton tool={:paint(rock)} aria-label={rock.label} data-tip={rock.label}>
+          <span class="swatch" data-rock={rock}></span>
+          {caption(rock, project.mine.terms.grade(rock).text())}
+        </ToolButton>
+      }
+      <ToolButton tool={:surface} data-tip="Draw hills and valleys">
+        <Icon name={icons.mountain}/>"Surface"
+      </ToolButton>
+      <ToolButton tool={:inspect} data-tip="Look at a block without painting it">
+        <Icon name={icons.search}/>"Inspect"
+      </ToolButton>
+    </div>
+    <div class="group" role="group" aria-label="Brush size">
+      for tip in Tip.all {
+        <button
+          class="ghost icon"
+          aria-label={tip.label}
+          data-tip={tip.label}
+          aria-pressed={painter.held.tip == tip}
+          disabled={painter.held.tool is not :paint(_)}
+          on.click={painter.pick_tip(tip)}
+        >
+          <span class="tip" style.width="{3 + tip.width * 3}px"></span>
+        </button>
+      }
+    </div>
+  </div>
+}
+
+view ToolButton(tool: Tool, children: view(), ...button) {
+  <button
+    class="ghost"
+    aria-pressed={painter.held.tool == tool}
+    on.click={painter.pick_tool(tool)}
+    ...
+  >
+    children()
+  </button>
+}
+
+fn caption(rock: Rock, grade: Str) -> Text {
+  if rock.is_ore() { "{grade}% ore" } else if rock == :waste { "Waste" } else { rock.label }
+}
