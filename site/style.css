@@ -86,6 +86,7 @@ main {
 
 .stage { grid-area: stage; }
 .summary { grid-area: summary; }
+.terms { grid-area: terms; }
 .prices { grid-area: prices; }
 
 @media (width < 62rem) {

@@ -1,3 +1,4 @@
+import widgets/toasts
 import widgets/tooltips
 import ./painter
 import ./project
@@ -5,6 +6,7 @@ import ./rules/terms { max_price }
 import ./views/actions { Actions }
 import ./views/results { Results }
 import ./views/slice { Slice }
+import ./views/terms_form { TermsForm }
 import ./views/toolbar { Toolbar }
 
 view Page() {
@@ -19,6 +21,7 @@ view Page() {
     <main>
       <section class="panel stage" aria-label="The slice"><Toolbar/><Slice/></section>
       <div class="panel summary"><Results/></div>
+      <div class="panel terms"><TermsForm/></div>
       <div class="panel prices">
         <input
           type="range"
@@ -31,6 +34,7 @@ view Page() {
         />
       </div>
     </main>
+    <toasts.ToastList/>
     <tooltips.Tooltips/>
   </div>
 }

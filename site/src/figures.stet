@@ -1,6 +1,7 @@
 // How the page writes its numbers.
+import math { pi }
 import ./rules/ground { block_size }
-import ./rules/terms { Cents, block_tonnes, datum_row }
+import ./rules/terms { Cents, Rise, block_tonnes, datum_row }
 
 pub fn dollars(amount: Int) -> Text { "{sign(amount)}${amount.abs().with_commas()}" }
 
@@ -20,5 +21,11 @@ pub fn megatonnes(blocks: Int) -> Text { "{(F64(blocks * block_tonnes) / 1e6).to
 // How far the top of a row is below level ground. It's negative in a hill.
 pub fn depth_of(row: Int) -> Int { (row - datum_row) * block_size }
 
+// A wall's angle from level, to the nearest degree.
+pub fn angle(rise: Rise) -> Text {
+  "{((F64(rise) / F64(block_size)).atan() * 180.0 / pi).to_fixed(0)}°"
+}
+
+expect angle(4) == "22°" and angle(10) == "45°" and angle(28) == "70°"
 expect [0, 5, -250, 123_456_700].map(money) == ["$0", "$0.05", "−$2.50", "$1,234,567"]
 expect megatonnes(1234) == "12.34 Mt"

@@ -33,3 +33,8 @@ pub fn click_block(tab: BrowserTab, column: Int, row: Int) {
 pub fn places_of(tab: BrowserTab, rock: Str) -> List<(Int, Int)> {
   drawn_blocks(tab, "path[data-rock={rock}]").map(block => (block.column, block.row))
 }
+
+pub fn enter(tab: BrowserTab, field: Str, text: Str) {
+  tab.type(field, text)
+  tab.press("enter")
+}

@@ -38,6 +38,11 @@ pub fn commit() {
   @kept = changed
 }
 
+pub fn set_terms(terms: Terms) {
+  preview(Mine { ..@mine, terms })
+  commit()
+}
+
 pub fn discard() { @draft = none }
 
 pub fn step_back() {

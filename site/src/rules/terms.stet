@@ -9,9 +9,11 @@ pub const block_tonnes = 10_000
 pub const datum_row = 5
 
 pub const max_price = 20_000
+pub const max_rate = 500
+pub const max_grade = 20
 
 // Dollars for a tonne of copper.
-pub type Price = Int where 0 <= it <= max_price, "Enter a whole price from $0 to $20,000."
+pub type Price = Int where 0 <= it <= max_price
 
 // Every amount of money is a whole number of cents, so that sums are exact.
 pub type Cents = Int
@@ -19,15 +21,18 @@ pub type Cents = Int
 pub type Hundredths = Decimal(2)
 
 // Dollars for a tonne of rock.
-pub type Rate = Hundredths where 0 <= it <= 500, "Enter a cost from $0 to $500."
+pub type Rate = Hundredths where 0 <= it <= max_rate
 
 // The percentage of a rock's weight that is copper.
-pub type Grade = Hundredths where 0 <= it <= 20, "Enter a grade from 0% to 20%."
+pub type Grade = Hundredths where 0 <= it <= max_grade
 
-pub type Recovery = Int where 0 <= it <= 100, "Enter a whole percentage from 0 to 100."
+pub type Recovery = Int where 0 <= it <= 100
+
+pub const min_rise = 4
+pub const max_rise = 28
 
 // How many meters a wall may drop across the width of one block, so 10 is 45 degrees.
-pub type Rise = Int where 4 <= it <= 28
+pub type Rise = Int where min_rise <= it <= max_rise
 
 pub data Terms {
   mining: Rate = 3.50,

@@ -1,0 +1,12 @@
+label {
+  display: grid;
+  grid-template-columns: 1fr 6.5rem;
+  gap: 0.6rem;
+  align-items: center;
+  margin-block: 0.25rem;
+  font-weight: 400;
+}
+
+.name { display: flex; gap: 0.5rem; align-items: center; }
+input { width: 100%; min-width: 0; text-align: right; font-variant-numeric: tabular-nums; }
+.unit { flex: none; width: 1.7rem; padding: 0; margin: 0; color: var(--muted-foreground); }

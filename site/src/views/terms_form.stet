@@ -1,0 +1,92 @@
+// The fields for the walls, the costs and the grades.
+import ../entries
+import ../figures
+import ../project
+import ../rules/ground { Rock, block_size }
+import ../rules/mine { Mine }
+import ../rules/terms { Grade, Rate, Recovery, Terms, max_rise, min_rise }
+import ./field { Field, refuse }
+
+live current = project.mine.terms
+
+pub view TermsForm() {
+  <Walls/>
+  <h2>"Costs, for a tonne of rock"</h2>
+  <RateField
+    label="Digging"
+    rate={@current.mining}
+    on.set={project.set_terms(Terms { ..@current, mining: value })}
+  />
+  <RateField
+    label="Extra per {block_size} m of depth"
+    rate={@current.hauling}
+    on.set={project.set_terms(Terms { ..@current, hauling: value })}
+  />
+  <RateField
+    label="Milling"
+    rate={@current.processing}
+    on.set={project.set_terms(Terms { ..@current, processing: value })}
+  />
+  <h2>"Copper in the ore"</h2>
+  <GradeField rock={:low} on.set={project.set_terms(Terms { ..@current, low: value })}/>
+  <GradeField rock={:medium} on.set={project.set_terms(Terms { ..@current, medium: value })}/>
+  <GradeField rock={:high} on.set={project.set_terms(Terms { ..@current, high: value })}/>
+  <GradeField rock={:bonanza} on.set={project.set_terms(Terms { ..@current, bonanza: value })}/>
+  <RecoveryField on.set={project.set_terms(Terms { ..@current, recovery: value })}/>
+  <button class="link" disabled={@current == Terms {}} on.click={project.set_terms(Terms {})}>
+    "Reset walls, costs and grades"
+  </button>
+}
+
+view Walls() {
+  <h2 class="walls">"Steepest wall " <output>{figures.angle(@current.rise)}</output></h2>
+  <input
+    type="range"
+    aria-label="Steepest wall"
+    aria-valuetext={figures.angle(@current.rise)}
+    min={min_rise}
+    max={max_rise}
+    value={@current.rise}
+    on.input={project.preview(Mine { ..project.mine, terms: Terms { ..@current, rise: value } })}
+    on.change={project.commit()}
+  />
+  <small>"{@current.rise} m down for every {block_size} m across"</small>
+}
+
+view RateField(label: Str, rate: Rate, on.set: Rate) {
+  <Field
+    label={label}
+    unit="$/t"
+    text="{rate}"
+    on.enter={on.set(entries.rate(value) catch e { return refuse(label, e) })}
+  >
+    {label}
+  </Field>
+}
+
+view GradeField(rock: Rock, on.set: Grade) {
+  live label = "Copper in {rock.label}"
+
+  <Field
+    label={@label}
+    unit="%"
+    text="{@current.grade(rock)}"
+    on.enter={on.set(entries.grade(value) catch e { return refuse(@label, e) })}
+  >
+    <span class="swatch" data-rock={rock}></span>
+    {rock.label}
+  </Field>
+}
+
+view RecoveryField(on.set: Recovery) {
+  label = "Recovered by the mill"
+
+  <Field
+    label={label}
+    unit="%"
+    text="{@current.recovery}"
+    on.enter={on.set(entries.recovery(value) catch e { return refuse(label, e) })}
+  >
+    {label}
+  </Field>
+}
