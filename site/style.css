@@ -30,6 +30,18 @@
   --rock: repeating-linear-gradient(135deg, var(--protected) 0 3px, var(--protected-line) 3px 4.5px);
 }
 
+/* The nested pits darken as the price rises. */
+[data-band="2000"] { --band: #fff3b0; }
+[data-band="4000"] { --band: #fddc6c; }
+[data-band="6000"] { --band: #fbb63c; }
+[data-band="8000"] { --band: #f68d2e; }
+[data-band="10000"] { --band: #e9642f; }
+[data-band="12000"] { --band: #d94349; }
+[data-band="14000"] { --band: #bb3065; }
+[data-band="16000"] { --band: #97297a; }
+[data-band="18000"] { --band: #722678; }
+[data-band="20000"] { --band: #4d1f63; }
+
 .swatch {
   flex: none;
   width: 1rem;

@@ -4,6 +4,7 @@ import ./painter
 import ./project
 import ./rules/terms { max_price }
 import ./views/actions { Actions }
+import ./views/nested
 import ./views/results { Results }
 import ./views/slice { Slice }
 import ./views/terms_form { TermsForm }
@@ -19,7 +20,7 @@ view Page() {
       <Actions/>
     </header>
     <main>
-      <section class="panel stage" aria-label="The slice"><Toolbar/><Slice/></section>
+      <section class="panel stage" aria-label="The slice"><Toolbar/><Slice/><nested.Key/></section>
       <div class="panel summary"><Results/></div>
       <div class="panel terms"><TermsForm/></div>
       <div class="panel prices">

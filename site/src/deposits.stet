@@ -32,7 +32,7 @@ pub fn Deposit.ground(self) -> Ground {
       [
         Lens { column: 9, row: 8, length: 9, thickness: 4, dip: 10, core: :high },
         Lens { column: 21, row: 14, length: 12, thickness: 4, dip: 30, core: :bonanza },
-        Lens { column: 32, row: 26, length: 8, thickness: 3.6, dip: -10, core: :bonanza },
+        Lens { column: 30, row: 25, length: 7, thickness: 3.8, dip: -10, core: :high },
         Lens { column: 42, row: 14, length: 9, thickness: 4, dip: -30, core: :high },
         Lens { column: 56, row: 16, length: 8, thickness: 5, dip: 20, core: :bonanza },
       ],

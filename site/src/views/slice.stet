@@ -6,6 +6,7 @@ import ../project
 import ../rules/ground { Block, Ground, Rock, block_size }
 import ../rules/terms { datum_row }
 import ../shapes
+import ./nested
 import ./scenery { Scenery }
 
 const width = slice_width * block_size
@@ -32,7 +33,10 @@ pub view Slice() {
       >
         <Patterns/>
         <Rocks ground={@ground}/>
-        <path class="dug" d={shapes.pit_area(@ground, project.pit)}/>
+        if not nested.is_filled {
+          <path class="dug" d={shapes.pit_area(@ground, project.pit)}/>
+        }
+        <nested.Outlines/>
         <path class="outline" d={shapes.pit_outline(@ground, project.pit)}/>
         <Scenery ground={@ground}/>
         if painter.cursor is some(block) {
@@ -95,6 +99,7 @@ view Rocks(ground: Ground) {
 
   // Waste rock is drawn behind everything, so that no sky shows in the seams between rocks.
   <path d={@solid} fill="url(#bedrock)"/>
+  if nested.is_filled { <nested.Fills/> }
   for rock in [Rock.low, :medium, :high, :bonanza, :protected] {
     <path class="rock" data-rock={rock} d={shapes.rock_area(ground, rock)}/>
   }
