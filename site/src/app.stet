@@ -1,10 +1,9 @@
 import widgets/toasts
 import widgets/tooltips
 import ./painter
-import ./project
-import ./rules/terms { max_price }
 import ./views/actions { Actions }
 import ./views/nested
+import ./views/prices { Prices }
 import ./views/results { Results }
 import ./views/slice { Slice }
 import ./views/terms_form { TermsForm }
@@ -23,17 +22,7 @@ view Page() {
       <section class="panel stage" aria-label="The slice"><Toolbar/><Slice/><nested.Key/></section>
       <div class="panel summary"><Results/></div>
       <div class="panel terms"><TermsForm/></div>
-      <div class="panel prices">
-        <input
-          type="range"
-          aria-label="Price slider"
-          min="0"
-          max={max_price}
-          step="50"
-          value={project.price}
-          on.input={project.set_price(value)}
-        />
-      </div>
+      <section class="panel prices" aria-label="Price"><Prices/></section>
     </main>
     <toasts.ToastList/>
     <tooltips.Tooltips/>

@@ -1,11 +1,11 @@
-// The slice, the terms and the price that the person is working with, and all that follows from
-// them.
+// The slice and the terms that the person is working with, and the pits that follow from them.
 import extra/undo
 import ./deposits { Deposit }
+import ./market
 import ./rules/ledger { Ledger }
 import ./rules/mine { Mine }
 import ./rules/nest { Nest }
-import ./rules/terms { Price, Terms }
+import ./rules/terms { Terms }
 
 var kept = Mine { ground: Deposit.ridge.ground(), terms: Terms {} }
 var history = undo.History<Mine>.new(max_steps: 200)
@@ -13,17 +13,13 @@ var history = undo.History<Mine>.new(max_steps: 200)
 // The mine as it stands partway through a stroke, or a slider's drag.
 var draft: Mine? = none
 
-pub var price: Price = 9000
-
 pub live mine = @draft else @kept
 pub live nest = Nest(@mine)
-pub live pit = @nest.pit_at(@price)
-pub live ledger = Ledger.of_pit(@mine, @pit, @price)
+pub live pit = @nest.pit_at(market.price)
+pub live ledger = Ledger.of_pit(@mine, @pit, market.price)
 
 pub live can_undo = @history.can_undo()
 pub live can_redo = @history.can_redo()
-
-pub fn set_price(new_price: Price) { @price = new_price }
 
 // Shows a change that isn't finished. However many there are, `commit` makes them one step to undo.
 pub fn preview(take changed: Mine) {

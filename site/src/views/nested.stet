@@ -1,6 +1,7 @@
 // The nested pits, as they're drawn on the slice, and their key.
 import ../bands { band_prices, nested_pits }
 import ../figures
+import ../market
 import ../project
 import ../shapes
 
@@ -44,7 +45,7 @@ pub view Key() {
           class="plain"
           data-band={price}
           aria-label="Set the price to {figures.dollars(price)}"
-          on.click={project.set_price(price)}
+          on.click={market.set_price(price)}
         >
           "${price / 1000}k"
         </button>

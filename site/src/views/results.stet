@@ -1,5 +1,6 @@
 // What the pit earns and costs at the present price.
 import ../figures
+import ../market
 import ../project
 import ../rules/ledger { Ledger }
 
@@ -7,7 +8,7 @@ pub view Results() {
   live ledger = project.ledger
 
   <section class="results" aria-label="The pit">
-    <h2>"The best pit at {figures.dollars(project.price)} a tonne"</h2>
+    <h2>"The best pit at {figures.dollars(market.price)} a tonne"</h2>
     <p class="value">{figures.money(@ledger.value())}</p>
     if @ledger.blocks() == 0 {
       <p class="nothing">
