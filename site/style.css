@@ -51,6 +51,23 @@
   box-shadow: inset 0 0 0 1px light-dark(rgb(0 0 0 / 0.2), rgb(255 255 255 / 0.3));
 }
 
+/* A pocket's letter, which is filled in once the pit has reached it. */
+.letter {
+  display: inline-grid;
+  place-content: center;
+  min-width: 1.55em;
+  height: 1.55em;
+  border: 1.5px solid var(--outline);
+  border-radius: 1em;
+  background: var(--card);
+  color: var(--outline);
+  font-size: 0.85em;
+  font-weight: 700;
+  line-height: 1;
+}
+
+.letter.joined { background: var(--outline); color: var(--card); }
+
 :root, body { background: var(--paper); }
 
 .page {
@@ -99,6 +116,7 @@ main {
 .stage { grid-area: stage; }
 .summary { grid-area: summary; }
 .terms { grid-area: terms; }
+.pockets { grid-area: pockets; --background: var(--card); }
 .prices { grid-area: prices; }
 
 @media (width < 62rem) {

@@ -3,6 +3,7 @@ import widgets/tooltips
 import ./painter
 import ./views/actions { Actions }
 import ./views/nested
+import ./views/pocket_table { PocketTable }
 import ./views/prices { Prices }
 import ./views/results { Results }
 import ./views/slice { Slice }
@@ -23,6 +24,7 @@ view Page() {
       <div class="panel summary"><Results/></div>
       <div class="panel terms"><TermsForm/></div>
       <section class="panel prices" aria-label="Price"><Prices/></section>
+      <section class="panel pockets" aria-label="Pockets"><PocketTable/></section>
     </main>
     <toasts.ToastList/>
     <tooltips.Tooltips/>

@@ -21,6 +21,13 @@ pub fn megatonnes(blocks: Int) -> Text { "{(F64(blocks * block_tonnes) / 1e6).to
 // How far the top of a row is below level ground. It's negative in a hill.
 pub fn depth_of(row: Int) -> Int { (row - datum_row) * block_size }
 
+pub fn level(depth: Int) -> Text {
+  if depth < 0 { "{-depth} m up" } else { "{depth} m down" }
+}
+
+// It's rounded down, except that only none at all is 0%.
+pub fn percent(part: Int, whole: Int) -> Int { max(part * 100 / whole, min(part, 1)) }
+
 // A wall's angle from level, to the nearest degree.
 pub fn angle(rise: Rise) -> Text {
   "{((F64(rise) / F64(block_size)).atan() * 180.0 / pi).to_fixed(0)}°"
@@ -29,3 +36,4 @@ pub fn angle(rise: Rise) -> Text {
 expect angle(4) == "22°" and angle(10) == "45°" and angle(28) == "70°"
 expect [0, 5, -250, 123_456_700].map(money) == ["$0", "$0.05", "−$2.50", "$1,234,567"]
 expect megatonnes(1234) == "12.34 Mt"
+expect [0, 1, 999, 1000].map(part => percent(part, 1000)) == [0, 1, 99, 100]

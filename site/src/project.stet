@@ -5,6 +5,7 @@ import ./market
 import ./rules/ledger { Ledger }
 import ./rules/mine { Mine }
 import ./rules/nest { Nest }
+import ./rules/pockets { find_pockets }
 import ./rules/terms { Terms }
 
 var kept = Mine { ground: Deposit.ridge.ground(), terms: Terms {} }
@@ -17,6 +18,7 @@ pub live mine = @draft else @kept
 pub live nest = Nest(@mine)
 pub live pit = @nest.pit_at(market.price)
 pub live ledger = Ledger.of_pit(@mine, @pit, market.price)
+pub live pockets = find_pockets(@nest)
 
 pub live can_undo = @history.can_undo()
 pub live can_redo = @history.can_redo()

@@ -6,11 +6,15 @@ import ./nest { Nest }
 import ./terms { Price }
 
 // Ore blocks that touch, at an edge or a corner.
-pub data Pocket { key name: Text, blocks: List<Block>, outlook: Outlook, all_in_at: Price? }
+pub data Pocket { key name: Text, blocks: List<Block>, outlook: Outlook, half_in_at: Price? }
 
 // When the pit first takes any of some blocks. They're `locked` if no pit could take one without
 // disturbing protected ground.
 pub type Outlook = joins(Price) | too_costly | locked
+
+pub fn Outlook.price(self) -> Price? {
+  if self is :joins(price) { price } else { none }
+}
 
 // The pockets are lettered from left to right.
 pub fn find_pockets(nest: Nest) -> List<Pocket> {
@@ -19,7 +23,7 @@ pub fn find_pockets(nest: Nest) -> List<Pocket> {
     pockets.push(Pocket {
       name: letters(index),
       outlook: outlook(nest, blocks),
-      all_in_at: all_in_at(nest, blocks),
+      half_in_at: half_in_at(nest, blocks),
       blocks: copy blocks,
     })
   }
@@ -47,10 +51,10 @@ pub fn outlook(nest: Nest, blocks: [Block]) -> Outlook {
   if blocks.any(block => largest.has(block)) { :too_costly } else { :locked }
 }
 
-fn all_in_at(nest: Nest, blocks: [Block]) -> Price? {
-  var highest: Price = 0
-  for block in blocks { highest = max(highest, try nest.join_price(block)) }
-  highest
+// The lowest price at which the pit has at least half of some blocks.
+fn half_in_at(nest: Nest, blocks: [Block]) -> Price? {
+  prices = blocks.filter_map(block => nest.join_price(block)).sorted()
+  prices.get((blocks.size - 1) / 2)
 }
 
 fn ore_bodies(ground: Ground) -> List<List<Block>> {

@@ -3,16 +3,16 @@ import ./terms { Terms }
 
 fn pockets_of(lines: [Text], terms: Terms) -> List<(Text, Size, Outlook, Price?)> {
   pockets = find_pockets(Nest(mine_of(lines, terms: terms)))
-  pockets.map(pocket => (pocket.name, pocket.blocks.size, pocket.outlook, pocket.all_in_at))
+  pockets.map(pocket => (pocket.name, pocket.blocks.size, pocket.outlook, pocket.half_in_at))
 }
 
 // Digging a block costs $10,000, and a high grade block earns $100 for each dollar of the price.
 const plain = Terms { mining: 1, hauling: 0, processing: 0, recovery: 100 }
 
-test "a pocket joins with its first block, and is all in with its last" {
-  // Once A's upper block is out, its lower one needs 5 more blocks dug. B needs 4 for half the pay.
-  lines: List<Text> = ["x.........x", "x.h.....m.x", "x..h......x"]
-  expect pockets_of(lines, plain) == [("A", 2, :joins(401), 501), ("B", 1, :joins(801), 801)]
+test "a pocket joins with its first block, and is half in with its middle one" {
+  // A's blocks need 4, 5 and 7 more blocks dug, one after another. B needs 4 for half the pay.
+  lines: List<Text> = ["x...........x", "x.h.......m.x", "x..h........x", "x...h.......x"]
+  expect pockets_of(lines, plain) == [("A", 3, :joins(401), 501), ("B", 1, :joins(801), 801)]
 }
 
 test "a pocket that never joins is either locked or too costly" {
@@ -21,7 +21,7 @@ test "a pocket that never joins is either locked or too costly" {
     == [("A", 1, :locked, none), ("B", 1, :too_costly, none)]
 }
 
-test "a pocket that's partly under protected ground is never all in" {
+test "a pocket that's mostly under protected ground is never half in" {
   expect pockets_of(["x.x....x", "x.hhh..x"], plain) == [("A", 3, :joins(401), none)]
 }
 

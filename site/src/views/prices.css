@@ -30,6 +30,8 @@ stop { stop-color: var(--band); }
 
 .now { position: absolute; inset-block: 0 -0.5rem; width: 2px; translate: -1px; background: var(--outline); }
 
+.joins span { position: absolute; bottom: 0.2rem; translate: -50%; line-height: 0; }
+
 /* The slider is wider than the charts by its thumb, so that the thumb stays under the line. */
 input[type="range"] { position: relative; display: block; width: calc(100% + 16px); max-width: none; margin: 0 -8px; }
 

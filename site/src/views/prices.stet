@@ -7,7 +7,9 @@ import ../figures
 import ../market
 import ../project
 import ../rules/terms { Price, block_tonnes, max_price }
+import ../tags
 import ./field { Field, refuse }
+import ./pocket_tags { Letter }
 
 const slider_step = 50
 
@@ -72,6 +74,11 @@ view Charts() {
       <path class="size" d={@size.path} fill="url(#bands)"/>
     </Chart>
     <div class="now" style.left="{across(market.price)}%"></div>
+    <div class="joins" aria-hidden="true">
+      for (price, pocket) in tags.along_prices(project.pockets) key pocket.name {
+        <span style.left="{across(price)}%"><Letter pocket={pocket}/></span>
+      }
+    </div>
   </div>
 }
 

@@ -7,6 +7,7 @@ import ../rules/ground { Block, Ground, Rock, block_size }
 import ../rules/terms { datum_row }
 import ../shapes
 import ./nested
+import ./pocket_tags { SliceTags }
 import ./scenery { Scenery }
 
 const width = slice_width * block_size
@@ -43,6 +44,7 @@ pub view Slice() {
           <path class="brush" d={shapes.area(painter.held.footprint(@ground, block))}/>
         }
       </svg>
+      <SliceTags/>
     </div>
   </div>
 }

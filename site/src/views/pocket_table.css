@@ -1,0 +1,3 @@
+h2 { margin: 0; font-size: 1.05rem; }
+p { margin: 0.15rem 0 0.6rem; color: var(--muted-foreground); }
+button { font-weight: 600; font-variant-numeric: tabular-nums; }

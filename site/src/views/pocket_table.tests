@@ -1,0 +1,47 @@
+import test_tabs { BrowserTab, css, open_tab }
+import ../deposits { Deposit }
+import ../helpers { drawn_blocks, enter }
+import ../rules/ground { Block }
+import ../rules/mine { Mine }
+import ../rules/models
+import ../rules/terms { Terms }
+
+with test_tabs
+
+fn column(tab: BrowserTab, number: Int) -> List<Text> {
+  tab.texts(css(".pockets tbody tr > :is(td, th):nth-child({number})"))
+}
+
+fn ridge() -> Mine { Mine { ground: Deposit.ridge.ground(), terms: Terms {} } }
+
+// The deepest pocket of Copper Ridge is its only ore below this row.
+fn is_deep_ore(block: Block) -> Bool { block.row > 20 and ridge().ground.at(block).is_ore() }
+
+test "the pockets are listed in the order that they join, and tagged with the same prices" {
+  tab = open_tab("/")
+  expect column(tab, 1) == ["A", "B", "D", "C", "E"]
+  expect column(tab, 2) == ["$3,271", "$4,816", "$7,654", "$13,892", "Locked by protected ground"]
+  expect tab.texts(css(".tag")).sorted()
+    == ["A $3,271", "B $4,816", "C $13,892", "D $7,654", "E locked"]
+  expect tab.texts(css(".tag .joined")).sorted() == ["A", "B", "D"]
+  expect (tab.attribute(css(".joins > span", text: "C"), "style") else "").contains("69.46%")
+}
+
+test "the deep pocket is in the pit at its price, and not at a dollar less" {
+  set_time_limit(2m)
+
+  expect not models.best_by_cutting(ridge(), 13_800).any(is_deep_ore)
+  expect models.best_by_cutting(ridge(), 13_900).any(is_deep_ore)
+
+  tab = open_tab("/")
+  tab.click("C joins at $13,892")
+  expect drawn_blocks(tab, ".dug").any(is_deep_ore) and tab.count(css(".tag .joined")) == 4
+  enter(tab, "Copper price", "13891")
+  expect not drawn_blocks(tab, ".dug").any(is_deep_ore) and tab.count(css(".tag .joined")) == 3
+}
+
+test "a pocket that costs too much says so" {
+  tab = open_tab("/")
+  enter(tab, "Digging", "9")
+  expect column(tab, 2).has("Not by $20,000") and tab.texts(css(".tag")).has("C not by $20k")
+}
