@@ -2,6 +2,7 @@ import widgets/toasts
 import widgets/tooltips
 import ./painter
 import ./views/actions { Actions }
+import ./views/inspector { Readout }
 import ./views/nested
 import ./views/pocket_table { PocketTable }
 import ./views/prices { Prices }
@@ -20,7 +21,7 @@ view Page() {
       <Actions/>
     </header>
     <main>
-      <section class="panel stage" aria-label="The slice"><Toolbar/><Slice/><nested.Key/></section>
+      <section class="panel stage" aria-label="The slice"><Toolbar/><Slice/><Readout/><nested.Key/></section>
       <div class="panel summary"><Results/></div>
       <div class="panel terms"><TermsForm/></div>
       <section class="panel prices" aria-label="Price"><Prices/></section>

@@ -6,6 +6,7 @@ import ../project
 import ../rules/ground { Block, Ground, Rock, block_size }
 import ../rules/terms { datum_row }
 import ../shapes
+import ./inspector { Wedge }
 import ./nested
 import ./pocket_tags { SliceTags }
 import ./scenery { Scenery }
@@ -40,6 +41,7 @@ pub view Slice() {
         <nested.Outlines/>
         <path class="outline" d={shapes.pit_outline(@ground, project.pit)}/>
         <Scenery ground={@ground}/>
+        <Wedge/>
         if painter.cursor is some(block) {
           <path class="brush" d={shapes.area(painter.held.footprint(@ground, block))}/>
         }

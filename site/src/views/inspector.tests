@@ -1,0 +1,35 @@
+import test_tabs { BrowserTab, css, open_tab }
+import ../helpers { drawn_blocks, point_at_block }
+
+with test_tabs
+
+fn readout_at(tab: BrowserTab, column: Int, row: Int) -> Text {
+  point_at_block(tab, column, row)
+  tab.texts(css(".readout")).join("")
+}
+
+test "pointing at a block draws its wedge, and adds it up" {
+  // On level ground, that's five blocks at $35,000, three at $36,000 and this one.
+  tab = open_tab("/")
+  expect readout_at(tab, 44, 7)
+    == "Waste rock, 20 m down. Worth −$37,000. With the 8 blocks in its wedge, −$320,000. Joins the pit at $7,654."
+  expect drawn_blocks(tab, ".wedge").map(block => (block.column, block.row))
+    == [(42, 5), (43, 5), (43, 6), (44, 5), (44, 6), (44, 7), (45, 5), (45, 6), (46, 5)]
+  expect drawn_blocks(tab, ".obstacles").is_empty()
+  expect readout_at(tab, 44, 5).contains("Nothing has to come off first.")
+  expect readout_at(tab, 28, 29).ends_with("Not dug by $20,000.")
+}
+
+test "a locked block shows the protected ground that's in its way" {
+  tab = open_tab("/")
+  expect readout_at(tab, 56, 16)
+    == "Bonanza, 110 m down. Worth $1,434,000. Locked, since its wedge has protected ground in it."
+  expect drawn_blocks(tab, ".obstacles").has(Block { column: 56, row: 3 })
+  expect readout_at(tab, 56, 3) == "Protected, 20 m up. No pit may touch it."
+}
+
+test "the sky has no wedge" {
+  tab = open_tab("/")
+  expect readout_at(tab, 5, 1).starts_with("Drag to paint.")
+  expect drawn_blocks(tab, ".wedge").is_empty()
+}
