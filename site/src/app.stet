@@ -21,7 +21,9 @@ view Page() {
       <Actions/>
     </header>
     <main>
-      <section class="panel stage" aria-label="The slice"><Toolbar/><Slice/><Readout/><nested.Key/></section>
+      <section class="panel stage" aria-label="The slice">
+        <Toolbar/><Slice/><Readout/><nested.Key/>
+      </section>
       <div class="panel summary"><Results/></div>
       <div class="panel terms"><TermsForm/></div>
       <section class="panel prices" aria-label="Price"><Prices/></section>

@@ -1,19 +1,20 @@
 // The price of copper, which the person chooses or watches as it rises.
+import storage
 import ./rules/terms { Price, max_price }
 
 const sweep_seconds = 10.0
 
-var chosen: Price = 9000
+live chosen = storage.slot("ore-pit.price", Price(9000))
 
 // The price that a sweep has reached. When one runs to its end, the chosen price comes back.
 var swept: Price = 0
 
 pub live is_sweeping = sweep.running
-pub live price = if @is_sweeping { @swept } else { @chosen }
+pub live price = if @is_sweeping { @swept } else { @chosen.value }
 
 pub fn set_price(new_price: Price) {
   sweep.stop()
-  @chosen = new_price
+  @chosen.set(new_price)
 }
 
 pub fn toggle_sweep() {

@@ -1,6 +1,8 @@
 // The slice and the terms that the person is working with, and the pits that follow from them.
+import storage
 import extra/undo
 import ./deposits { Deposit }
+import ./document { Document }
 import ./market
 import ./rules/ledger { Ledger }
 import ./rules/mine { Mine }
@@ -8,7 +10,9 @@ import ./rules/nest { Nest }
 import ./rules/pockets { find_pockets }
 import ./rules/terms { Terms }
 
-var kept = Mine { ground: Deposit.ridge.ground(), terms: Terms {} }
+live saved = storage.slot("ore-pit.mine", first_document(), on.outside_change: forget_steps())
+live kept = @saved.value.mine()
+
 var history = undo.History<Mine>.new(max_steps: 200)
 
 // The mine as it stands partway through a stroke, or a slider's drag.
@@ -33,7 +37,7 @@ pub fn preview(take changed: Mine) {
 pub fn commit() {
   changed = @draft.take() else return
   @history.record(@kept)
-  @kept = changed
+  keep(changed)
 }
 
 pub fn set_terms(terms: Terms) {
@@ -45,10 +49,24 @@ pub fn discard() { @draft = none }
 
 pub fn step_back() {
   commit()
-  @history.undo(edit @kept)
+  var restored = copy @kept
+  if @history.undo(edit restored) { keep(restored) }
 }
 
 pub fn step_forward() {
   commit()
-  @history.redo(edit @kept)
+  var restored = copy @kept
+  if @history.redo(edit restored) { keep(restored) }
+}
+
+fn keep(changed: Mine) { @saved.set(Document.from_mine(changed)) }
+
+// Another tab has changed the mine, and these would put back one that doesn't have its work.
+fn forget_steps() {
+  @history.clear()
+  discard()
+}
+
+fn first_document() -> Document {
+  Document.from_mine(Mine { ground: Deposit.ridge.ground(), terms: Terms {} })
 }

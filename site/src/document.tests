@@ -1,0 +1,35 @@
+import ./deposits { Deposit, random_deposit }
+
+test "a link gives back the slice, the terms and the price" (
+  seed: u64,
+  terms: Terms,
+  price: Price,
+) {
+  mine = Mine { ground: random_deposit(seed), terms }
+  fragment = Link { document: Document.from_mine(mine), price }.fragment()
+  link = Link.from_fragment(fragment) else panic("it should read back")
+  expect link.document.mine() == mine and link.price == price
+}
+
+test "a row is written as runs" {
+  expect pack("x...hh_") == "x3.2h_"
+  expect unpack("x62.x") == "x{".".repeat(62)}x"
+  expect unpack(each("", "x61.x", "x63.x", "99999999999999999999999.", "x62.x1")) is none
+}
+
+test "a link that's cut short or altered is refused" {
+  link = Link {
+    document: Document.from_mine(Mine { ground: Deposit.blank.ground(), terms: Terms {} }),
+    price: 9000,
+  }
+
+  expect Link.from_fragment(link.fragment().first_bytes(200)) is none
+  (from, to) = each(
+    ("9000", "-1"),
+    (`"rise":10`, `"rise":0`),
+    ("x62.x", "x62?x"),
+    ("x62.x", "64."),
+    (`"64_",`, ""),
+  )
+  expect Link.from_fragment(codec.base64_url(json.encode(link).replace(from, to))) is none
+}
