@@ -1,3 +1,5 @@
+import site
+import widgets/dialog
 import widgets/toasts
 import widgets/tooltips
 import ./painter
@@ -10,6 +12,8 @@ import ./views/results { Results }
 import ./views/slice { Slice }
 import ./views/terms_form { TermsForm }
 import ./views/toolbar { Toolbar }
+
+const config = site.Config { base: "./" }
 
 view Page() {
   <div class="page" on.keydown.escape={painter.abandon()}>
@@ -29,6 +33,7 @@ view Page() {
       <section class="panel prices" aria-label="Price"><Prices/></section>
       <section class="panel pockets" aria-label="Pockets"><PocketTable/></section>
     </main>
+    <dialog.ConfirmDialog/>
     <toasts.ToastList/>
     <tooltips.Tooltips/>
   </div>

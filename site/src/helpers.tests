@@ -38,3 +38,8 @@ pub fn enter(tab: BrowserTab, field: Str, text: Str) {
   tab.type(field, text)
   tab.press("enter")
 }
+
+pub fn open_deposit(tab: BrowserTab, name: Str) {
+  tab.click("Deposits")
+  tab.click(name)
+}

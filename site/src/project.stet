@@ -24,6 +24,7 @@ pub live pit = @nest.pit_at(market.price)
 pub live ledger = Ledger.of_pit(@mine, @pit, market.price)
 pub live pockets = find_pockets(@nest)
 
+pub live has_own_work = @saved.value != first_document()
 pub live can_undo = @history.can_undo()
 pub live can_redo = @history.can_redo()
 
@@ -40,10 +41,12 @@ pub fn commit() {
   keep(changed)
 }
 
-pub fn set_terms(terms: Terms) {
-  preview(Mine { ..@mine, terms })
+pub fn change(take changed: Mine) {
+  preview(changed)
   commit()
 }
+
+pub fn set_terms(terms: Terms) { change(Mine { ..@mine, terms }) }
 
 pub fn discard() { @draft = none }
 

@@ -1,0 +1,98 @@
+import csv
+import test_tabs { BrowserTab, css, open_tab, wait }
+import ./helpers { drawn_blocks, enter, pit_value, places_of }
+import ./rules/terms { Hundredths }
+
+with test_tabs
+
+// The address of the twins at $12,000, with cheap milling.
+fn shared_address() -> Text {
+  tab = open_tab("/", browser: "sender")
+  helpers.open_deposit(tab, "The Twins")
+  enter(tab, "Milling", "10")
+  enter(tab, "Copper price", "12000")
+  tab.click("Copy a link to this slice")
+  (_, code) = (tab.copied() else "").cut('#')
+  "/#{code else panic("the link has a fragment")}"
+}
+
+fn shows_twins(tab: BrowserTab) -> Bool { tab.count(css(".tag")) == 2 }
+
+test "opening a deposit keeps the terms, and can be undone" {
+  tab = open_tab("/")
+  enter(tab, "Milling", "10")
+  before = pit_value(tab)
+  helpers.open_deposit(tab, "Barren ground")
+  expect pit_value(tab) == "$0" and tab.value("Milling") == "10.00"
+  expect tab.has_text(css(".pockets"), "There's no ore yet.")
+  tab.click("Undo")
+  expect pit_value(tab) == before
+}
+
+test "each surprise is different" {
+  tab = open_tab("/")
+  helpers.open_deposit(tab, "Surprise me")
+  first = places_of(tab, "low")
+  helpers.open_deposit(tab, "Surprise me")
+  expect places_of(tab, "low") != first
+}
+
+test "a link opens for a friend, and a reload doesn't undo what they do next" {
+  tab = open_tab(shared_address())
+  expect shows_twins(tab)
+    and tab.value("Milling") == "10.00"
+    and tab.value("Copper price") == "12,000"
+  enter(tab, "Milling", "11")
+  tab.reload()
+  expect shows_twins(tab) and tab.value("Milling") == "11.00"
+  expect not tab.is_visible("Open the shared slice?")
+}
+
+test "a link asks before it replaces someone's own work" {
+  address = shared_address()
+  tab = open_tab("/")
+  enter(tab, "Milling", "20")
+  tab.visit(address)
+  expect tab.is_visible("Open the shared slice?")
+  tab.click("Keep mine")
+  expect not shows_twins(tab) and tab.value("Copper price") == "9,000"
+
+  tab.visit(address)
+  tab.click("Open")
+  expect shows_twins(tab)
+  tab.click("Undo")
+  expect not shows_twins(tab) and tab.value("Milling") == "20.00"
+}
+
+test "a damaged link says so, and changes nothing" {
+  tab = open_tab(shared_address().first_bytes(90))
+  expect tab.is_visible("That link is damaged or cut short, so it couldn't be opened.")
+  expect tab.count(css(".tag")) == 5
+}
+
+data CsvRow {
+  x_m: Int,
+  depth_m: Int,
+  rock: Text,
+  value_usd: Hundredths,
+  in_pit: Bool,
+  joins_at_usd: Int?,
+}
+
+CsvRow is csv.Csv
+
+test "the download's blocks are the ones that are drawn, and add up to the pit's value" {
+  tab = open_tab("/")
+  enter(tab, "Copper price", "9001")
+  tab.click("Download the blocks as CSV")
+  [file] = tab.downloads() else panic("there should be one file")
+  rows = csv.decode<CsvRow>(file.text(), ',')
+  dug = rows.filter(row => row.in_pit)
+  expect file.name == "blocks-at-9001.csv"
+  expect dug.map(row => (row.x_m / 10, row.depth_m / 10 + 5))
+    == drawn_blocks(tab, ".dug").map(it => (it.column, it.row))
+  expect rows.all(row => row.in_pit == (row.joins_at_usd is some(from) and from <= 9001))
+
+  // $43,335,000 of sales at $9,000 is 4,815 t of copper, so each dollar more adds $4,815.
+  expect dug.sum(row => row.value_usd.units) == 17_615_815_00 and pit_value(tab) == "$17,615,815"
+}
