@@ -71,7 +71,8 @@
 :root, body { background: var(--paper); }
 
 .page {
-  max-width: 92rem;
+  /* The slice grows with the page, so a short window gets a narrower one. */
+  max-width: clamp(76rem, 165vh, 110rem);
   margin-inline: auto;
   padding: 0.75rem 1.25rem 2rem;
 }

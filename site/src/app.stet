@@ -2,8 +2,9 @@ import site
 import widgets/dialog
 import widgets/toasts
 import widgets/tooltips
-import ./painter
+import ./keys
 import ./views/actions { Actions }
+import ./views/help { Help }
 import ./views/inspector { Readout }
 import ./views/nested
 import ./views/pocket_table { PocketTable }
@@ -16,7 +17,7 @@ import ./views/toolbar { Toolbar }
 const config = site.Config { base: "./" }
 
 view Page() {
-  <div class="page" on.keydown.escape={painter.abandon()}>
+  <div class="page" on.keydown={keys.press(event)}>
     <header>
       <hgroup>
         <h1>"Ore Pit Outline"</h1>
@@ -33,6 +34,7 @@ view Page() {
       <section class="panel prices" aria-label="Price"><Prices/></section>
       <section class="panel pockets" aria-label="Pockets"><PocketTable/></section>
     </main>
+    <Help commands={keys.commands}/>
     <dialog.ConfirmDialog/>
     <toasts.ToastList/>
     <tooltips.Tooltips/>

@@ -4,6 +4,7 @@ import widgets/menus
 import ../deposits { Deposit }
 import ../project
 import ../transfer
+import ./help
 
 pub view Actions() {
   <div class="actions">
@@ -30,6 +31,7 @@ pub view Actions() {
       icon={icons.download}
       on.click={transfer.download_blocks()}
     />
+    <IconButton label="How it works" icon={icons.circle_question_mark} on.click={help.open()}/>
   </div>
 }
 

@@ -1,7 +1,7 @@
 header { display: flex; flex-wrap: wrap; gap: 0 1rem; align-items: center; justify-content: space-between; }
 h2 { margin: 0; font-size: 1.05rem; }
 
-.scale { margin: 0.5rem 0 0 var(--gutter); }
+.scale { margin-left: var(--gutter); }
 
 .charts { position: relative; display: grid; gap: 0.5rem; cursor: ew-resize; touch-action: pan-y; user-select: none; }
 
@@ -28,14 +28,14 @@ figcaption { position: absolute; top: 0.15rem; left: 0.1rem; margin: 0; font-siz
 
 stop { stop-color: var(--band); }
 
-.now { position: absolute; inset-block: 0 -0.5rem; width: 2px; translate: -1px; background: var(--outline); }
+.now { position: absolute; inset-block: -0.6rem 0; width: 2px; translate: -1px; background: var(--outline); }
 
 .joins span { position: absolute; bottom: 0.2rem; translate: -50%; line-height: 0; }
 
-/* The slider is wider than the charts by its thumb, so that the thumb stays under the line. */
-input[type="range"] { position: relative; display: block; width: calc(100% + 16px); max-width: none; margin: 0 -8px; }
+/* The slider is wider than the charts by its thumb, so that the thumb stays on the line. */
+input[type="range"] { position: relative; z-index: 1; display: block; width: calc(100% + 16px); max-width: none; margin: 0 -8px; }
 
-.ticks { position: relative; height: 0.9rem; }
+.ticks { position: relative; height: 0.9rem; margin-top: 0.2rem; }
 .ticks span { translate: -50%; }
 .ticks span:first-child { translate: 0; }
 .ticks span:last-child { translate: -100%; }

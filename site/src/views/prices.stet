@@ -32,7 +32,6 @@ pub view Prices() {
     </button>
   </header>
   <div class="scale">
-    <Charts/>
     <input
       type="range"
       aria-label="Price slider"
@@ -43,6 +42,7 @@ pub view Prices() {
       value={market.price}
       on.input={market.set_price(value)}
     />
+    <Charts/>
     <div class="ticks" aria-hidden="true">
       for price in 0..=max_price by 5000 {
         <span style.left="{across(price)}%">{figures.dollars(price)}</span>
