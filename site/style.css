@@ -72,7 +72,7 @@
 
 .page {
   /* The slice grows with the page, so a short window gets a narrower one. */
-  max-width: clamp(76rem, 165vh, 110rem);
+  max-width: clamp(79rem, 165vh, 110rem);
   margin-inline: auto;
   padding: 0.75rem 1.25rem 2rem;
 }

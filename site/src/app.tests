@@ -37,3 +37,15 @@ test "nothing is dug when every pit would lose money" {
   expect drawn_blocks(tab, ".dug").is_empty() and pit_value(tab) == "$0"
   expect tab.has_text(css(".results"), "the best plan is to dig nothing")
 }
+
+test "the page fits a phone" {
+  tab = open_tab("/")
+  tab.resize(360, 740)
+  expect not tab.overflows_horizontally(css("html"))
+}
+
+test "random use doesn't break the page" {
+  set_time_limit(3m)
+
+  open_tab("/").run_random_steps(60)
+}

@@ -7,12 +7,12 @@ import ./rules/terms { datum_row }
 pub const slice_width = 64
 pub const slice_height = 30
 
-pub table Deposit | label: Str          | hint: Str {
-  ridge           | "Copper Ridge"      | "Pockets at every depth, and a wood to spare"
-  twins           | "The Twins"         | "Two deep pockets that share the cost of one pit"
-  village         | "Under the Village" | "Rich ore that only steep walls can reach"
-  porphyry        | "The Porphyry"      | "One great body, and a pit that grows by degrees"
-  blank           | "Barren ground"     | "Nothing but waste rock, for you to paint"
+pub table Deposit | label: Str      | hint: Str {
+  ridge           | "Copper Ridge"  | "Pockets at every depth, and a hamlet to spare"
+  twins           | "The Twins"     | "Two deep pockets that share the cost of one pit"
+  village         | "The Village"   | "Rich ore that only steep walls can reach"
+  porphyry        | "The Porphyry"  | "One great body, and a pit that grows by degrees"
+  blank           | "Barren ground" | "Nothing but waste rock, for you to paint"
 }
 
 // An oval of ore that's richest in its middle. Its measures are in blocks, and `dip` is how many

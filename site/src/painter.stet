@@ -53,6 +53,12 @@ pub fn lose(pointer: Int) {
 
 pub fn hide_cursor() { @cursor = none }
 
+// The slice has lost the focus, perhaps to another window, so it may never hear a stroke end.
+pub fn look_away() {
+  hide_cursor()
+  if @stroke is some(begun) { release(begun.pointer) }
+}
+
 // The first press of an arrow key only brings the cursor to the middle of the slice.
 pub fn nudge(right: Int, down: Int) {
   ground = project.mine.ground

@@ -98,3 +98,12 @@ test "the keyboard can paint" {
   for key in ["space", "left", "left", "enter"] { tab.press(key) }
   expect marks(tab) == [30, 32]
 }
+
+test "a stroke ends when the focus goes elsewhere" {
+  tab = open_tab("/")
+  pick_marker(tab)
+  begin_stroke(tab, 3, 5)
+  tab.press("tab")
+  point_at_block(tab, 8, 29)
+  expect marks(tab) == [3, 4, 5] and tab.is_enabled("Undo")
+}

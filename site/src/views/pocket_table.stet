@@ -23,7 +23,7 @@ pub Row is fields.Fields
 
 live columns = [
   data_table.column("position", "Pocket", width: 80),
-  data_table.column("joins_at", "Joins the pit at", width: 220),
+  data_table.column("joins_at", "Joins the pit at", width: 200),
   data_table.column("half_in_at", "Half dug at"),
   data_table.column("depth", "Top"),
   data_table.column("tonnes", "Ore"),
@@ -46,6 +46,7 @@ pub view PocketTable() {
   <data_table.Table
     table={@table}
     label="Pockets"
+    cards={false}
     empty="There's no ore yet. Pick a grade, and paint some into the slice."
     style.max-height="32rem"
   >

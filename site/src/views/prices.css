@@ -2,6 +2,7 @@ header { display: flex; flex-wrap: wrap; gap: 0 1rem; align-items: center; justi
 h2 { margin: 0; font-size: 1.05rem; }
 
 .scale { margin-left: var(--gutter); }
+@media (width < 40rem) { .scale { margin-right: 8px; } }
 
 .charts { position: relative; display: grid; gap: 0.5rem; cursor: ew-resize; touch-action: pan-y; user-select: none; }
 

@@ -27,7 +27,7 @@ pub view Prices() {
       if market.is_sweeping {
         <Icon name={icons.pause}/>"Stop here"
       } else {
-        <Icon name={icons.play}/>"Watch the price rise"
+        <Icon name={icons.play}/>"Watch it rise"
       }
     </button>
   </header>

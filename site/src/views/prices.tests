@@ -53,25 +53,25 @@ test "dragging along the charts sets the price, and hovering doesn't" {
 test "a sweep runs through the prices, and then brings back the one that was chosen" {
   tab = open_tab("/")
   tab.set_frame_rate(4)
-  tab.click("Watch the price rise")
+  tab.click("Watch it rise")
   expect pit_value(tab) == "$0"
   wait(8s)
   expect 15_000 <= shown_price(tab) <= 16_000
   wait(4s)
-  expect shown_price(tab) == 9000 and tab.is_visible("Watch the price rise")
+  expect shown_price(tab) == 9000 and tab.is_visible("Watch it rise")
 }
 
 test "stopping a sweep keeps its price, and so does choosing one" {
   tab = open_tab("/")
   tab.set_frame_rate(4)
-  tab.click("Watch the price rise")
+  tab.click("Watch it rise")
   wait(3s)
   reached = shown_price(tab)
   tab.click("Stop here")
   wait(12s)
   expect shown_price(tab) == reached and 5000 <= reached <= 6000
 
-  tab.click("Watch the price rise")
+  tab.click("Watch it rise")
   wait(1s)
   tab.type("Price slider", "7000")
   wait(12s)

@@ -1,5 +1,5 @@
 /* It keeps its height when nothing is dug, so that the fields below don't jump. */
-.results { min-height: 14.25rem; }
+.results { min-height: 13.25rem; }
 
 h2 { font: inherit; color: var(--muted-foreground); }
 

@@ -9,7 +9,7 @@ import ../shapes
 import ./inspector { Wedge }
 import ./nested
 import ./pocket_tags { SliceTags }
-import ./scenery { Scenery }
+import ./scenery { Scenery, Truck }
 
 const width = slice_width * block_size
 const height = slice_height * block_size
@@ -25,12 +25,14 @@ pub view Slice() {
         role="application"
         aria-label="The slice of ground. The arrow keys move the brush, and Space paints."
         tabindex="0"
-        on.pointerdown={if event.button == 0 { painter.press(event.id, block_under(event)) }}
+        on.pointerdown={
+          if event.button == 0 and not event.ctrl { painter.press(event.id, block_under(event)) }
+        }
         on.pointermove={painter.move(event.id, block_under(event))}
         on.pointerup={painter.release(event.id)}
         on.pointercancel={painter.lose(event.id)}
         on.pointerleave={if not event.touch { painter.hide_cursor() }}
-        on.blur={painter.hide_cursor()}
+        on.blur={painter.look_away()}
         on.keydown={steer(event)}
       >
         <Patterns/>
@@ -41,6 +43,7 @@ pub view Slice() {
         <nested.Outlines/>
         <path class="outline" d={shapes.pit_outline(@ground, project.pit)}/>
         <Scenery ground={@ground}/>
+        if not nested.is_filled { <Truck ground={@ground} pit={project.pit}/> }
         <Wedge/>
         if painter.cursor is some(block) {
           <path class="brush" d={shapes.area(painter.held.footprint(@ground, block))}/>

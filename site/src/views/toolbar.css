@@ -4,6 +4,7 @@
   gap: 0.25rem 1rem;
   justify-content: space-between;
   margin-bottom: 0.6rem;
+  container-type: inline-size;
 }
 
 .group { display: flex; flex-wrap: wrap; gap: 2px; }
@@ -16,3 +17,11 @@ button[aria-pressed="true"] {
 }
 
 .tip { aspect-ratio: 1; border-radius: 50%; background: currentColor; }
+
+@container (width < 54rem) { .roomy { display: none; } }
+
+/* On a phone the two groups run on as one, to leave more of the screen for the slice. */
+@media (width < 40rem) {
+  .toolbar { gap: 2px; justify-content: start; }
+  .group { display: contents; }
+}

@@ -12,7 +12,7 @@ pub view Toolbar() {
         if rock == :air { continue }
         <ToolButton tool={:paint(rock)} aria-label={rock.label} data-tip={rock.label}>
           <span class="swatch" data-rock={rock}></span>
-          {caption(rock, project.mine.terms.grade(rock).text())}
+          <Caption rock={rock}/>
         </ToolButton>
       }
       <ToolButton tool={:surface} data-tip="Draw hills and valleys">
@@ -50,6 +50,12 @@ view ToolButton(tool: Tool, children: view(), ...button) {
   </button>
 }
 
-fn caption(rock: Rock, grade: Str) -> Text {
-  if rock.is_ore() { "{grade}% ore" } else if rock == :waste { "Waste" } else { rock.label }
+view Caption(rock: Rock) {
+  if rock.is_ore() {
+    <span>"{project.mine.terms.grade(rock)}%"<span class="roomy">" ore"</span></span>
+  } else if rock == :waste {
+    "Waste"
+  } else {
+    {rock.label}
+  }
 }
