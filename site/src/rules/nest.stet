@@ -140,13 +140,3 @@ proof fn starts_in_order(mine: Mine, shells: [Shell], earlier: Int, later: Int) 
 
   if earlier < later { starts_in_order(mine, shells, earlier, later - 1) }
 }
-
-// The pit never loses money, and if no pit makes any, nothing is dug.
-pub proof fn never_loses_money(nest: Nest, price: Price) {
-  claim spec.value(nest.mine, price, nest.pit_at(price)) > 0
-    or every depth in nest.pit_at(price).depths { depth == 0 }
-
-  nothing = Pit { depths: List.filled(nest.mine.ground.width(), 0) }
-  prove spec.is_allowed(nest.mine, nothing) and spec.value(nest.mine, price, nothing) == 0
-  prove spec.beats(nest.mine, price, nest.pit_at(price), nothing)
-}

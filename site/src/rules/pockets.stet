@@ -1,8 +1,11 @@
 // Separate bodies of ore, and the price at which each joins the pit.
 import graph
-import ./floors { lowest_floor, pit_above }
+import ./floor_proofs { floor_gives_pit, floor_under, pit_gives_floor }
+import ./floors { is_above, lowest_floor, pit_above }
 import ./ground { Block, Ground }
+import ./mine { Mine, Pit }
 import ./nest { Nest }
+import ./spec
 import ./terms { Price }
 
 // Ore blocks that touch, at an edge or a corner.
@@ -32,8 +35,15 @@ pub fn find_pockets(nest: Nest) -> List<Pocket> {
 }
 
 pub fn outlook(nest: Nest, blocks: [Block]) -> Outlook {
+  require blocks.all(block => nest.mine.ground.has(block))
   claim every price: Price {
     blocks.any(block => nest.pit_at(price).has(block)) == (result is :joins(from) and from <= price)
+  }
+
+  claim if result == :locked {
+    every pit: Pit {
+      if spec.is_allowed(nest.mine, pit) { not blocks.any(block => pit.has(block)) }
+    }
   }
 
   var lowest: Price? = none
@@ -47,8 +57,28 @@ pub fn outlook(nest: Nest, blocks: [Block]) -> Outlook {
   }
 
   if lowest is some(price) { return :joins(price) }
-  largest = pit_above(lowest_floor(nest.mine))
+  largest = largest_pit(nest.mine)
   if blocks.any(block => largest.has(block)) { :too_costly } else { :locked }
+}
+
+fn largest_pit(mine: Mine) -> Pit {
+  claim spec.is_allowed(mine, result)
+  claim every other: Pit {
+    if spec.is_allowed(mine, other) { spec.is_inside(other, result) }
+  }
+
+  floor = lowest_floor(mine)
+  proof floor_gives_pit(mine, floor)
+  prove every other: Pit {
+    if spec.is_allowed(mine, other) { spec.is_inside(other, pit_above(floor)) }
+  } by {
+    if spec.is_allowed(mine, other) {
+      pit_gives_floor(mine, other)
+      prove is_above(floor_under(mine, other), floor)
+    }
+  }
+
+  pit_above(floor)
 }
 
 // The lowest price at which the pit has at least half of some blocks.

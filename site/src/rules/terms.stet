@@ -61,7 +61,11 @@ pub fn Terms.grade(self, rock: Rock) -> Grade {
 
 // The copper that the mill would get from one block, in hundredths of a tonne. A block's tonnes and
 // the two percentages cancel so that nothing is rounded.
-pub fn Terms.copper(self, rock: Rock) -> Int { @grade(rock).units * @recovery }
+pub fn Terms.copper(self, rock: Rock) -> Int {
+  claim result * 10_000 * 100 == 100 * block_tonnes * @grade(rock).units * @recovery
+
+  @grade(rock).units * @recovery
+}
 
 pub fn Terms.sales(self, rock: Rock, price: Price) -> Cents { @copper(rock) * price }
 
@@ -78,5 +82,9 @@ pub fn Terms.is_milled(self, rock: Rock, price: Price) -> Bool {
 }
 
 pub fn Terms.block_value(self, rock: Rock, row: Int, price: Price) -> Cents {
+  // Only ore can make money, and air can't lose any.
+  claim if not rock.is_ore() { result <= 0 }
+  claim if rock == :air { result == 0 }
+
   max(@sales(rock, price) - @milling_cost(), 0) - @digging_cost(rock, row)
 }

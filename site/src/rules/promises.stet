@@ -1,0 +1,40 @@
+// The harms that a pit must never do, stated apart from the rules that prevent them.
+import ./ground { Block, block_size }
+import ./mine { Pit, requires }
+import ./nest { Nest }
+import ./spec
+import ./terms { Price }
+
+// Protected ground isn't dug, and it isn't tunneled under either.
+pub proof fn never_undermines(nest: Nest, price: Price, block: Block, deeper: Int) {
+  require nest.mine.ground.has(block), nest.mine.ground.at(block) == :protected, block.row <= deeper
+  claim not nest.pit_at(price).has(Block { ..block, row: deeper })
+
+  prove not spec.is_dug(nest.mine, nest.pit_at(price), block)
+}
+
+// Between any two columns, however far apart, the pit is no more than a block deeper than the
+// chosen slope allows.
+pub proof fn never_too_steep(nest: Nest, price: Price, high: Int, low: Int) {
+  require 0 <= high < nest.mine.ground.width(), 0 <= low < nest.mine.ground.width()
+  claim (nest.pit_at(price).depths[low] - nest.pit_at(price).depths[high] - 1) * block_size
+    < (low - high).abs() * nest.mine.terms.rise
+
+  pit = nest.pit_at(price)
+  if pit.depths[low] > pit.depths[high] {
+    deepest = Block { column: low, row: pit.depths[low] - 1 }
+    first_left = Block { column: high, row: pit.depths[high] }
+    prove spec.is_dug(nest.mine, pit, deepest) and nest.mine.ground.has(first_left)
+    prove not requires(deepest, first_left, nest.mine.terms.rise)
+  }
+}
+
+// The pit never loses money, and if no pit makes any, nothing is dug.
+pub proof fn never_loses_money(nest: Nest, price: Price) {
+  claim spec.value(nest.mine, price, nest.pit_at(price)) > 0
+    or every depth in nest.pit_at(price).depths { depth == 0 }
+
+  nothing = Pit { depths: List.filled(nest.mine.ground.width(), 0) }
+  prove spec.is_allowed(nest.mine, nothing) and spec.value(nest.mine, price, nothing) == 0
+  prove spec.beats(nest.mine, price, nest.pit_at(price), nothing)
+}
