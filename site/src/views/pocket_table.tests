@@ -1,5 +1,7 @@
+import json
 import test_tabs { BrowserTab, css, open_tab }
 import ../deposits { Deposit }
+import ../document { Document }
 import ../helpers { drawn_blocks, enter }
 import ../rules/ground { Block }
 import ../rules/mine { Mine }
@@ -44,4 +46,23 @@ test "a pocket that costs too much says so" {
   tab = open_tab("/")
   enter(tab, "Digging", "9")
   expect column(tab, 2).has("Not by $20,000") and tab.texts(css(".tag")).has("C not by $20k")
+}
+
+test "a pocket's row has its depth, its size, its grade and how much of it is dug" {
+  var ground = Deposit.blank.ground()
+  ground.paint(Block { column: 10, row: 6 }, :bonanza)
+  for row in 7..=8 { ground.paint(Block { column: 10, row }, :medium) }
+  tab = open_tab("/")
+  tab.store(:local, "ore-pit.mine", json.encode(Document.from_mine(Mine {
+    ground,
+    terms: Terms {},
+  })))
+
+  tab.reload()
+  enter(tab, "Copper price", "8000")
+
+  // The first block needs $141,000 of digging and $140,000 of milling, for 180 t of copper. The
+  // second needs $179,000 more and its milling, for 45 t. The third needs $254,000 more.
+  expect tab.texts(css(".pockets tbody tr > *"))
+    == ["A", "$1,562", "$7,089", "10 m down", "30,000 t", "1.00%", "66%"]
 }
