@@ -62,6 +62,9 @@ pub fn lowest_floor(mine: Mine) -> Floor {
   }
 
   var floor = List.filled_by(mine.ground.width(), column => depth_limit(mine, column))
+
+  // One pass eases the walls that drop to the right, and another those that drop to the left.
+  // Neither lifts the floor any more than it has to.
   for column in 1..floor.size {
     invariant is_limit(mine, floor)
     invariant every done in 1..column { floor[done] <= floor[done - 1] + mine.terms.rise }

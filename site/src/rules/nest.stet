@@ -35,9 +35,7 @@ pub fn Nest.new(take mine: Mine) -> Nest {
   claim identical(result.mine, mine)
 
   var shells: List<Shell> = [Shell { from: 0, to: 0, floor: best_of_all(mine, 0) }]
-  prove is_sound(mine, shells[0])
   extend(edit shells, mine, max_price, best_of_all(mine, max_price))
-  prove reach(mine, shells, max_price)
   Nest { mine, shells }
 }
 
@@ -124,19 +122,8 @@ proof fn first_shell_decides(nest: Nest, block: Block, found: Size?, price: Pric
   at = nest.shell_index(price)
   if found is some(first) {
     shell = nest.shells[first]
-    prove is_sound(nest.mine, shell)
     if shell.from <= price {
       best_floors_nest(nest.mine, shell.from, shell.floor, price, nest.shells[at].floor)
     }
-
-    if first <= at { starts_in_order(nest.mine, nest.shells, first, at) }
   }
-}
-
-proof fn starts_in_order(mine: Mine, shells: [Shell], earlier: Int, later: Int) {
-  require reach(mine, shells, max_price), 0 <= earlier <= later < shells.size
-  claim shells[earlier].from <= shells[later].from
-  decreases later
-
-  if earlier < later { starts_in_order(mine, shells, earlier, later - 1) }
 }

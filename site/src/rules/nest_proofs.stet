@@ -117,10 +117,6 @@ pub proof fn stays_best(mine: Mine, low: Price, price: Price, high: Price, floor
   require low <= price <= high, beats_all(mine, low, floor), beats_all(mine, high, floor)
   claim beats_all(mine, price, floor)
 
-  prove every other: Floor {
-    if is_between(mine, floor, other, floor) { other == floor }
-  }
-
   best_between_is_best(mine, low, floor, price, floor, high, floor)
 }
 

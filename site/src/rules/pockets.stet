@@ -72,10 +72,7 @@ fn largest_pit(mine: Mine) -> Pit {
   prove every other: Pit {
     if spec.is_allowed(mine, other) { spec.is_inside(other, pit_above(floor)) }
   } by {
-    if spec.is_allowed(mine, other) {
-      pit_gives_floor(mine, other)
-      prove is_above(floor_under(mine, other), floor)
-    }
+    if spec.is_allowed(mine, other) { pit_gives_floor(mine, other) }
   }
 
   pit_above(floor)

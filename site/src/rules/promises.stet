@@ -9,8 +9,6 @@ import ./terms { Price }
 pub proof fn never_undermines(nest: Nest, price: Price, block: Block, deeper: Int) {
   require nest.mine.ground.has(block), nest.mine.ground.at(block) == :protected, block.row <= deeper
   claim not nest.pit_at(price).has(Block { ..block, row: deeper })
-
-  prove not spec.is_dug(nest.mine, nest.pit_at(price), block)
 }
 
 // Between any two columns, however far apart, the pit is no more than a block deeper than the
@@ -36,5 +34,7 @@ pub proof fn never_loses_money(nest: Nest, price: Price) {
 
   nothing = Pit { depths: List.filled(nest.mine.ground.width(), 0) }
   prove spec.is_allowed(nest.mine, nothing) and spec.value(nest.mine, price, nothing) == 0
+
+  // Digging nothing is one of the pits that the best has to beat.
   prove spec.beats(nest.mine, price, nest.pit_at(price), nothing)
 }

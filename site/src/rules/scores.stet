@@ -16,6 +16,7 @@ pub fn Scores.best_depth(self, from: Int, to: Int) -> Int {
 
   var best = max(from, @top)
   for depth in best + 1..=min(to, @bottom()) {
+    // It's the best of the depths that have been looked at.
     invariant @is_best_depth(from, depth - 1, best)
 
     if @at(depth) > @at(best) { best = depth }

@@ -86,9 +86,7 @@ fn trace_back(table: [Scores], rise: Int) -> Floor {
   floor[last] = table[last].best_depth(table[last].top, table[last].bottom())
   for column in reverse 0..last {
     invariant floor.size == table.size and is_traced(table, rise, floor, column)
-    invariant table[column].top <= floor[column] <= table[column].bottom()
 
-    prove table[column].reaches(table[column + 1], rise)
     floor[column] = table[column].best_depth(floor[column + 1] - rise, floor[column + 1] + rise)
   }
 
