@@ -49,3 +49,21 @@ test "random use doesn't break the page" {
 
   open_tab("/").run_random_steps(60)
 }
+
+test "the axis, the tags and the scenery are where the ground is" {
+  tab = open_tab("/")
+  picture = tab.bounding_box(css(".picture"))
+  block = picture.width / 64.0
+
+  // Level ground is five rows down, so 100 m is fifteen.
+  tick = tab.bounding_box(css(".axis span", text: "100 m"))
+  expect (tick.y + tick.height / 2.0 - picture.y - 15.0 * block).abs() < 2.0
+
+  // The deep pocket is centered on column 30, and its last row is 26.
+  tag = tab.bounding_box(css(".tag", text: "C $13,892"))
+  expect (tag.x + tag.width / 2.0 - picture.x - 30.5 * block).abs() < 2.0
+  expect 27.0 <= (tag.y - picture.y) / block < 28.0
+
+  // Eight columns are protected at the surface, apart from the ends.
+  expect tab.count(css(".tree")) + tab.count(css(".wall")) == 8
+}

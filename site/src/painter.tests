@@ -107,3 +107,19 @@ test "a stroke ends when the focus goes elsewhere" {
   point_at_block(tab, 8, 29)
   expect marks(tab) == [3, 4, 5] and tab.is_enabled("Undo")
 }
+
+test "a touch that's interrupted is taken back, and the next one paints" {
+  tab = open_blank_tab()
+  tab.add_touch_screen()
+  tab.visit("/")
+  pick_marker(tab)
+  slice = css(".picture > svg")
+  tab.finger_down(slice, 35, 295)
+  tab.finger_move(slice, 55, 295)
+  tab.cancel_touch()
+  expect marks(tab) == [] and tab.is_disabled("Undo")
+
+  tab.finger_down(slice, 95, 295)
+  tab.finger_up()
+  expect marks(tab) == [9]
+}

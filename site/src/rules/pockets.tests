@@ -33,3 +33,7 @@ test "ore blocks of any grade are one pocket if they touch" {
 test "there are names for any number of pockets" {
   expect [0, 25, 26, 27, 51, 52].map(letters) == ["A", "Z", "AA", "AB", "AZ", "BA"]
 }
+
+test "exactly half of a pocket counts as half" {
+  expect pockets_of(["x.....x", "x.h...x", "x..h..x"], plain) == [("A", 2, :joins(401), 401)]
+}

@@ -1,5 +1,10 @@
+import json
 import test_tabs { BrowserTab, css, open_tab }
+import ../deposits { Deposit }
+import ../document { Document }
 import ../helpers { drawn_blocks, point_at_block }
+import ../rules/mine { Mine }
+import ../rules/terms { Terms }
 
 with test_tabs
 
@@ -32,4 +37,19 @@ test "the sky has no wedge" {
   tab = open_tab("/")
   expect readout_at(tab, 5, 1).starts_with("Drag to paint.")
   expect drawn_blocks(tab, ".wedge").is_empty()
+}
+
+test "a wedge's total counts the ore in it at the present price" {
+  tab = open_tab("/")
+  tab.store(:local, "ore-pit.mine", json.encode(Document.from_mine(two_blocks_of_ore())))
+  tab.reload()
+
+  // Digging is $320,000, and each of the two earns $810,000 less $140,000 of milling.
+  expect readout_at(tab, 10, 7).contains("With the 8 blocks in its wedge, $1,020,000.")
+}
+
+fn two_blocks_of_ore() -> Mine {
+  var ground = Deposit.blank.ground()
+  for row in 6..=7 { ground.paint(Block { column: 10, row }, :high) }
+  Mine { ground, terms: Terms {} }
 }
