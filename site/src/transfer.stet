@@ -52,18 +52,16 @@ task follow_link {
 
 fn open_link(link: Link) {
   shared = link.document.mine()
-  if project.has_own_work and shared != project.mine {
-    detail = "It takes the place of the one that's saved here. Undo brings that back, until you leave the page."
-    if not await dialog.confirm(
-      "Open the shared slice?",
-      detail: detail,
-      accept: "Open",
-      decline: "Keep mine",
-    ) {
-      return
-    }
-  }
-
+  if project.has_own_work and shared != project.mine and not await may_replace() { return }
   project.change(shared)
   market.set_price(link.price)
+}
+
+fn may_replace() -> Bool {
+  await dialog.confirm(
+    "Open the shared slice?",
+    detail: "It replaces the one that's saved here. Undo brings that back, until you leave the page.",
+    accept: "Open",
+    decline: "Keep mine",
+  )
 }
