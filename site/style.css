@@ -131,5 +131,5 @@ main {
 @media (width < 40rem) {
   :root { --gutter: 2.2rem; --tick-size: 0.62rem; }
   .page { padding-inline: 0.4rem; }
-  .panel { padding-inline: 0.5rem; }
+  .panel { padding-inline: 0.7rem; }
 }

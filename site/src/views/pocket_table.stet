@@ -22,8 +22,8 @@ data Row {
 pub Row is fields.Fields
 
 live columns = [
-  data_table.column("position", "Pocket", width: 80),
-  data_table.column("joins_at", "Joins the pit at", width: 200),
+  data_table.column("position", "Pocket"),
+  data_table.column("joins_at", "Joins the pit at", cell_class: "wrap"),
   data_table.column("half_in_at", "Half dug at"),
   data_table.column("depth", "Top"),
   data_table.column("tonnes", "Ore"),
@@ -33,13 +33,7 @@ live columns = [
 
 pub view PocketTable() {
   live rows = List.filled_by(project.pockets.size, row_of)
-  live table = data_table.table(
-    @rows,
-    row => "{row.position}",
-    @columns,
-    default_sort: "joins_at",
-    is_paged: false,
-  )
+  live table = data_table.table(@rows, row => "{row.position}", @columns, default_sort: "joins_at")
 
   <h2>"When each pocket joins the pit"</h2>
   <p>"A pocket joins at the lowest price that digs any of it. Choose a price to see that pit."</p>
@@ -48,10 +42,10 @@ pub view PocketTable() {
     label="Pockets"
     cards={false}
     empty="There's no ore yet. Pick a grade, and paint some into the slice."
-    style.max-height="32rem"
   >
     view cell(row, field) { <Cell row={row} field={field}/> }
   </data_table.Table>
+  if @table.page_count > 1 { <data_table.Footer table={@table}/> }
 }
 
 view Cell(row: Row, field: Str) {

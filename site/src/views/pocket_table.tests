@@ -66,3 +66,21 @@ test "a pocket's row has its depth, its size, its grade and how much of it is du
   expect tab.texts(css(".pockets tbody tr > *"))
     == ["A", "$1,562", "$7,089", "10 m down", "30,000 t", "1.00%", "66%"]
 }
+
+test "a slice that's peppered with ore lists its pockets a page at a time" {
+  var ground = Deposit.blank.ground()
+  for block in ground.blocks().filter(block => block.column % 2 == 1 and block.row % 2 == 1) {
+    ground.paint(block, :medium)
+  }
+
+  tab = open_tab("/")
+  tab.store(:local, "ore-pit.mine", json.encode(Document.from_mine(Mine {
+    ground,
+    terms: Terms {},
+  })))
+
+  tab.reload()
+
+  // There are 31 columns of 15.
+  expect tab.has_text(css(".pockets"), "of 465") and column(tab, 1).size == 25
+}

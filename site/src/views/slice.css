@@ -18,11 +18,10 @@
   position: relative;
   container-type: inline-size;
   border-radius: 6px;
-  overflow: hidden;
   background: linear-gradient(var(--sky), var(--horizon) 22%);
 }
 
-svg { display: block; width: 100%; cursor: crosshair; touch-action: none; user-select: none; }
+svg { display: block; width: 100%; border-radius: inherit; cursor: crosshair; touch-action: none; user-select: none; }
 svg:focus-visible { outline-offset: -2px; }
 
 .shallow { stop-color: var(--waste); }
@@ -45,4 +44,4 @@ svg:focus-visible { outline-offset: -2px; }
   stroke-linecap: round;
 }
 
-.brush { fill: rgb(255 255 255 / 0.35); stroke: var(--outline); stroke-width: 0.4; }
+.brush { fill: rgb(255 255 255 / 0.55); filter: drop-shadow(0 0 0.8px black); }
