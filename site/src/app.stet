@@ -1,11 +1,11 @@
 import site
-import widgets/dialog
 import widgets/toasts
 import widgets/tooltips
 import ./keys
 import ./views/actions { Actions }
 import ./views/help { Help }
 import ./views/inspector { Readout }
+import ./views/link_offer { LinkOffer }
 import ./views/nested
 import ./views/pocket_table { PocketTable }
 import ./views/prices { Prices }
@@ -35,7 +35,7 @@ view Page() {
       <section class="panel pockets" aria-label="Pockets"><PocketTable/></section>
     </main>
     <Help commands={keys.commands}/>
-    <dialog.ConfirmDialog/>
+    <LinkOffer/>
     <toasts.ToastList/>
     <tooltips.Tooltips/>
   </div>

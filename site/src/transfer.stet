@@ -1,7 +1,6 @@
 // The ways that a slice comes into the page, and goes out of it.
 import browser
 import router
-import widgets/dialog
 import widgets/toasts
 import ./block_model
 import ./deposits { Deposit, random_deposit }
@@ -36,13 +35,17 @@ pub fn download_blocks() {
 
 live fragment = router.fragment()
 
-// The link then leaves the address, or a reload would put its slice back over later work.
+// A link that would replace the person's own work, while they decide whether to open it.
+pub var offered: Link? = none
+
+// The link leaves the address, or a reload would put its slice back over later work.
 task follow_link {
   restart on @fragment
 
   if @fragment.is_empty() { return }
-  if Link.from_fragment(@fragment) is some(link) {
-    await open_link(link)
+  @offered = Link.from_fragment(@fragment)
+  if @offered is some(link) {
+    if not project.has_own_work or link.document.mine() == project.mine { accept_link() }
   } else {
     toasts.show("That link is damaged or cut short, so it couldn't be opened.", kind: :error)
   }
@@ -50,18 +53,10 @@ task follow_link {
   router.replace("#")
 }
 
-fn open_link(link: Link) {
-  shared = link.document.mine()
-  if project.has_own_work and shared != project.mine and not await may_replace() { return }
-  project.change(shared)
+pub fn accept_link() {
+  link = @offered.take() else return
+  project.change(link.document.mine())
   market.set_price(link.price)
 }
 
-fn may_replace() -> Bool {
-  await dialog.confirm(
-    "Open the shared slice?",
-    detail: "It replaces the one that's saved here. Undo brings that back, until you leave the page.",
-    accept: "Open",
-    decline: "Keep mine",
-  )
-}
+pub fn decline_link() { @offered = none }
