@@ -1,5 +1,6 @@
 // A slice together with its terms, and the pits that might be dug in it.
 import ./ground { Block, Ground, Rock, block_size }
+import ./spec
 import ./terms { Cents, Price, Rise, Terms }
 
 pub data Mine { ground: Ground, terms: Terms }
@@ -16,6 +17,8 @@ pub fn requires(block: Block, other: Block, rise: Rise) -> Bool {
 }
 
 pub fn Mine.block_value(self, block: Block, price: Price) -> Cents {
+  claim result == spec.block_value(self, price, block)
+
   @terms.block_value(@ground.at(block), block.row, price)
 }
 

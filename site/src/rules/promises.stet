@@ -1,9 +1,9 @@
 // The harms that a pit must never do, stated apart from the rules that prevent them.
-import ./ground { Block, block_size }
+import ./ground { Block, Rock, block_size }
 import ./mine { Pit, requires }
 import ./nest { Nest }
 import ./spec
-import ./terms { Price }
+import ./terms { Price, Terms }
 
 // Protected ground isn't dug, and it isn't tunneled under either.
 pub proof fn never_undermines(nest: Nest, price: Price, block: Block, deeper: Int) {
@@ -37,4 +37,13 @@ pub proof fn never_loses_money(nest: Nest, price: Price) {
 
   // Digging nothing is one of the pits that the best has to beat.
   prove spec.beats(nest.mine, price, nest.pit_at(price), nothing)
+}
+
+// Finding copper in a block never makes it worth less than waste, so the mill is never run at a
+// loss. Nor is a block worth more for lying deeper, or less at a higher price.
+pub proof fn never_values_backward(terms: Terms, rock: Rock, row: u16, price: Price, more: Price) {
+  require price <= more
+  claim terms.block_value(rock, row, price) >= terms.block_value(:waste, row, price)
+  claim terms.block_value(rock, Int(row) + 1, price) <= terms.block_value(rock, row, price)
+  claim terms.block_value(rock, row, more) >= terms.block_value(rock, row, price)
 }

@@ -1,4 +1,5 @@
 // The rules of the brief, block by block. None of this runs. It's what the search is proved to do.
+import ./economics
 import ./ground { Block }
 import ./mine { Mine, Pit, requires }
 import ./terms { Price }
@@ -36,9 +37,13 @@ pub spec fn is_allowed(mine: Mine, pit: Pit) -> Bool {
   fits(mine, pit) and keeps_slope(mine, pit) and spares_protected(mine, pit)
 }
 
+pub spec fn block_value(mine: Mine, price: Price, block: Block) -> Int {
+  economics.value(mine.terms, mine.ground.at(block), block.row, price)
+}
+
 // The sum of the top `depth` blocks of a column.
 pub spec fn column_value(mine: Mine, price: Price, column: Int, depth: Int) -> Int {
-  range_list(0, depth).sum(row => mine.block_value(Block { column, row }, price))
+  range_list(0, depth).sum(row => block_value(mine, price, Block { column, row }))
 }
 
 // A pit's value is the exact sum of its blocks.

@@ -1,5 +1,6 @@
 // The costs, grades and wall angle that a mine works with, and what they make a block worth.
 import json { Json }
+import ./economics
 import ./ground { Rock }
 
 // A block is 10 m square, the slice is 40 m thick, and a cubic meter of rock weighs 2.5 tonnes.
@@ -50,6 +51,8 @@ pub data Terms {
 pub Terms is Json
 
 pub fn Terms.grade(self, rock: Rock) -> Grade {
+  claim result.units == economics.grade(self, rock)
+
   match rock {
     :low => @low
     :medium => @medium
@@ -63,6 +66,7 @@ pub fn Terms.grade(self, rock: Rock) -> Grade {
 // the two percentages cancel so that nothing is rounded.
 pub fn Terms.copper(self, rock: Rock) -> Int {
   claim result * 10_000 * 100 == 100 * block_tonnes * @grade(rock).units * @recovery
+  claim result == economics.copper(self, rock)
 
   @grade(rock).units * @recovery
 }
@@ -78,10 +82,14 @@ pub fn Terms.digging_cost(self, rock: Rock, row: Int) -> Cents {
 
 // Ore that wouldn't pay for its milling goes to the dump with the waste.
 pub fn Terms.is_milled(self, rock: Rock, price: Price) -> Bool {
+  claim result == economics.is_milled(self, rock, price)
+
   @sales(rock, price) > @milling_cost()
 }
 
 pub fn Terms.block_value(self, rock: Rock, row: Int, price: Price) -> Cents {
+  claim result == economics.value(self, rock, row, price)
+
   // Only ore can make money, and air can't lose any.
   claim if not rock.is_ore() { result <= 0 }
   claim if rock == :air { result == 0 }

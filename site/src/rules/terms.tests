@@ -22,3 +22,9 @@ test "ore that wouldn't pay for the mill is dumped, and loses no more than waste
 test "waste isn't milled even when that's free" {
   expect not Terms { processing: 0 }.is_milled(:waste, max_price)
 }
+
+test "ore whose copper just equals the milling isn't milled" {
+  // 100 t of copper at $1,400 is the $140,000 that milling costs.
+  terms = Terms { recovery: 100 }
+  expect not terms.is_milled(:high, 1400) and terms.is_milled(:high, 1401)
+}
