@@ -1,5 +1,6 @@
 // What comes out of a pit, and what it earns and costs.
 import ./ground { Block }
+import ./ledger_spec { Line, amount, column_total, entry, total }
 import ./mine { Mine, Pit }
 import ./spec
 import ./terms { Cents, Price }
@@ -20,16 +21,29 @@ pub fn Ledger.blocks(self) -> Int { @ore_blocks + @waste_blocks }
 
 pub fn Ledger.of_pit(mine: Mine, pit: Pit, price: Price) -> Ledger {
   claim result.value() == spec.value(mine, price, pit)
+  claim every line: Line {
+    amount(result, line) == total(mine, price, pit, pit.depths.size, line)
+  }
+
+  claim result.blocks() == total(mine, price, pit, pit.depths.size, :blocks)
+  claim if result.value() > 0 { 0 < result.ore_blocks <= result.blocks() }
 
   var ledger = Ledger {}
   for column, depth in pit.depths {
     invariant ledger.sales - ledger.digging - ledger.milling
       == range_list(0, column).sum(done => spec.column_value(mine, price, done, pit.depths[done]))
+    invariant every line: Line {
+      amount(ledger, line) == total(mine, price, pit, column, line)
+    }
 
     spec before = ledger.sales - ledger.digging - ledger.milling
     for row in 0..depth {
       invariant ledger.sales - ledger.digging - ledger.milling
         == before + spec.column_value(mine, price, column, row)
+      invariant every line: Line {
+        amount(ledger, line)
+          == total(mine, price, pit, column, line) + column_total(mine, price, column, row, line)
+      }
 
       ledger.add(mine, Block { column, row }, price)
     }
@@ -39,6 +53,10 @@ pub fn Ledger.of_pit(mine: Mine, pit: Pit, price: Price) -> Ledger {
 }
 
 fn Ledger.add(edit self, mine: Mine, block: Block, price: Price) {
+  claim every line: Line {
+    amount(self, line) == amount(old self, line) + entry(mine, price, block, line)
+  }
+
   (terms, rock) = (mine.terms, mine.ground.at(block))
   if rock == :air { return }
   @digging += terms.digging_cost(rock, block.row)

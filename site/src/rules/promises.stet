@@ -1,5 +1,6 @@
 // The harms that a pit must never do, stated apart from the rules that prevent them.
 import ./ground { Block, Rock, block_size }
+import ./ledger { Ledger }
 import ./mine { Pit, requires }
 import ./nest { Nest }
 import ./spec
@@ -37,6 +38,18 @@ pub proof fn never_loses_money(nest: Nest, price: Price) {
 
   // Digging nothing is one of the pits that the best has to beat.
   prove spec.beats(nest.mine, price, nest.pit_at(price), nothing)
+}
+
+// The page says to dig nothing when the ledger has no blocks, and otherwise divides by its ore.
+pub proof fn never_digs_only_waste(nest: Nest, price: Price, ledger: Ledger) {
+  require ledger == Ledger.of_pit(nest.mine, nest.pit_at(price), price)
+  claim if ledger.blocks() == 0 {
+    ledger.value() == 0 and every depth in nest.pit_at(price).depths { depth == 0 }
+  } else {
+    ledger.value() > 0 and ledger.ore_blocks > 0
+  }
+
+  never_loses_money(nest, price)
 }
 
 // Finding copper in a block never makes it worth less than waste, so the mill is never run at a
