@@ -45,3 +45,14 @@ test "whatever is painted reads back" (dabs: List<(u8, u8, Rock)>) {
 
   expect Ground.from_lines(ground.lines()) == ground
 }
+
+// Saved slices depend on this, so it's tried on each slice of 3 by 2 that four letters can spell.
+test "lines are read unless rock hangs in the air, or an end isn't protected" {
+  for number in 0..4096 {
+    letters = List.filled_by(6, at => "_.hx"[(number >> (2 * at)) & 3])
+    lines: List<Text> = [letters[..3].utf8_lossy(), letters[3..].utf8_lossy()]
+    hangs = [0, 1, 2].any(at => letters[at] != '_' and letters[at + 3] == '_')
+    has_open_end = [0, 2, 3, 5].any(at => letters[at] is '.' | 'h')
+    expect Ground.from_lines(lines)?.lines() == if hangs or has_open_end { none } else { lines }
+  }
+}
