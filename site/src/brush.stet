@@ -30,6 +30,9 @@ pub fn Brush.footprint(self, ground: Ground, center: Block) -> List<Block> {
 
 // A pointer reports only a few points of a quick stroke, so this fills in the line between two.
 pub fn Brush.drag(self, edit ground: Ground, from: Block, to: Block) {
+  // A slice of another size couldn't be saved.
+  claim ground.width() == old ground.width() and ground.height == old ground.height
+
   steps = max((to.column - from.column).abs(), (to.row - from.row).abs())
   for step in 0..=steps {
     column = part_way(from.column, to.column, step, steps)

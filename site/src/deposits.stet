@@ -89,6 +89,8 @@ pub fn random_deposit(seed: u64) -> Ground {
 }
 
 fn build(hills: [Hill], lenses: [Lens], reserves: [Reserve]) -> Ground {
+  claim result.width() == slice_width and result.height == slice_height
+
   var ground = Ground(slice_width, slice_height)
   for column in 0..slice_width {
     height = hills.sum(hill => hill.height_at(F64(column))).round()

@@ -1,4 +1,6 @@
+import ./brush { Brush }
 import ./deposits { Deposit, random_deposit }
+import ./rules/ground { Block }
 
 test "a link gives back the slice, the terms and the price" (
   seed: u64,
@@ -9,6 +11,23 @@ test "a link gives back the slice, the terms and the price" (
   fragment = Link { document: Document.from_mine(mine), price }.fragment()
   link = Link.from_fragment(fragment) else panic("it should read back")
   expect link.document.mine() == mine and link.price == price
+}
+
+// A stroke may begin or end outside the slice.
+type Place = Int where -4 <= it < slice_width + 4
+
+test "a link gives back whatever was painted" (strokes: List<(Brush, Place, Place, Place, Place)>) {
+  var ground = Deposit.blank.ground()
+  for (brush, left, top, right, bottom) in strokes {
+    brush.drag(
+      edit ground,
+      Block { column: left, row: top / 2 },
+      Block { column: right, row: bottom / 2 },
+    )
+  }
+
+  link = Link { document: Document.from_mine(Mine { ground, terms: Terms {} }), price: 0 }
+  expect Link.from_fragment(link.fragment())?.document.mine().ground == ground
 }
 
 test "a row is written as runs" {
