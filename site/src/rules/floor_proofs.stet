@@ -1,7 +1,7 @@
 // Floors and wedges allow just the same pits.
 import ./floors { Floor, depth_limit, is_floor, is_gentle, pit_above }
 import ./ground { Block, block_size }
-import ./mine { Mine, Pit, requires }
+import ./mine { Mine, Pit }
 import ./spec
 
 // Every floor gives a pit that's allowed.
@@ -88,7 +88,7 @@ proof fn wedges_stay_in_pit(mine: Mine, pit: Pit, column: Int, count: Int) {
       deepest = Block { column: count - 1, row: pit.depths[count - 1] - 1 }
       first_left = Block { column, row: pit.depths[column] }
       prove spec.is_dug(mine, pit, deepest) and mine.ground.has(first_left)
-      prove not requires(deepest, first_left, mine.terms.rise)
+      prove not spec.requires(deepest, first_left, mine.terms.rise)
     }
   }
 }

@@ -19,6 +19,17 @@ pub fn Rock.is_ore(self) -> Bool { self is :low | :medium | :high | :bonanza }
 // Columns count from the left, and rows from the top.
 pub data Block { column: Int, row: Int }
 
+pub spec fn comes_before(a: Block, b: Block) -> Bool {
+  a.column < b.column or (a.column == b.column and a.row < b.row)
+}
+
+// The blocks go down each column in turn, from the left, so none is there twice.
+pub spec fn are_in_order(blocks: [Block]) -> Bool {
+  every later in 0..blocks.size {
+    every earlier in 0..later { comes_before(blocks[earlier], blocks[later]) }
+  }
+}
+
 pub type Ground { pub readonly height: Size, pub readonly columns: List<List<Rock>> }
   claim @columns.size >= 2
   claim every column in @columns { column.size == @height }
@@ -60,7 +71,16 @@ pub fn Ground.surface(self, column: Int) -> Size {
 
 // Every block, a column at a time.
 pub fn Ground.blocks(self) -> List<Block> {
-  List.filled_by(@width() * @height, at => Block { column: at / @height, row: at % @height })
+  claim every block: Block { result.has(block) == @has(block) }
+  claim are_in_order(result)
+
+  blocks =
+    List.filled_by(@width() * @height, at => Block { column: at / @height, row: at % @height })
+  prove every block: Block {
+    if @has(block) { blocks[block.column * @height + block.row] == block }
+  }
+
+  blocks
 }
 
 // Air takes away all that's above it, and rock that's painted in the sky gets waste rock under it.

@@ -1,5 +1,5 @@
 // A slice together with its terms, and the pits that might be dug in it.
-import ./ground { Block, Ground, Rock, block_size }
+import ./ground { Block, Ground, Rock, are_in_order, block_size }
 import ./spec
 import ./terms { Cents, Price, Rise, Terms }
 
@@ -12,7 +12,7 @@ pub data Pit { depths: List<Int> }
 pub fn Pit.has(self, block: Block) -> Bool { block.row < @depths[block.column] }
 
 // Whether `other` is in the wedge that widens upward from `block`, measured between their centers.
-pub fn requires(block: Block, other: Block, rise: Rise) -> Bool {
+fn requires(block: Block, other: Block, rise: Rise) -> Bool {
   (block.column - other.column).abs() * rise <= (block.row - other.row) * block_size
 }
 
@@ -24,6 +24,15 @@ pub fn Mine.block_value(self, block: Block, price: Price) -> Cents {
 
 // The rock that has to come out to mine a block, including that block.
 pub fn Mine.wedge(self, block: Block) -> List<Block> {
+  claim every other: Block {
+    result.has(other)
+      == (@ground.has(other)
+        and @ground.at(other) != :air
+        and spec.requires(block, other, @terms.rise))
+  }
+
+  claim are_in_order(result)
+
   @ground.blocks()
     .filter(other => requires(block, other, @terms.rise) and @ground.at(other) != :air)
 }

@@ -1,4 +1,5 @@
-import ./helpers { mine_of }
+import ./helpers { mine_of, random_mine }
+import ./models
 import ./terms
 
 // How many blocks of each row are in the wedge above the middle of the last row.
@@ -18,4 +19,16 @@ test "a wedge widens faster as the walls get flatter" {
 test "a wedge leaves out the air" {
   wedge = mine_of(["__..x", "x.h.x"]).wedge(Block { column: 2, row: 1 })
   expect wedge.map(block => (block.column, block.row)) == [(2, 0), (2, 1), (3, 0)]
+}
+
+test "a wedge is the smallest of the allowed pits that have its block" (seed: u64, rise: Rise) {
+  mine = random_mine(seed, 8, 5, Terms { rise })
+  pits = models.allowed_pits(mine)
+  for block in models.rock_blocks(mine) {
+    wedge = mine.wedge(block)
+    is_locked = wedge.any(other => mine.ground.at(other) == :protected)
+    smallest = pits.filter(pit => pit.has(block)).min_by(pit => pit.size)
+    expect smallest.map(pit => pit.sorted_by(it => (it.column, it.row)))
+      == if is_locked { none } else { wedge }
+  }
 }

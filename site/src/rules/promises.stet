@@ -1,7 +1,7 @@
 // The harms that a pit must never do, stated apart from the rules that prevent them.
 import ./ground { Block, Rock, block_size }
 import ./ledger { Ledger }
-import ./mine { Pit, requires }
+import ./mine { Pit }
 import ./nest { Nest }
 import ./spec
 import ./terms { Price, Terms }
@@ -24,7 +24,7 @@ pub proof fn never_too_steep(nest: Nest, price: Price, high: Int, low: Int) {
     deepest = Block { column: low, row: pit.depths[low] - 1 }
     first_left = Block { column: high, row: pit.depths[high] }
     prove spec.is_dug(nest.mine, pit, deepest) and nest.mine.ground.has(first_left)
-    prove not requires(deepest, first_left, nest.mine.terms.rise)
+    prove not spec.requires(deepest, first_left, nest.mine.terms.rise)
   }
 }
 

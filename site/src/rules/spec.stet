@@ -1,8 +1,8 @@
 // The rules of the brief, block by block. None of this runs. It's what the search is proved to do.
 import ./economics
 import ./ground { Block }
-import ./mine { Mine, Pit, requires }
-import ./terms { Price }
+import ./mine { Mine, Pit }
+import ./terms { Price, Rise }
 
 pub spec fn fits(mine: Mine, pit: Pit) -> Bool {
   pit.depths.size == mine.ground.width()
@@ -11,6 +11,13 @@ pub spec fn fits(mine: Mine, pit: Pit) -> Bool {
 
 pub spec fn is_dug(mine: Mine, pit: Pit, block: Block) -> Bool {
   mine.ground.has(block) and pit.has(block)
+}
+
+// A block requires each block whose center is in its wedge, or on the wedge's edge. Blocks are 10 m
+// square, and the wedge's walls climb `rise` meters for each 10 m across.
+pub spec fn requires(block: Block, other: Block, rise: Rise) -> Bool {
+  meters_up = (block.row - other.row) * 10
+  meters_up >= (block.column - other.column).abs() * rise
 }
 
 // A block is mined only if every block that its slope requires is mined too.
