@@ -40,11 +40,7 @@ pub fn outlook(nest: Nest, blocks: [Block]) -> Outlook {
     blocks.any(block => nest.pit_at(price).has(block)) == (result is :joins(from) and from <= price)
   }
 
-  claim if result == :locked {
-    every pit: Pit {
-      if spec.is_allowed(nest.mine, pit) { not blocks.any(block => pit.has(block)) }
-    }
-  }
+  claim (result == :locked) == every block in blocks { spec.is_out_of_reach(nest.mine, block) }
 
   var lowest: Price? = none
   for at, block in blocks {

@@ -37,3 +37,8 @@ test "there are names for any number of pockets" {
 test "exactly half of a pocket counts as half" {
   expect pockets_of(["x.....x", "x.h...x", "x..h..x"], plain) == [("A", 2, :joins(401), 401)]
 }
+
+test "a pocket that's only partly under protected ground isn't locked" {
+  expect pockets_of(["x.x....x", "x.lll..x"], Terms { ..plain, mining: 500 })
+    == [("A", 3, :too_costly, none)]
+}

@@ -44,6 +44,11 @@ pub spec fn is_allowed(mine: Mine, pit: Pit) -> Bool {
   fits(mine, pit) and keeps_slope(mine, pit) and spares_protected(mine, pit)
 }
 
+// No pit that keeps the rules digs this block, whatever it may cost.
+pub spec fn is_out_of_reach(mine: Mine, block: Block) -> Bool {
+  every pit: Pit { if is_allowed(mine, pit) { not pit.has(block) } }
+}
+
 pub spec fn block_value(mine: Mine, price: Price, block: Block) -> Int {
   economics.value(mine.terms, mine.ground.at(block), block.row, price)
 }

@@ -3,6 +3,8 @@ import ./floor_proofs { floor_gives_pit }
 import ./floors { Floor, depth_limit, pit_above }
 import ./ground { Block, block_size }
 import ./mine { Mine, Pit }
+import ./nest { Nest }
+import ./pockets { outlook }
 import ./spec
 
 // No pit can dig a block and leave any of its wedge.
@@ -30,6 +32,19 @@ pub proof fn wedge_is_enough(mine: Mine, block: Block) {
   }
 
   floor_gives_pit(mine, floor)
+}
+
+// The page explains a locked block by the protected ground in its wedge.
+pub proof fn wedge_explains_lock(nest: Nest, block: Block) {
+  require nest.mine.ground.has(block)
+  claim (outlook(nest, [block]) == :locked)
+    == any other in nest.mine.wedge(block) { nest.mine.ground.at(other) == :protected }
+
+  if nest.mine.wedge(block).all(other => nest.mine.ground.at(other) != :protected) {
+    wedge_is_enough(nest.mine, block)
+  } else {
+    prove spec.is_out_of_reach(nest.mine, block)
+  }
 }
 
 pub spec fn wedge_pit(mine: Mine, block: Block) -> Pit {
