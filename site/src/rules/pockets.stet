@@ -2,9 +2,12 @@
 import graph
 import ./floor_proofs { floor_gives_pit, floor_under, pit_gives_floor }
 import ./floors { is_above, lowest_floor, pit_above }
-import ./ground { Block, Ground }
+import ./ground { Block, Ground, comes_before }
 import ./mine { Mine, Pit }
 import ./nest { Nest }
+import ./pocket_spec {
+  is_body, is_connected, is_ore, is_whole, place_in_alphabet, stays_outside, touch,
+}
 import ./spec
 import ./terms { Price }
 
@@ -21,6 +24,20 @@ pub fn Outlook.price(self) -> Price? {
 
 // The pockets are lettered from left to right.
 pub fn find_pockets(nest: Nest) -> List<Pocket> {
+  claim every pocket in result { is_body(nest.mine.ground, pocket.blocks) }
+
+  // Each block of ore is in just one pocket, and no other block is in any.
+  claim every block: Block {
+    result.count(pocket => pocket.blocks.has(block)) == Int(is_ore(nest.mine.ground, block))
+  }
+
+  claim every at in 1..result.size { comes_before(result[at - 1].blocks[0], result[at].blocks[0]) }
+  claim every at, pocket in result { place_in_alphabet(pocket.name.bytes) == at + 1 }
+  claim every pocket in result {
+    pocket.outlook == outlook(nest, pocket.blocks)
+      and pocket.half_in_at == half_in_at(nest, pocket.blocks)
+  }
+
   var pockets = List<Pocket>()
   for index, blocks in ore_bodies(nest.mine.ground) {
     pockets.push(Pocket {
@@ -81,18 +98,86 @@ fn half_in_at(nest: Nest, blocks: [Block]) -> Price? {
 }
 
 fn ore_bodies(ground: Ground) -> List<List<Block>> {
+  claim every body in result { is_body(ground, body) }
+  claim every block: Block {
+    result.count(body => body.has(block)) == Int(is_ore(ground, block))
+  }
+
+  claim every at in 1..result.size { comes_before(result[at - 1][0], result[at][0]) }
+
   var bodies = List<List<Block>>(), seen = Set<Block>()
-  for start in ground.blocks() {
+  blocks = ground.blocks()
+  for at, start in blocks {
+    invariant every body in bodies { is_body(ground, body) }
+    invariant every block: Block {
+      bodies.count(body => body.has(block)) == Int(seen.has(block))
+    }
+
+    invariant every block in seen { is_ore(ground, block) }
+    invariant is_whole(ground, seen.keys())
+    invariant every done in 0..at {
+      if is_ore(ground, blocks[done]) { seen.has(blocks[done]) }
+    }
+
+    invariant every body in bodies {
+      every next in at..blocks.size { comes_before(body[0], blocks[next]) }
+    }
+
+    invariant every later in 1..bodies.size { comes_before(bodies[later - 1][0], bodies[later][0]) }
+
     if not ground.at(start).is_ore() or seen.has(start) { continue }
-    body = graph.reachable([start], block => ore_around(ground, block))
-    for block in body { seen.add(block) }
-    bodies.push(body.keys())
+    body = body_from(ground, start)
+    proof stays_outside(ground, seen.keys(), body)
+    prove every block in body { not seen.has(block) }
+    prove every block in body { not comes_before(block, start) }
+    prove is_body(ground, body)
+    spec before = seen
+    for count, block in body {
+      invariant every other: Block {
+        seen.has(other) == (before.has(other) or body[..count].has(other))
+      }
+
+      seen.add(block)
+    }
+
+    bodies.push(body)
   }
 
   bodies
 }
 
+fn body_from(ground: Ground, start: Block) -> List<Block> {
+  proved require is_ore(ground, start)
+  claim result.size > 0 and result[0] == start
+  claim every block in result { is_ore(ground, block) }
+  claim every at, block in result {
+    every earlier in 0..at { result[earlier] != block }
+  }
+
+  claim is_connected(result) and is_whole(ground, result)
+
+  body = graph.reachable([start], block => ore_around(ground, block)).keys()
+  prove every block in body { is_ore(ground, block) }
+  prove every block in body {
+    every other in ore_around(ground, block) { body.has(other) }
+  }
+
+  prove every block in body {
+    every other: Block {
+      if is_ore(ground, other) and touch(block, other) { ore_around(ground, block).has(other) }
+    }
+  }
+
+  body
+}
+
 fn ore_around(ground: Ground, block: Block) -> List<Block> {
+  require ground.has(block)
+  claim never panics
+  claim every other: Block {
+    result.has(other) == (is_ore(ground, other) and touch(block, other))
+  }
+
   around = List.filled_by(9, at => Block {
     column: block.column + at % 3 - 1,
     row: block.row + at / 3 - 1,
@@ -103,6 +188,9 @@ fn ore_around(ground: Ground, block: Block) -> List<Block> {
 
 // A to Z, and then AA, AB and so on.
 fn letters(index: Int) -> Text {
+  require index >= 0
+  claim place_in_alphabet(result.bytes) == index + 1
+
   last = "{Char(u8('A') + u8(index % 26))}"
   if index < 26 { last } else { letters(index / 26 - 1) + last }
 }

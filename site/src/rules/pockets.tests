@@ -1,4 +1,5 @@
-import ./helpers { mine_of }
+import ./helpers { mine_of, random_mine }
+import ./models
 import ./terms { Terms }
 
 fn pockets_of(lines: [Text], terms: Terms) -> List<(Text, Size, Outlook, Price?)> {
@@ -41,4 +42,29 @@ test "exactly half of a pocket counts as half" {
 test "a pocket that's only partly under protected ground isn't locked" {
   expect pockets_of(["x.x....x", "x.lll..x"], Terms { ..plain, mining: 500 })
     == [("A", 3, :too_costly, none)]
+}
+
+// Gives each block of ore its own number, and lets the lowest spread until nothing changes.
+fn bodies_by_spreading(mine: Mine) -> List<List<Block>> {
+  ore = models.rock_blocks(mine).filter(block => mine.ground.at(block) is not :waste | :protected)
+  var numbers = List.filled_by(ore.size, at => at)
+  for _ in ore {
+    for a, one in ore {
+      for b, other in ore {
+        is_near = max((one.column - other.column).abs(), (one.row - other.row).abs()) <= 1
+        if is_near { numbers[a] = min(numbers[a], numbers[b]) }
+      }
+    }
+  }
+
+  var bodies = Map<Int, List<Block>>()
+  for at, block in ore { bodies.get_or_insert(numbers[at], []).push(block) }
+  bodies.values()
+}
+
+test "the pockets are the bodies that a slow model finds" (seed: u64) {
+  mine = random_mine(seed, 12, 7, Terms {})
+  found = find_pockets(Nest(mine)).map(pocket => pocket.blocks)
+  expect found.map(blocks => blocks.sorted_by(block => (block.column, block.row)))
+    == bodies_by_spreading(mine)
 }

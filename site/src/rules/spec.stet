@@ -46,7 +46,9 @@ pub spec fn is_allowed(mine: Mine, pit: Pit) -> Bool {
 
 // No pit that keeps the rules digs this block, whatever it may cost.
 pub spec fn is_out_of_reach(mine: Mine, block: Block) -> Bool {
-  every pit: Pit { if is_allowed(mine, pit) { not pit.has(block) } }
+  every pit: Pit {
+    if is_allowed(mine, pit) { not pit.has(block) }
+  }
 }
 
 pub spec fn block_value(mine: Mine, price: Price, block: Block) -> Int {
