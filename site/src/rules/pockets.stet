@@ -1,5 +1,6 @@
 // Separate bodies of ore, and the price at which each joins the pit.
 import graph
+import ./economics
 import ./floor_proofs { floor_gives_pit, floor_under, pit_gives_floor }
 import ./floors { is_above, lowest_floor, pit_above }
 import ./ground { Block, Ground, comes_before }
@@ -9,10 +10,20 @@ import ./pocket_spec {
   is_body, is_connected, is_ore, is_whole, place_in_alphabet, stays_outside, touch,
 }
 import ./spec
-import ./terms { Price }
+import ./terms { Hundredths, Price }
 
 // Ore blocks that touch, at an edge or a corner.
 pub data Pocket { key name: Text, blocks: List<Block>, outlook: Outlook, half_in_at: Price? }
+
+// To the nearest hundredth of a percent.
+pub fn Pocket.mean_grade(self, mine: Mine) -> Hundredths {
+  require @blocks.size > 0 and @blocks.all(block => mine.ground.has(block))
+  spec total = @blocks.sum(block => economics.grade(mine.terms, mine.ground.at(block)))
+  claim 2 * (result.units * @blocks.size - total).abs() <= @blocks.size
+
+  grades = @blocks.sum(block => mine.terms.grade(mine.ground.at(block)).units)
+  Hundredths.units((2 * grades + @blocks.size) / (2 * @blocks.size))
+}
 
 // When the pit first takes any of some blocks. They're `locked` if no pit could take one without
 // disturbing protected ground.
@@ -93,8 +104,36 @@ fn largest_pit(mine: Mine) -> Pit {
 
 // The lowest price at which the pit has at least half of some blocks.
 fn half_in_at(nest: Nest, blocks: [Block]) -> Price? {
+  require blocks.size > 0 and blocks.all(block => nest.mine.ground.has(block))
+  claim every price: Price {
+    (2 * blocks.count(block => nest.pit_at(price).has(block)) >= blocks.size)
+      == (result is some(from) and from <= price)
+  }
+
   prices = blocks.filter_map(block => nest.join_price(block)).sorted()
+  prove every price: Price {
+    blocks.count(block => nest.pit_at(price).has(block)) == prices.count(from => from <= price)
+  }
+
+  prove every price: Price {
+    (prices.count(from => from <= price) > (blocks.size - 1) / 2)
+      == (prices.get((blocks.size - 1) / 2) is some(from) and from <= price)
+  } by {
+    lowest_come_first(prices, (blocks.size - 1) / 2, price)
+  }
+
   prices.get((blocks.size - 1) / 2)
+}
+
+proof fn lowest_come_first(prices: [Price], at: Int, price: Price) {
+  require at >= 0,
+    every later in 0..prices.size {
+      every earlier in 0..later { prices[earlier] <= prices[later] }
+    }
+
+  claim (prices.count(from => from <= price) > at) == (at < prices.size and prices[at] <= price)
+
+  if prices.size > 0 { lowest_come_first(prices[..prices.size - 1], at, price) }
 }
 
 fn ore_bodies(ground: Ground) -> List<List<Block>> {

@@ -68,3 +68,8 @@ test "the pockets are the bodies that a slow model finds" (seed: u64) {
   expect found.map(blocks => blocks.sorted_by(block => (block.column, block.row)))
     == bodies_by_spreading(mine)
 }
+
+test "a mean grade is rounded to the nearest hundredth, and a half goes up" {
+  mine = mine_of(["xlm.llm.lmmx"])
+  expect find_pockets(Nest(mine)).map(pocket => pocket.mean_grade(mine)) == [0.38, 0.33, 0.42]
+}

@@ -81,14 +81,13 @@ view PriceButton(price: Price, label: Str) {
 }
 
 fn row_of(position: Int) -> Row {
-  (mine, pocket) = (project.mine, project.pockets[position])
+  pocket = project.pockets[position]
   count = pocket.blocks.size
-  grades = pocket.blocks.sum(block => mine.terms.grade(mine.ground.at(block)).units)
   Row {
     position,
     depth: figures.depth_of(pocket.blocks.map(block => block.row).min() else 0),
     tonnes: count * block_tonnes,
-    grade: Hundredths.units((2 * grades + count) / (2 * count)),
+    grade: pocket.mean_grade(project.mine),
     joins_at: pocket.outlook.price(),
     half_in_at: pocket.half_in_at,
     percent_dug: figures.percent(pocket.blocks.count(block => project.pit.has(block)), count),
