@@ -40,6 +40,13 @@ pub proof fn never_loses_money(nest: Nest, price: Price) {
   prove spec.beats(nest.mine, price, nest.pit_at(price), nothing)
 }
 
+// The nested pits start from this one, which isn't drawn.
+pub proof fn never_digs_for_nothing(nest: Nest) {
+  claim every depth in nest.pit_at(0).depths { depth == 0 }
+
+  never_loses_money(nest, 0)
+}
+
 // The page says to dig nothing when the ledger has no blocks, and otherwise divides by its ore.
 pub proof fn never_digs_only_waste(nest: Nest, price: Price, ledger: Ledger) {
   require ledger == Ledger.of_pit(nest.mine, nest.pit_at(price), price)
