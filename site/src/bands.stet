@@ -13,6 +13,7 @@ pub data Band { key price: Price, pit: Pit }
 // The largest comes first, so that each is drawn over the one that holds it. A pit that's the same
 // as a cheaper one is left out.
 pub fn nested_pits(nest: Nest) -> List<Band> {
+  claim never panics
   claim every band in result { is_band(nest, band) }
   claim every at in 1..result.size { result[at].price < result[at - 1].price }
 

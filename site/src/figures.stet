@@ -30,6 +30,7 @@ pub fn percent(part: Int, whole: Int) -> Int {
   require 0 <= part <= whole and whole > 0
   claim (result == 0) == (part == 0) and (result == 100) == (part == whole)
   claim (result * whole - part * 100).abs() < whole
+
   // So a pocket is shown as 50% dug from the price at which it's half dug.
   claim (result >= 50) == (2 * part >= whole)
 

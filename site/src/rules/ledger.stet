@@ -1,7 +1,7 @@
 // What comes out of a pit, and what it earns and costs.
 import ./ground { Block }
 import ./ledger_spec { Line, amount, column_total, entry, total }
-import ./mine { Mine, Pit }
+import ./mine { Mine, Pit, block_limit, max_side }
 import ./spec
 import ./terms { Cents, Price }
 
@@ -20,6 +20,9 @@ pub fn Ledger.value(self) -> Cents { @sales - @digging - @milling }
 pub fn Ledger.blocks(self) -> Int { @ore_blocks + @waste_blocks }
 
 pub fn Ledger.of_pit(mine: Mine, pit: Pit, price: Price) -> Ledger {
+  require mine.is_modest() and pit.depths.size == mine.ground.width()
+  require pit.depths.all(depth => 0 <= depth <= mine.ground.height)
+  claim never panics
   claim result.value() == spec.value(mine, price, pit)
   claim every line: Line {
     amount(result, line) == total(mine, price, pit, pit.depths.size, line)
@@ -36,6 +39,8 @@ pub fn Ledger.of_pit(mine: Mine, pit: Pit, price: Price) -> Ledger {
       amount(ledger, line) == total(mine, price, pit, column, line)
     }
 
+    invariant ledger.has_at_most(column * max_side)
+
     spec before = ledger.sales - ledger.digging - ledger.milling
     for row in 0..depth {
       invariant ledger.sales - ledger.digging - ledger.milling
@@ -45,11 +50,18 @@ pub fn Ledger.of_pit(mine: Mine, pit: Pit, price: Price) -> Ledger {
           == total(mine, price, pit, column, line) + column_total(mine, price, column, row, line)
       }
 
+      invariant ledger.has_at_most(column * max_side + row)
+
       ledger.add(mine, Block { column, row }, price)
     }
   }
 
   ledger
+}
+
+// No line is larger than this many blocks could make it.
+spec fn Ledger.has_at_most(self, blocks: Int) -> Bool {
+  every line: Line { 0 <= amount(self, line) <= blocks * block_limit }
 }
 
 fn Ledger.add(edit self, mine: Mine, block: Block, price: Price) {

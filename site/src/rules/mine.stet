@@ -5,6 +5,13 @@ import ./terms { Cents, Price, Rise, Terms }
 
 pub data Mine { ground: Ground, terms: Terms }
 
+// A modest slice has at most this many blocks each way, which is far more than the page's has. No
+// block of one earns or costs more cents than `block_limit`, so no sum of money can overflow.
+pub const max_side = 1000
+pub const block_limit = 1_000_000_000_000
+
+pub fn Mine.is_modest(self) -> Bool { @ground.width() <= max_side and @ground.height <= max_side }
+
 // How many blocks are gone from the top of each column, counting air. A block can't be dug from
 // under another, so every pit can be written this way.
 pub data Pit { depths: List<Int> }

@@ -14,7 +14,7 @@ import ./terms { Price, max_price }
 pub data Shell { from: Price, to: Price, floor: Floor }
 
 pub type Nest { pub readonly mine: Mine, pub readonly shells: List<Shell> }
-  claim reach(@mine, @shells, max_price)
+  claim @mine.is_modest() and reach(@mine, @shells, max_price)
 
 // The shells cover each price from 0 to `price`, in order.
 spec fn reach(mine: Mine, shells: [Shell], price: Int) -> Bool {
@@ -32,7 +32,10 @@ spec fn is_sound(mine: Mine, shell: Shell) -> Bool {
 }
 
 pub fn Nest.new(take mine: Mine) -> Nest {
+  require mine.is_modest()
   claim identical(result.mine, mine)
+  claim terminates
+  claim never panics except ["deep recursion"]
 
   var shells: List<Shell> = [Shell { from: 0, to: 0, floor: best_of_all(mine, 0) }]
   extend(edit shells, mine, max_price, best_of_all(mine, max_price))
@@ -40,6 +43,7 @@ pub fn Nest.new(take mine: Mine) -> Nest {
 }
 
 fn best_of_all(mine: Mine, price: Price) -> Floor {
+  proved require mine.is_modest()
   claim beats_all(mine, price, result)
 
   best_floor(mine, price, highest_floor(mine), lowest_floor(mine))
@@ -48,9 +52,10 @@ fn best_of_all(mine: Mine, price: Price) -> Floor {
 // Adds shells until they reach `price`, where `floor` is the best. The best floor for a price in
 // between lies between that one and the last shell's, so each search has less ground to cover.
 fn extend(edit shells: List<Shell>, mine: Mine, price: Price, take floor: Floor) {
-  proved require shells.size > 0 and shells[shells.size - 1].to < price
+  proved require mine.is_modest(), shells.size > 0 and shells[shells.size - 1].to < price
   proved require reach(mine, shells, shells[shells.size - 1].to), beats_all(mine, price, floor)
   claim reach(mine, shells, price)
+  decreases price - shells[shells.size - 1].to
 
   last = shells.size - 1
   reached = shells[last].to
@@ -78,6 +83,7 @@ fn Nest.shell_index(self, price: Price) -> Size {
 }
 
 pub fn Nest.pit_at(self, price: Price) -> Pit {
+  claim never panics
   claim spec.is_best(@mine, price, result)
 
   floor = @shells[@shell_index(price)].floor
@@ -88,6 +94,7 @@ pub fn Nest.pit_at(self, price: Price) -> Pit {
 // The lowest price at which a block is in the pit, or none if no price is high enough.
 pub fn Nest.join_price(self, block: Block) -> Price? {
   require @mine.ground.has(block)
+  claim never panics
   claim every price: Price {
     @pit_at(price).has(block) == (result is some(from) and from <= price)
   }

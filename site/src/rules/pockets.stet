@@ -35,6 +35,7 @@ pub fn Outlook.price(self) -> Price? {
 
 // The pockets are lettered from left to right.
 pub fn find_pockets(nest: Nest) -> List<Pocket> {
+  claim never panics except ["deep recursion"]
   claim every pocket in result { is_body(nest.mine.ground, pocket.blocks) }
 
   // Each block of ore is in just one pocket, and no other block is in any.

@@ -39,6 +39,10 @@ pub spec fn Scores.is_best_near(self, depth: Int, rise: Int, score: Int) -> Bool
   }
 }
 
+pub spec fn Scores.is_within(self, limit: Int) -> Bool {
+  every value in @values { -limit <= value <= limit }
+}
+
 // Whether a wall can lead from this column to each depth of the next.
 pub spec fn Scores.reaches(self, next: Scores, rise: Int) -> Bool {
   @values.size > 0 and rise >= 0 and @top <= next.top + rise and @bottom() >= next.bottom() - rise

@@ -3,15 +3,21 @@
 // walls of any angle.
 import ./floors { Floor, beats, is_above, is_between, is_floor }
 import ./ground { Block, block_size }
-import ./mine { Mine }
+import ./mine { Mine, block_limit, max_side }
 import ./scores { Scores }
 import ./search_proofs { is_table, is_traced, spans, traced_floor_wins }
 import ./spec
-import ./terms { Cents, Price }
+import ./terms { Cents, Price, Rise }
+
+// In a modest slice, no column gains or loses more cents than this.
+const column_limit = max_side * block_limit
 
 // The best floor that lies between `upper` and `lower`.
 pub fn best_floor(mine: Mine, price: Price, upper: [Int], lower: [Int]) -> Floor {
-  proved require is_floor(mine, upper), is_floor(mine, lower), is_above(upper, lower)
+  proved require mine.is_modest(),
+    is_floor(mine, upper),
+    is_floor(mine, lower),
+    is_above(upper, lower)
   claim is_between(mine, upper, result, lower)
   claim every other: Floor {
     if is_between(mine, upper, other, lower) { beats(mine, price, result, other) }
@@ -29,12 +35,17 @@ pub fn best_floor(mine: Mine, price: Price, upper: [Int], lower: [Int]) -> Floor
 }
 
 fn score_table(mine: Mine, price: Price, upper: [Int], lower: [Int]) -> List<Scores> {
-  proved require is_floor(mine, upper), is_floor(mine, lower), is_above(upper, lower)
+  proved require mine.is_modest(),
+    is_floor(mine, upper),
+    is_floor(mine, lower),
+    is_above(upper, lower)
   claim result.size == upper.size and spans(result, upper, lower) and is_table(mine, price, result)
+  claim never panics
 
   var table = List<Scores>()
   for column in 0..upper.size {
     invariant table.size == column and spans(table, upper, lower) and is_table(mine, price, table)
+    invariant column == 0 or table[column - 1].is_within(column * column_limit)
 
     var scores = column_scores(mine, price, column, upper[column], lower[column])
     if column > 0 {
@@ -49,9 +60,10 @@ fn score_table(mine: Mine, price: Price, upper: [Int], lower: [Int]) -> List<Sco
 
 // What one column is worth by itself, at each depth.
 fn column_scores(mine: Mine, price: Price, column: Int, top: Int, bottom: Int) -> Scores {
-  proved require 0 <= column < mine.ground.width()
+  proved require mine.is_modest(), 0 <= column < mine.ground.width()
   proved require 0 <= top <= bottom and bottom / block_size <= mine.ground.height
-  claim result.top == top and result.bottom() == bottom
+  claim never panics
+  claim result.top == top and result.bottom() == bottom and result.is_within(column_limit)
   claim every at, score in result.values {
     score == spec.column_value(mine, price, column, (top + at) / block_size)
   }
@@ -60,7 +72,7 @@ fn column_scores(mine: Mine, price: Price, column: Int, top: Int, bottom: Int) -
   for row in 0..bottom / block_size {
     invariant totals.size == row + 1
     invariant every count, total in totals {
-      total == spec.column_value(mine, price, column, count)
+      total == spec.column_value(mine, price, column, count) and total.abs() <= count * block_limit
     }
 
     totals.push(totals[row] + mine.block_value(Block { column, row }, price))
@@ -73,7 +85,7 @@ fn column_scores(mine: Mine, price: Price, column: Int, top: Int, bottom: Int) -
 }
 
 // Starts from the best score of the last column, and follows the choices that led to it.
-fn trace_back(table: [Scores], rise: Int) -> Floor {
+fn trace_back(table: [Scores], rise: Rise) -> Floor {
   proved require table.size > 0 and table[table.size - 1].values.size > 0
   proved require every column in 0..table.size - 1 {
     table[column].reaches(table[column + 1], rise)
