@@ -30,14 +30,32 @@ pub fn Brush.footprint(self, ground: Ground, center: Block) -> List<Block> {
 
 // A pointer reports only a few points of a quick stroke, so this fills in the line between two.
 pub fn Brush.drag(self, edit ground: Ground, from: Block, to: Block) {
-  // A slice of another size couldn't be saved.
-  claim ground.width() == old ground.width() and ground.height == old ground.height
+  claim @could_make(old ground, ground)
 
   steps = max((to.column - from.column).abs(), (to.row - from.row).abs())
   for step in 0..=steps {
+    invariant @could_make(old ground, ground)
+
     column = part_way(from.column, to.column, step, steps)
     @dab(edit ground, Block { column, row: part_way(from.row, to.row, step, steps) })
   }
+}
+
+// No tool changes the slice's size. Paint only turns rock into the rock that's in hand, the surface
+// tool only takes rock away or piles up waste, and inspecting changes nothing.
+spec fn Brush.could_make(self, before: Ground, after: Ground) -> Bool {
+  after.width() == before.width()
+    and after.height == before.height
+    and every column in 0..before.width() {
+      every row in 0..before.height {
+        (was, now) = (before.columns[column][row], after.columns[column][row])
+        now == was or match @tool {
+          :paint(rock) => was != :air and now == rock
+          :surface => now is :air | :waste or before.is_end(column)
+          :inspect => false
+        }
+      }
+    }
 }
 
 fn part_way(from: Int, to: Int, step: Int, steps: Int) -> Int {
@@ -45,9 +63,13 @@ fn part_way(from: Int, to: Int, step: Int, steps: Int) -> Int {
 }
 
 fn Brush.dab(self, edit ground: Ground, center: Block) {
+  claim @could_make(old ground, ground)
+
   match @tool {
     // Paint stays out of the sky, or a wide brush would raise hills by accident.
     :paint(rock) => for block in @footprint(ground, center) {
+      invariant @could_make(old ground, ground)
+
       if ground.at(block) != :air { ground.paint(block, rock) }
     }
     :surface =>

@@ -37,3 +37,24 @@ test "inspecting, or a stroke outside the slice, changes nothing" {
   expect dragged(:inspect, :large, (1, 1), (5, 3)) == untouched
   expect dragged(each(Tool.surface, :paint(:high)), :small, (-3, 1), (-1, 9)) == untouched
 }
+
+type Place = Int where -3 <= it < 12
+
+test "a stroke is an unbroken line between its ends" (from: (Place, Place), to: (Place, Place)) {
+  // The margin keeps the whole stroke inside the slice, and off its protected ends.
+  (start, end) =
+    (Block { column: from.0 + 4, row: from.1 + 4 }, Block { column: to.0 + 4, row: to.1 + 4 })
+  var ground = mine_of(List.filled(17, "x{".".repeat(16)}x")).ground
+  Brush { tool: :paint(:low), tip: :small }.drag(edit ground, start, end)
+  painted = ground.blocks().filter(block => ground.at(block) == :low)
+  expect painted.has(start) and painted.has(end) and painted.size == steps_between(start, end) + 1
+  expect painted.all(
+    block => block == start or painted.any(other => {
+      steps_between(block, other) == 1 and steps_between(start, other) < steps_between(start, block)
+    })
+  )
+}
+
+fn steps_between(a: Block, b: Block) -> Int {
+  max((a.column - b.column).abs(), (a.row - b.row).abs())
+}
