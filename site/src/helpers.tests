@@ -10,7 +10,10 @@ pub fn numbers_in(text: Str) -> List<Int> {
 
 // The blocks that a path fills, a column at a time.
 pub fn drawn_blocks(tab: BrowserTab, selector: Str) -> List<Block> {
-  path = tab.attribute(css(selector), "d") else panic("that isn't a path")
+  blocks_in(tab.attribute(css(selector), "d") else panic("that isn't a path"))
+}
+
+pub fn blocks_in(path: Str) -> List<Block> {
   numbers_in(path).chunks(5).list().flat_map(rectangle => {
     (column, top, bottom) = (rectangle[0] / 10, rectangle[1] / 10, rectangle[3] / 10)
     List.filled_by(bottom - top, down => Block { column, row: top + down })
