@@ -97,6 +97,9 @@ test "the keyboard can paint" {
   for _ in 0..20 { tab.press("down") }
   for key in ["space", "left", "left", "enter"] { tab.press(key) }
   expect marks(tab) == [30, 32]
+
+  for key in ["right", "right", "right", "up", "space"] { tab.press(key) }
+  expect places_of(tab, "protected").has((33, 28))
 }
 
 test "a stroke ends when the focus goes elsewhere" {

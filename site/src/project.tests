@@ -1,5 +1,5 @@
 import test_tabs { BrowserTab, css, open_tab, wait }
-import ./helpers { enter, pit_value, places_of }
+import ./helpers { enter, pit_value, places_of, point_at_block }
 
 with test_tabs
 
@@ -49,4 +49,74 @@ test "painting and undo go on working when the browser can't save" {
   expect places_of(tab, "bonanza").has((32, 15))
   tab.click("Undo")
   expect not places_of(tab, "bonanza").has((32, 15))
+}
+
+test "a stroke that ends by putting the ground back leaves nothing to undo" {
+  tab = open_tab("/")
+  before = places_of(tab, "protected")
+  top = before[0].1
+  tab.click("Surface")
+  point_at_block(tab, 0, top + 3)
+  tab.pointer_down()
+  expect places_of(tab, "protected") != before
+  point_at_block(tab, 0, top)
+  tab.pointer_up()
+  expect places_of(tab, "protected") == before and tab.is_disabled("Undo")
+}
+
+type Step = mill(is_cheap: Bool) | paint(is_rich: Bool) | undo | redo | reload
+type Steps = List<Step> where it.size <= 8
+data Shown { is_cheap: Bool, is_rich: Bool }
+
+// Takes each step on the page, and on a plain list of all that it has shown.
+fn follow(steps: [Step]) {
+  tab = open_tab("/")
+  var shown: List<Shown> = [Shown { is_cheap: false, is_rich: false }], at = 0
+  for step in steps {
+    var next = copy shown[at]
+    match step {
+      :mill(is_cheap) => {
+        enter(tab, "Milling", if is_cheap { "10" } else { "14" })
+        next.is_cheap = is_cheap
+      }
+      :paint(is_rich) => {
+        paint_middle(tab, if is_rich { "Bonanza" } else { "Waste rock" })
+        next.is_rich = is_rich
+      }
+      :undo | :redo | :reload => {}
+    }
+
+    if next != shown[at] {
+      shown.truncate(at + 1)
+      shown.push(next)
+      at += 1
+    } else if step == :undo and at > 0 {
+      tab.click("Undo")
+      at -= 1
+    } else if step == :redo and at + 1 < shown.size {
+      tab.click("Redo")
+      at += 1
+    } else if step == :reload {
+      tab.reload()
+      shown = [next]
+      at = 0
+    }
+
+    expect tab.value("Milling") == if shown[at].is_cheap { "10.00" } else { "14.00" }
+    expect places_of(tab, "bonanza").has((32, 15)) == shown[at].is_rich
+    expect tab.is_enabled("Undo") == (at > 0) and tab.is_enabled("Redo") == (at + 1 < shown.size)
+  }
+}
+
+test "undo, redo and reloads agree with a plain list" (steps: Steps) {
+  set_time_limit(2m)
+
+  follow(steps)
+}
+
+test "what's undone or redone is saved, and a new change leaves nothing to redo" {
+  follow([
+    :mill(true), :paint(true), :undo, :reload, :paint(true), :mill(false), :undo, :undo, :redo,
+    :paint(false), :undo, :redo, :reload,
+  ])
 }
