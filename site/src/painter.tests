@@ -126,3 +126,37 @@ test "a touch that's interrupted is taken back, and the next one paints" {
   tab.finger_up()
   expect marks(tab) == [9]
 }
+
+test "the brush shows what it would paint, and the wedge is put away during a stroke" {
+  tab = open_tab("/")
+  tab.click("Protected")
+  point_at_block(tab, 10, 29)
+  under_brush = drawn_blocks(tab, "path.brush").map(block => (block.column, block.row))
+  expect under_brush == [(9, 28), (9, 29), (10, 28), (10, 29), (11, 28), (11, 29)]
+  expect not drawn_blocks(tab, ".wedge").is_empty()
+  tab.pointer_down()
+  expect under_brush.all(place => places_of(tab, "protected").has(place))
+  expect drawn_blocks(tab, ".wedge").is_empty()
+}
+
+test "the arrow keys stop at the corners of the slice" {
+  tab = open_tab("/")
+  pick_marker(tab)
+  tab.focus(css(".picture > svg"))
+  for key in List.filled(40, "left") + List.filled(20, "up") { tab.press(key) }
+  expect drawn_blocks(tab, "path.brush") == [Block { column: 0, row: 0 }]
+  for key in List.filled(70, "right") + List.filled(35, "down") { tab.press(key) }
+  expect drawn_blocks(tab, "path.brush") == [Block { column: 63, row: 29 }]
+}
+
+test "undoing in the middle of a stroke takes back that stroke, and not the one before" {
+  tab = open_tab("/")
+  pick_marker(tab)
+  click_block(tab, 20, 29)
+  begin_stroke(tab, 3, 5)
+  tab.press("ctrl+z")
+  tab.pointer_up()
+  expect marks(tab) == [20]
+  tab.click("Redo")
+  expect marks(tab) == [3, 4, 5, 20]
+}

@@ -33,6 +33,17 @@ test "two tabs build on each other's work, and neither can undo the other's" {
   expect first.value("Milling") == "20.00" and first.is_disabled("Undo")
 }
 
+test "a stroke that's under way doesn't wipe out what another tab saves meanwhile" {
+  (first, second) = (open_tab("/"), open_tab("/"))
+  point_at_block(first, 5, 25)
+  first.pointer_down()
+  enter(second, "Milling", "20")
+  wait(1s)
+  first.pointer_up()
+  wait(1s)
+  expect first.value("Milling") == "20.00" and second.value("Milling") == "20.00"
+}
+
 test "a damaged save gives the first example" {
   tab = open_tab("/")
   fresh = pit_value(tab)

@@ -64,6 +64,21 @@ test "a link asks before it replaces someone's own work" {
   expect not shows_twins(tab) and tab.value("Milling") == "20.00"
 }
 
+test "a link to the slice that's already open only sets the price" {
+  address = shared_address()
+  tab = open_tab(address)
+  enter(tab, "Copper price", "5000")
+  tab.visit(address)
+  expect not tab.is_visible("Open the shared slice?") and tab.value("Copper price") == "12,000"
+}
+
+test "opening a deposit keeps the price" {
+  tab = open_tab("/")
+  enter(tab, "Copper price", "5000")
+  helpers.open_deposit(tab, "The Twins")
+  expect shows_twins(tab) and tab.value("Copper price") == "5,000"
+}
+
 test "a damaged link says so, and changes nothing" {
   tab = open_tab(shared_address().first_bytes(90))
   expect tab.is_visible("That link is damaged or cut short, so it couldn't be opened.")

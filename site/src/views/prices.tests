@@ -77,3 +77,9 @@ test "stopping a sweep keeps its price, and so does choosing one" {
   wait(12s)
   expect shown_price(tab) == 7000
 }
+
+test "the chart gives a nested pit's color to the $2,000 that lead up to it" {
+  tab = open_tab("/")
+  expect tab.attribute(css("stop:not([data-band='6000']) + [data-band='6000']"), "offset") == "20%"
+  expect tab.attribute(css("stop[data-band='6000'] + [data-band='6000']"), "offset") == "30%"
+}
