@@ -34,8 +34,6 @@ pub fn Brush.drag(self, edit ground: Ground, from: Block, to: Block) {
 
   steps = max((to.column - from.column).abs(), (to.row - from.row).abs())
   for step in 0..=steps {
-    invariant @could_make(old ground, ground)
-
     column = part_way(from.column, to.column, step, steps)
     @dab(edit ground, Block { column, row: part_way(from.row, to.row, step, steps) })
   }
@@ -68,8 +66,6 @@ fn Brush.dab(self, edit ground: Ground, center: Block) {
   match @tool {
     // Paint stays out of the sky, or a wide brush would raise hills by accident.
     :paint(rock) => for block in @footprint(ground, center) {
-      invariant @could_make(old ground, ground)
-
       if ground.at(block) != :air { ground.paint(block, rock) }
     }
     :surface =>

@@ -2,7 +2,7 @@
 import codec
 import json { Json }
 import ./deposits { slice_height, slice_width }
-import ./document_spec { adds_run, are_rows_of, is_packed, only_grows, pending, spelled_out }
+import ./document_spec { are_rows_of, is_packed, only_grows, pending, spelled_out }
 import ./rules/ground { Ground }
 import ./rules/mine { Mine }
 import ./rules/terms { Price, Terms }
@@ -52,15 +52,7 @@ fn read_ground(rows: [Text]) -> Ground? {
 
   if rows.size != slice_height { return none }
   var lines = List<Text>()
-  for row in rows {
-    invariant every ground: Ground {
-      if are_rows_of(rows, ground) {
-        every at, line in lines { line.bytes == spelled_out(rows[at].bytes) }
-      }
-    }
-
-    lines.push(try unpack(row))
-  }
+  for row in rows { lines.push(try unpack(row)) }
 
   Ground.from_lines(lines)
 }
@@ -78,8 +70,6 @@ fn pack(line: Str) -> Text {
 
     count += 1
     if line.bytes.get(at + 1) == letter { continue }
-    proof adds_run(runs.bytes, count, letter)
-    prove line.bytes[..at + 1] == line.bytes[..at + 1 - count] + repeated_byte(letter, count)
     runs.add(if count == 1 { "{Char(letter)}" } else { "{count}{Char(letter)}" })
     count = 0
   }

@@ -31,17 +31,11 @@ pub spec fn are_rows_of(rows: [Text], ground: Ground) -> Bool {
     }
 }
 
+// No part of a row stands for more letters than the whole, so reading never gives up early.
 pub proof fn only_grows(runs: [u8], at: Int) {
   require 0 <= at <= runs.size
   claim spelled_out(runs[..at]).size + pending(runs[..at]) <= spelled_out(runs).size + pending(runs)
   decreases runs.size - at
 
   if at < runs.size { only_grows(runs, at + 1) }
-}
-
-pub proof fn adds_run(runs: [u8], count: Int, letter: u8) {
-  require pending(runs) == 0, 1 <= count <= 99, not ('0' <= letter <= '9')
-  claim spelled_out(runs + signed_decimal(count) + [letter])
-    == spelled_out(runs) + repeated_byte(letter, count)
-  claim pending(runs + signed_decimal(count) + [letter]) == 0
 }

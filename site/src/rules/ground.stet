@@ -99,7 +99,6 @@ pub fn Ground.paint(edit self, block: Block, rock: Rock) {
   } else {
     spec surface = @surface(block.column)
     for row in reverse block.row..@surface(block.column) {
-      invariant @width() == old @width() and @height == old @height
       invariant every column in 0..@width() {
         every at in 0..@height {
           @columns[column][at]

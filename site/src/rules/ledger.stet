@@ -33,6 +33,7 @@ pub fn Ledger.of_pit(mine: Mine, pit: Pit, price: Price) -> Ledger {
 
   var ledger = Ledger {}
   for column, depth in pit.depths {
+    // The value so far is that of the columns that are done.
     invariant ledger.sales - ledger.digging - ledger.milling
       == range_list(0, column).sum(done => spec.column_value(mine, price, done, pit.depths[done]))
     invariant every line: Line {

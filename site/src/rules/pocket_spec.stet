@@ -48,6 +48,4 @@ pub proof fn stays_outside(ground: Ground, whole: [Block], blocks: [Block]) {
   require is_whole(ground, whole), is_connected(blocks), blocks.size > 0, not whole.has(blocks[0])
   require every block in blocks { is_ore(ground, block) }
   claim every block in blocks { not whole.has(block) }
-
-  prove every at in 0..blocks.size { not whole.has(blocks[at]) }
 }

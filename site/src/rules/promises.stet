@@ -34,7 +34,6 @@ pub proof fn never_loses_money(nest: Nest, price: Price) {
     or every depth in nest.pit_at(price).depths { depth == 0 }
 
   nothing = Pit { depths: List.filled(nest.mine.ground.width(), 0) }
-  prove spec.is_allowed(nest.mine, nothing) and spec.value(nest.mine, price, nothing) == 0
 
   // Digging nothing is one of the pits that the best has to beat.
   prove spec.beats(nest.mine, price, nest.pit_at(price), nothing)

@@ -42,8 +42,6 @@ pub proof fn wedge_explains_lock(nest: Nest, block: Block) {
 
   if nest.mine.wedge(block).all(other => nest.mine.ground.at(other) != :protected) {
     wedge_is_enough(nest.mine, block)
-  } else {
-    prove spec.is_out_of_reach(nest.mine, block)
   }
 }
 
