@@ -34,6 +34,7 @@ The brief leaves these open, so they were decided here.
 - A block requires each block whose center is in its wedge, or on the wedge's edge. A wall may drop
   from 4 to 28 whole meters for each 10 m across, which is 22° to 70°.
 - The two end columns are always protected, so a pit can't run off the slice.
+- Rock never hangs in the air. Air takes away what's above it, and rock in the sky stands on waste.
 - Ore is milled only if its copper pays for the milling. Otherwise it counts as waste. Digging
   costs more for each row below the 0 m line.
 - Of pits that are worth the same, the smallest wins. So rock that only breaks even isn't dug.
@@ -48,28 +49,85 @@ The brief leaves these open, so they were decided here.
 
 ## What's proved
 
-[spec.stet](site/src/rules/spec.stet) states the rules block by block. For any slice, terms and
-price, whenever the code returns an answer:
+The claims are held to definitions that never run, and that share no formula with the code:
+[spec.stet](site/src/rules/spec.stet) for pits, [economics.stet](site/src/rules/economics.stet) for
+a block's worth, [ledger_spec.stet](site/src/rules/ledger_spec.stet) and
+[pocket_spec.stet](site/src/rules/pocket_spec.stet). These hold for any terms, any price, and any
+slice of up to 1,000 blocks each way.
 
-- The pit keeps rules 1 and 2. Nothing under protected ground is dug either.
+**Blocks and money**
+
+- A block is worth its copper less its milling and digging, or just the loss of digging it if it
+  isn't milled. It's milled exactly when it's ore whose copper sells for more than the milling.
+- No block is worth less than waste would be, more for lying deeper, or less at a higher price.
+- The ledger's sales, digging, milling, copper, ore and waste are each the sum over the pit's
+  blocks. Its value is the sum of their values, and each block of rock is counted once.
+
+**The pit**
+
+- It keeps rules 1 and 2. Nothing under protected ground is dug either.
 - No pit that keeps those rules is worth more, and any that's worth as much contains this one.
-- The pit's value, as sales less digging and milling, is the sum of its blocks' values.
-- The pit makes money, or else it's empty.
+- It makes money and has ore in it, or else it's empty. At $0 it's empty.
 - The pit at a higher price contains the pit at a lower one.
-- A block is in the pit at its join price and above, and at no other price. A pocket's join price
-  is the lowest at which the pit has any of its blocks.
-- No pit that keeps the rules could dig any of a pocket that's called locked.
+- A block is in the pit at its join price and above, and at no other price.
+- The nested pits are the best pits at their prices, largest first. There's one for each multiple
+  of $2,000 whose pit differs from the one before, and no others.
+
+**Wedges**
+
+- A block's wedge is just the rock that the slope rule requires of it, with no block twice. No pit
+  digs the block and leaves any of that, and a wedge with no protected ground is a pit by itself.
+- A block is called locked exactly when its wedge has protected ground in it.
+
+**Pockets**
+
+- Each block of ore is in just one pocket, and no other block is in any. A pocket hangs together,
+  and has all the ore that touches it. They're listed from the left, and no two have the same name.
+- A pocket joins at the lowest price that digs any of its own blocks, and is half dug at the lowest
+  that digs at least half of them.
+- It's called locked exactly when no pit that keeps the rules could dig any of it. So "Not by
+  $20,000" means that some pit could, but that no price up to there pays for one.
+- Its mean grade is right to the nearest hundredth. The percent dug is rounded so that it's 0 only
+  for none, 100 only for all, and 50 or more from exactly half.
+
+**The ground**
+
+- In every slice, rock never hangs in the air, and any rock in the two end columns is protected.
+- Painting a block changes it, and the air or rock that has to follow in its column, and no more.
+- No stroke changes the slice's size. Paint only turns rock into the rock that's in hand, and
+  inspecting changes nothing. Apart from the ends, Surface only takes rock away or leaves waste.
+- Every slice of 64 by 30 can be written as a document, which gives back that slice and its terms.
+
+**Where the proofs stop**
+
+- The search always ends. It never overflows or panics, and nor does finding a pit, a join price,
+  the nested pits, the pockets or the ledger's lines. That supposes that memory and the stack don't
+  run out. The other claims are about calls that return.
+- The claims share a few one-line definitions with the code, such as `Ground.at`, `Ground.has` and
+  `Pit.has`, and the ranges of the terms. Read those as part of the claims.
+- They end at the values that the views are given. None says what's drawn, or that the page passes
+  the present slice and price.
+
+## What's checked as it runs
+
+- A save or a link is tested as it's read: that its rows are a slice of 64 by 30, and that its
+  terms and price are in range. So is each number that's typed.
+- Each `require` that its caller doesn't prove, such as the size of the slice that's searched or
+  saved, and the indexes and sums in the rest of the page. One that failed would end that event.
 
 ## What's only tested
 
-- The formulas for one block's value and for its wedge, which the proofs take as given. Tests
-  compare them with figures worked by hand, and compare whole pits with two separate models. One
-  tries every allowed set of blocks in small slices, and one finds a minimum cut in large ones.
-- That the search ends, and doesn't overflow or panic.
-- Which blocks make up a pocket, its "half dug" price, the tonnages, and the separate lines for
-  sales, digging and milling.
-- All that the page draws and does, including painting, undo, saving, links and the CSV. Page tests
-  read the drawings and figures back.
+- That the definitions say what the brief means. Tests compare the code with figures worked by
+  hand, and with separate models. One tries every allowed set of blocks in small slices, one finds
+  a minimum cut in large ones, and one finds pockets by spreading numbers through the ore.
+- That grouping ore into pockets ends, since it uses a library's search.
+- Which blocks a stroke covers, and that it paints them.
+- A document's way through JSON, the browser's storage and a link. Undo, redo and reloads are
+  compared with a plain list, and two tabs are used at once.
+- The sums that views make: a wedge's total, a pocket's top and tonnes, the count behind its percent
+  dug, the strip ratio, and blocks as tonnes.
+- All that the page draws, including the paths, the charts and the tags, and the CSV. Tests read
+  the drawings and figures back.
 
 ## The code
 
