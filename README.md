@@ -49,7 +49,7 @@ The brief leaves these open, so they were decided here.
 
 ## What's proved
 
-The claims are held to definitions that never run, and that share no formula with the code:
+The claims are held to definitions that never run, and are written apart from the code:
 [spec.stet](site/src/rules/spec.stet) for pits, [economics.stet](site/src/rules/economics.stet) for
 a block's worth, [ledger_spec.stet](site/src/rules/ledger_spec.stet) and
 [pocket_spec.stet](site/src/rules/pocket_spec.stet). These hold for any terms, any price, and any
