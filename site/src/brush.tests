@@ -32,6 +32,16 @@ test "the surface tool raises hills and cuts valleys, and keeps the rock that it
   expect dragged(:surface, :large, (2, 2), (3, 3)) == ["_______", "x.__..x", "x.._..x", "x..l..x"]
 }
 
+test "a surface that's drawn steeply upward keeps the ore under it" {
+  var ground = mine_of(List.filled(6, "xhhhx")).ground
+  Brush { tool: :surface, tip: :small }.drag(
+    edit ground,
+    Block { column: 1, row: 5 },
+    Block { column: 3, row: 1 },
+  )
+  expect ground.lines() == ["x___x", "x__hx", "x__hx", "x_hhx", "x_hhx", "xhhhx"]
+}
+
 test "inspecting, or a stroke outside the slice, changes nothing" {
   untouched: List<Text> = ["_______", "x.....x", "x.....x", "x..l..x"]
   expect dragged(:inspect, :large, (1, 1), (5, 3)) == untouched

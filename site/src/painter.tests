@@ -160,3 +160,17 @@ test "undoing in the middle of a stroke takes back that stroke, and not the one 
   tab.click("Redo")
   expect marks(tab) == [3, 4, 5, 20]
 }
+
+test "a surface that's dragged too deep and brought back keeps the ore and the protected land" {
+  tab = open_tab("/")
+  (protected, bonanza) = (places_of(tab, "protected"), places_of(tab, "bonanza"))
+  tab.click("Surface")
+  point_at_block(tab, 56, 3)
+  tab.pointer_down()
+  point_at_block(tab, 56, 20)
+  expect not places_of(tab, "bonanza").has((56, 16))
+  point_at_block(tab, 56, 3)
+  tab.pointer_up()
+  expect places_of(tab, "protected") == protected and places_of(tab, "bonanza") == bonanza
+  expect tab.is_disabled("Undo")
+}
