@@ -29,27 +29,32 @@ pub fn Brush.footprint(self, ground: Ground, center: Block) -> List<Block> {
 }
 
 // A pointer reports only a few points of a quick stroke, so this fills in the line between two.
-pub fn Brush.drag(self, edit ground: Ground, from: Block, to: Block) {
-  claim @could_make(old ground, ground)
+// `start` is the ground as it was when the whole stroke began.
+pub fn Brush.drag(self, edit ground: Ground, start: Ground, from: Block, to: Block) {
+  require start.width() == ground.width() and start.height == ground.height
+  claim @could_make(start, old ground, ground)
 
   steps = max((to.column - from.column).abs(), (to.row - from.row).abs())
   for step in 0..=steps {
     column = part_way(from.column, to.column, step, steps)
-    @dab(edit ground, Block { column, row: part_way(from.row, to.row, step, steps) })
+    @dab(edit ground, start, Block { column, row: part_way(from.row, to.row, step, steps) })
   }
 }
 
-// No tool changes the slice's size. Paint only turns rock into the rock that's in hand, the surface
-// tool only takes rock away or piles up waste, and inspecting changes nothing.
-spec fn Brush.could_make(self, before: Ground, after: Ground) -> Bool {
+// No tool changes the slice's size. Paint only turns rock into the rock that's in hand, and
+// inspecting changes nothing. The surface tool takes rock away, and any that it leaves is the rock
+// that the stroke found there, or new ground in what was sky.
+spec fn Brush.could_make(self, start: Ground, before: Ground, after: Ground) -> Bool {
   after.width() == before.width()
     and after.height == before.height
     and every column in 0..before.width() {
       every row in 0..before.height {
         (was, now) = (before.columns[column][row], after.columns[column][row])
+        found = start.columns[column][row]
+        new_ground: Rock = if before.is_end(column) { :protected } else { :waste }
         now == was or match @tool {
           :paint(rock) => was != :air and now == rock
-          :surface => now is :air | :waste or before.is_end(column)
+          :surface => now == :air or now == if found == :air { new_ground } else { found }
           :inspect => false
         }
       }
@@ -60,8 +65,9 @@ fn part_way(from: Int, to: Int, step: Int, steps: Int) -> Int {
   if steps == 0 { from } else { from + (2 * (to - from) * step + steps).floor_div(2 * steps) }
 }
 
-fn Brush.dab(self, edit ground: Ground, center: Block) {
-  claim @could_make(old ground, ground)
+fn Brush.dab(self, edit ground: Ground, start: Ground, center: Block) {
+  proved require start.width() == ground.width() and start.height == ground.height
+  claim @could_make(start, old ground, ground)
 
   match @tool {
     // Paint stays out of the sky, or a wide brush would raise hills by accident.

@@ -4,6 +4,7 @@ fn dragged(tool: Tool, tip: Tip, from: (Int, Int), to: (Int, Int)) -> List<Text>
   var ground = mine_of(["_______", "x.....x", "x.....x", "x..l..x"]).ground
   Brush { tool, tip }.drag(
     edit ground,
+    copy ground,
     Block { column: from.0, row: from.1 },
     Block { column: to.0, row: to.1 },
   )
@@ -36,6 +37,7 @@ test "a surface that's drawn steeply upward keeps the ore under it" {
   var ground = mine_of(List.filled(6, "xhhhx")).ground
   Brush { tool: :surface, tip: :small }.drag(
     edit ground,
+    copy ground,
     Block { column: 1, row: 5 },
     Block { column: 3, row: 1 },
   )
@@ -55,7 +57,7 @@ test "a stroke is an unbroken line between its ends" (from: (Place, Place), to: 
   (start, end) =
     (Block { column: from.0 + 4, row: from.1 + 4 }, Block { column: to.0 + 4, row: to.1 + 4 })
   var ground = mine_of(List.filled(17, "x{".".repeat(16)}x")).ground
-  Brush { tool: :paint(:low), tip: :small }.drag(edit ground, start, end)
+  Brush { tool: :paint(:low), tip: :small }.drag(edit ground, copy ground, start, end)
   painted = ground.blocks().filter(block => ground.at(block) == :low)
   expect painted.has(start) and painted.has(end) and painted.size == steps_between(start, end) + 1
   expect painted.all(

@@ -21,6 +21,7 @@ test "a link gives back whatever was painted" (strokes: List<(Brush, Place, Plac
   for (brush, left, top, right, bottom) in strokes {
     brush.drag(
       edit ground,
+      copy ground,
       Block { column: left, row: top / 2 },
       Block { column: right, row: bottom / 2 },
     )

@@ -79,6 +79,6 @@ pub fn dab_at_cursor() {
 
 fn paint(from: Block, to: Block) {
   var mine = project.mine
-  @held.drag(edit mine.ground, from, to)
+  @held.drag(edit mine.ground, project.kept.ground, from, to)
   project.preview(mine)
 }

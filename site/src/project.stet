@@ -11,7 +11,9 @@ import ./rules/pockets { find_pockets }
 import ./rules/terms { Terms }
 
 live saved = storage.slot("ore-pit.mine", first_document(), on.outside_change: forget_steps())
-live kept = @saved.value.mine()
+
+// The mine as it was last saved.
+pub live kept = @saved.value.mine()
 
 var history = undo.History<Mine>.new(max_steps: 200)
 
