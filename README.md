@@ -95,7 +95,8 @@ slice of up to 1,000 blocks each way.
 - In every slice, rock never hangs in the air, and any rock in the two end columns is protected.
 - Painting a block changes it, and the air or rock that has to follow in its column, and no more.
 - No stroke changes the slice's size. Paint only turns rock into the rock that's in hand, and
-  inspecting changes nothing. Apart from the ends, Surface only takes rock away or leaves waste.
+  inspecting changes nothing. Surface takes rock away, and any that it leaves is the rock that the
+  stroke found there, or else waste in what was sky. At the ends that new rock is protected.
 - Every slice of 64 by 30 can be written as a document, which gives back that slice and its terms.
 
 **Where the proofs stop**

@@ -74,15 +74,28 @@ fn Brush.dab(self, edit ground: Ground, start: Ground, center: Block) {
     :paint(rock) => for block in @footprint(ground, center) {
       if ground.at(block) != :air { ground.paint(block, rock) }
     }
-    :surface =>
-      set_surface(edit ground, Block { ..center, row: center.row.clamp(0, ground.height - 1) })
+    :surface => @set_surface(edit ground, start, Block {
+      ..center,
+      row: center.row.clamp(0, ground.height - 1),
+    })
     :inspect => {}
   }
 }
 
-// Makes a block the highest rock of its column.
-fn set_surface(edit ground: Ground, top: Block) {
+// Makes a block the highest rock of its column. Rock that the stroke has cut away comes back as it
+// was, and only the sky is filled with waste.
+fn Brush.set_surface(self, edit ground: Ground, start: Ground, top: Block) {
+  proved require @tool == :surface
+  proved require start.width() == ground.width() and start.height == ground.height
+  claim @could_make(start, old ground, ground)
+
   if not ground.has(top) { return }
   ground.paint(Block { ..top, row: top.row - 1 }, :air)
-  if ground.at(top) == :air { ground.paint(top, :waste) }
+  for row in reverse top.row..ground.surface(top.column) {
+    invariant @could_make(start, old ground, ground)
+    invariant row == ground.height or ground.columns[top.column][row] != :air
+
+    block = Block { ..top, row }
+    ground.paint(block, if start.at(block) == :air { :waste } else { start.at(block) })
+  }
 }

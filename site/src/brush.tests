@@ -1,4 +1,5 @@
-import ./rules/helpers { mine_of }
+import ./rules/helpers { mine_of, random_mine }
+import ./rules/terms { Terms }
 
 fn dragged(tool: Tool, tip: Tip, from: (Int, Int), to: (Int, Int)) -> List<Text> {
   var ground = mine_of(["_______", "x.....x", "x.....x", "x..l..x"]).ground
@@ -69,4 +70,19 @@ test "a stroke is an unbroken line between its ends" (from: (Place, Place), to: 
 
 fn steps_between(a: Block, b: Block) -> Int {
   max((a.column - b.column).abs(), (a.row - b.row).abs())
+}
+
+// The claims would let the surface tool do nothing at all.
+test "the surface follows the pointer" (
+  seed: u64,
+  first: (Place, Place),
+  moves: List<(Place, Place)>,
+) {
+  start = random_mine(seed, 10, 8, Terms {}).ground
+  var ground = copy start, from = Block { column: first.0, row: first.1 }
+  for (column, row) in moves {
+    Brush { tool: :surface, tip: :small }.drag(edit ground, start, from, Block { column, row })
+    if 0 <= column < 10 { expect ground.surface(column) == row.clamp(0, 7) }
+    from = Block { column, row }
+  }
 }
