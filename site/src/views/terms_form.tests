@@ -71,3 +71,15 @@ test "a change of cost or of slope can be undone" {
   tab.click("Undo")
   expect tab.value("Milling") == "14.00" and pit_value(tab) == before
 }
+
+test "a sign that's out of place isn't dropped to make some other number" {
+  tab = open_tab("/")
+  for (field, text) in [
+    ("Extra per 10 m of depth", "5%"), ("Digging", "3$50"), ("Copper in Bonanza", "1%5"),
+    ("Copper in Bonanza", "$12"), ("Copper price", "90%"),
+  ] {
+    before = tab.value(field)
+    enter(tab, field, text)
+    expect tab.value(field) == before
+  }
+}
