@@ -5,37 +5,46 @@ import ./rules/terms { Grade, Hundredths, Price, Rate, Recovery, max_grade, max_
 pub data BadEntry { wanted: Text }
 
 pub fn price(typed: Str) -> Price {
-  if whole(typed) is some(number) and Price.of(number) is some(valid) { return valid }
+  if whole(bare(typed, "$")) is some(number) and Price.of(number) is some(valid) { return valid }
   fail BadEntry { wanted: "a whole number from 0 to {max_price.with_commas()}" }
 }
 
 pub fn recovery(typed: Str) -> Recovery {
-  if whole(typed) is some(number) and Recovery.of(number) is some(valid) { return valid }
+  if whole(bare(typed, "%")) is some(number) and Recovery.of(number) is some(valid) { return valid }
   fail BadEntry { wanted: "a whole number from 0 to 100" }
 }
 
 pub fn rate(typed: Str) -> Rate {
-  if hundredths(typed) is some(number) and Rate.of(number) is some(valid) { return valid }
+  if hundredths(bare(typed, "$")) is some(number) and Rate.of(number) is some(valid) {
+    return valid
+  }
+
   fail BadEntry { wanted: "a number from 0 to {max_rate}, with up to two decimals" }
 }
 
 pub fn grade(typed: Str) -> Grade {
-  if hundredths(typed) is some(number) and Grade.of(number) is some(valid) { return valid }
+  if hundredths(bare(typed, "%")) is some(number) and Grade.of(number) is some(valid) {
+    return valid
+  }
+
   fail BadEntry { wanted: "a number from 0 to {max_grade}, with up to two decimals" }
 }
 
-fn bare(typed: Str) -> Text { typed.replace("$", "").replace("%", "").trim() }
+// Takes the field's own unit off one end.
+fn bare(typed: Str, unit: Str) -> Str {
+  text = typed.trim()
+  (text.strip_prefix(unit) else text.strip_suffix(unit) else text).trim()
+}
 
 // A comma has to mark the thousands, since "9,5" isn't 95.
-fn whole(typed: Str) -> Int? {
-  text = bare(typed)
+fn whole(text: Str) -> Int? {
   number = try text.replace(",", "").to_int()
   if text.has(',') and text != number.with_commas() { none } else { number }
 }
 
 // Some phones offer only a comma for the decimal point.
 fn hundredths(typed: Str) -> Hundredths? {
-  text = bare(typed).replace(",", ".")
+  text = typed.replace(",", ".")
   (_, decimals) = text.cut('.')
   if (decimals?.size else 0) > 2 { return none }
   Hundredths.read(text)
