@@ -174,3 +174,15 @@ test "a surface that's dragged too deep and brought back keeps the ore and the p
   expect places_of(tab, "protected") == protected and places_of(tab, "bonanza") == bonanza
   expect tab.is_disabled("Undo")
 }
+
+test "a stroke that's undone while the button is down can still be redone if the hand moves" {
+  tab = open_tab("/")
+  pick_marker(tab)
+  begin_stroke(tab, 3, 5)
+  tab.press("ctrl+z")
+  point_at_block(tab, 6, 29)
+  tab.pointer_up()
+  expect marks(tab) == []
+  tab.click("Redo")
+  expect marks(tab) == [3, 4, 5]
+}
