@@ -186,3 +186,23 @@ test "a stroke that's undone while the button is down can still be redone if the
   tab.click("Redo")
   expect marks(tab) == [3, 4, 5]
 }
+
+test "whichever key is pressed in a stroke, one Undo takes back all that's left of it" {
+  set_time_limit(2m)
+
+  tab = open_tab("/")
+  pick_marker(tab)
+  for key in ["escape", "tab", "ctrl+z", "ctrl+shift+z", "space", "enter", "left", "b", "n"] {
+    begin_stroke(tab, 3, 5)
+    tab.press(key)
+    point_at_block(tab, 9, 29)
+    tab.pointer_up()
+    if key is "escape" | "ctrl+z" {
+      expect (key, marks(tab)) == (key, [])
+    } else {
+      tab.press("ctrl+z")
+    }
+
+    expect (key, marks(tab)) == (key, []) and tab.is_disabled("Undo")
+  }
+}
