@@ -31,6 +31,7 @@ var listener = shortcuts.Listener()
 pub fn press(event: KeyEvent) {
   if event.key == "Escape" { return painter.abandon() }
   order = @listener.press(event, @commands) else return
+  if order is :undo | :redo { painter.finish() }
   match order {
     :pick(tool) => painter.pick_tool(tool)
     :next_tip => painter.pick_tip(Tip.all[(Int(painter.held.tip) + 1) % Tip.all.size])

@@ -36,9 +36,12 @@ pub fn move(pointer: Int, block: Block) {
 }
 
 pub fn release(pointer: Int) {
-  if @stroke?.pointer != pointer { return }
-  @stroke = none
-  project.commit()
+  if @stroke?.pointer == pointer { finish() }
+}
+
+// Keeps a stroke that's still being made, and lets the rest of its drag do nothing.
+pub fn finish() {
+  if @stroke.take() is not none { project.commit() }
 }
 
 // Takes back a stroke that's still being made.
@@ -56,7 +59,7 @@ pub fn hide_cursor() { @cursor = none }
 // The slice has lost the focus, perhaps to another window, so it may never hear a stroke end.
 pub fn look_away() {
   hide_cursor()
-  if @stroke is some(begun) { release(begun.pointer) }
+  finish()
 }
 
 // The first press of an arrow key only brings the cursor to the middle of the slice.
@@ -72,6 +75,7 @@ pub fn nudge(right: Int, down: Int) {
 }
 
 pub fn dab_at_cursor() {
+  if @stroke is not none { return }
   block = @cursor else return
   paint(block, block)
   project.commit()
