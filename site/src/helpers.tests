@@ -1,5 +1,5 @@
 // Ways for page tests to read back what the page shows.
-import test_tabs { BrowserTab, css }
+import test_tabs { BrowserTab, css, open_blank_tab }
 import ./rules/ground { Block }
 
 // The whole numbers in a text, in order.
@@ -45,4 +45,12 @@ pub fn enter(tab: BrowserTab, field: Str, text: Str) {
 pub fn open_deposit(tab: BrowserTab, name: Str) {
   tab.click("Deposits")
   tab.click(name)
+}
+
+pub fn open_on_phone() -> BrowserTab {
+  tab = open_blank_tab()
+  tab.add_touch_screen()
+  tab.resize(390, 800)
+  tab.visit("/")
+  tab
 }

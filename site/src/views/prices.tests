@@ -1,5 +1,5 @@
 import test_tabs { BrowserTab, css, open_tab, wait }
-import ../helpers { drawn_blocks, enter, numbers_in, pit_value }
+import ../helpers { drawn_blocks, enter, numbers_in, open_on_phone, pit_value }
 
 with test_tabs
 
@@ -82,4 +82,18 @@ test "the chart gives a nested pit's color to the $2,000 that lead up to it" {
   tab = open_tab("/")
   expect tab.attribute(css("stop:not([data-band='6000']) + [data-band='6000']"), "offset") == "20%"
   expect tab.attribute(css("stop[data-band='6000'] + [data-band='6000']"), "offset") == "30%"
+}
+
+test "a finger on the charts sets the price, unless it's scrolling the page" {
+  (tab, charts) = (open_on_phone(), css(".charts"))
+  tab.finger_down(charts, 30, 60)
+  tab.finger_move(charts, 30, -140)
+  tab.finger_up()
+  expect shown_price(tab) == 9000
+
+  width = tab.bounding_box(charts).width
+  tab.finger_down(charts, 30, 60)
+  tab.finger_move(charts, width / 4.0, 60)
+  tab.finger_up()
+  expect shown_price(tab) == 5000
 }

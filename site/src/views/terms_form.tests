@@ -1,6 +1,6 @@
 import test_tabs { BrowserTab, css, open_tab }
 import ../deposits { Deposit }
-import ../helpers { drawn_blocks, enter, pit_value }
+import ../helpers { drawn_blocks, enter, open_on_phone, pit_value }
 import ../rules/models
 
 with test_tabs
@@ -82,4 +82,16 @@ test "a sign that's out of place isn't dropped to make some other number" {
     enter(tab, field, text)
     expect tab.value(field) == before
   }
+}
+
+test "after a touch on the wall's slider is interrupted, the slope that's shown is the saved one" {
+  tab = open_on_phone()
+  tab.focus("Steepest wall")
+  tab.finger_down("Steepest wall", 250, 8)
+  tab.finger_move("Steepest wall", 280, 8)
+  expect tab.value("Steepest wall") != "10"
+  tab.cancel_touch()
+  shown = tab.value("Steepest wall")
+  tab.reload()
+  expect tab.value("Steepest wall") == shown
 }
