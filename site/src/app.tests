@@ -1,6 +1,6 @@
 import test_tabs { css, open_tab }
 import ./deposits { Deposit }
-import ./helpers { drawn_blocks, pit_value }
+import ./helpers { drawn_blocks, open_on_phone, pit_value }
 import ./rules/ground { Rock }
 import ./rules/mine { Mine }
 import ./rules/models
@@ -66,4 +66,36 @@ test "the axis, the tags and the scenery are where the ground is" {
 
   // Eight columns are protected at the surface, apart from the ends.
   expect tab.count(css(".tree")) + tab.count(css(".wall")) == 8
+}
+
+test "a touch that's interrupted, or that turns into a scroll, changes nothing" {
+  set_time_limit(2m)
+
+  (control, is_scroll) = each(
+    (css(".picture > svg"), false),
+    (css(".charts"), false),
+    (css(".charts"), true),
+    ("Price slider", false),
+    ("Price slider", true),
+    ("Steepest wall", false),
+    ("Steepest wall", true),
+  )
+
+  tab = open_on_phone()
+  before = pit_value(tab)
+  (x, y) = if control == css(".picture > svg") { (250.0, 100.0) } else { (250.0, 8.0) }
+  tab.finger_down(control, x, y)
+  if is_scroll {
+    tab.finger_move(control, x, y + 150.0)
+    tab.finger_up()
+  } else {
+    tab.finger_move(control, x + 30.0, y)
+    expect pit_value(tab) != before
+    tab.cancel_touch()
+  }
+
+  expect pit_value(tab) == before and tab.is_disabled("Undo")
+  expect tab.value("Price slider") == "9000" and tab.value("Steepest wall") == "10"
+  tab.reload()
+  expect pit_value(tab) == before
 }
