@@ -86,7 +86,7 @@ test "a touch that's interrupted, or that turns into a scroll, changes nothing" 
   (x, y) = if control == css(".picture > svg") { (250.0, 100.0) } else { (250.0, 8.0) }
   tab.finger_down(control, x, y)
   if is_scroll {
-    tab.finger_move(control, x, y + 150.0)
+    tab.finger_move(control, x, y - 150.0)
     tab.finger_up()
   } else {
     tab.finger_move(control, x + 30.0, y)

@@ -9,6 +9,9 @@ live chosen = storage.slot("ore-pit.price", Price(9000))
 // The price that a sweep has reached. When one runs to its end, the chosen price comes back.
 var swept: Price = 0
 
+// The price that was chosen when the latest drag began.
+var before_drag: Price = 0
+
 pub live is_sweeping = sweep.running
 pub live price = if @is_sweeping { @swept } else { @chosen.value }
 
@@ -16,6 +19,11 @@ pub fn set_price(new_price: Price) {
   sweep.stop()
   @chosen.set(new_price)
 }
+
+pub fn begin_drag() { @before_drag = @chosen.value }
+
+// The browser has taken the pointer over, most often to scroll the page.
+pub fn cancel_drag() { set_price(@before_drag) }
 
 pub fn toggle_sweep() {
   if @is_sweeping { set_price(@swept) } else { sweep() }

@@ -41,6 +41,8 @@ pub view Prices() {
       step={slider_step}
       value={market.price}
       on.input={market.set_price(value)}
+      on.pointerdown={market.begin_drag()}
+      on.pointercancel={market.cancel_drag()}
     />
     <Charts/>
     <div class="ticks" aria-hidden="true">
@@ -59,12 +61,16 @@ view Charts() {
   <div
     class="charts"
     on.pointerdown={
+      if not @is_dragging { market.begin_drag() }
       @is_dragging = event.button == 0
       if @is_dragging { market.set_price(price_under(event)) }
     }
     on.pointermove={if @is_dragging { market.set_price(price_under(event)) }}
     on.pointerup={@is_dragging = false}
-    on.pointercancel={@is_dragging = false}
+    on.pointercancel={
+      @is_dragging = false
+      market.cancel_drag()
+    }
   >
     <Chart title="Value of the pit" top="${@worth.top / 1_000_000}M">
       <path class="worth" d={@worth.path}/>

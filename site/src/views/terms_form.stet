@@ -49,6 +49,7 @@ view Walls() {
     value={@current.rise}
     on.input={project.preview(Mine { ..project.mine, terms: Terms { ..@current, rise: value } })}
     on.change={project.commit()}
+    on.pointercancel={project.discard()}
   />
   <small>"{@current.rise} m down for every {block_size} m across"</small>
 }
