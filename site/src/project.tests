@@ -1,3 +1,4 @@
+import json
 import test_tabs { BrowserTab, css, open_tab, wait }
 import ./helpers { enter, pit_value, places_of, point_at_block }
 
@@ -42,6 +43,22 @@ test "a stroke that's under way doesn't wipe out what another tab saves meanwhil
   first.pointer_up()
   wait(1s)
   expect first.value("Milling") == "20.00" and second.value("Milling") == "20.00"
+}
+
+// Saves the twins as another tab would, while this one is frozen and doesn't hear of it.
+fn save_twins_unheard(tab: BrowserTab) {
+  twins = Document.from_mine(Mine { ground: Deposit.twins.ground(), terms: Terms {} })
+  tab.store(:local, "ore-pit.mine", json.encode(twins), is_heard: false)
+}
+
+fn shows_twins(tab: BrowserTab) -> Bool { tab.count(css(".tag")) == 2 }
+
+test "a tab that missed another's save doesn't put its old slice back over it" {
+  tab = open_tab("/")
+  save_twins_unheard(tab)
+  enter(tab, "Milling", "20")
+  tab.reload()
+  expect shows_twins(tab)
 }
 
 test "a damaged save gives the first example" {
