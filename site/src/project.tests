@@ -61,6 +61,35 @@ test "a tab that missed another's save doesn't put its old slice back over it" {
   expect shows_twins(tab)
 }
 
+type Change = paint | cost | slope | reset | undo | redo
+
+test "whatever a tab that's behind does, it takes up the newer work, and says so" {
+  tab = open_tab("/")
+  for cost in ["11", "12"] { enter(tab, "Milling", cost) }
+  tab.click("Undo")
+  save_twins_unheard(tab)
+  match each(Change.all) {
+    :paint => paint_middle(tab, "Bonanza")
+    :cost => enter(tab, "Digging", "4")
+    :slope => {
+      tab.type("Steepest wall", "20")
+      tab.press("tab")
+    }
+    :reset => tab.click("Reset walls, costs and grades")
+    :undo => tab.click("Undo")
+    :redo => tab.click("Redo")
+  }
+
+  expect shows_twins(tab) and tab.is_disabled("Reset walls, costs and grades")
+  expect tab.is_disabled("Undo") and tab.is_disabled("Redo")
+  expect tab.is_visible(
+    "Another tab had saved newer work, so that's shown in place of your last change."
+  )
+  enter(tab, "Milling", "20")
+  tab.reload()
+  expect shows_twins(tab) and tab.value("Milling") == "20.00"
+}
+
 test "a damaged save gives the first example" {
   tab = open_tab("/")
   fresh = pit_value(tab)
