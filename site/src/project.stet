@@ -1,6 +1,7 @@
 // The slice and the terms that the person is working with, and the pits that follow from them.
 import storage
 import extra/undo
+import widgets/toasts
 import ./deposits { Deposit }
 import ./document { Document }
 import ./market
@@ -64,7 +65,20 @@ pub fn step_forward() {
   if @history.redo(edit restored) { keep(restored) }
 }
 
-fn keep(changed: Mine) { @saved.set(Document.from_mine(changed)) }
+// A tab that was frozen may have missed another's saves, and mustn't write over them.
+fn keep(changed: Mine) {
+  (known, next) = (copy @saved.value, Document.from_mine(changed))
+  is_kept = @saved.change(newest => {
+    if newest != known { return false }
+    newest = copy next
+    true
+  })
+
+  if not is_kept {
+    forget_steps()
+    toasts.show("Another tab had saved newer work, so that's shown in place of your last change.")
+  }
+}
 
 // Another tab has changed the mine, and these would put back one that doesn't have its work.
 fn forget_steps() {

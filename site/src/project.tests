@@ -108,6 +108,19 @@ test "painting and undo go on working when the browser can't save" {
   expect not places_of(tab, "bonanza").has((32, 15))
 }
 
+test "changes that couldn't be saved aren't taken for another tab's, and are saved with the next" {
+  tab = open_tab("/")
+  enter(tab, "Milling", "11")
+  tab.set_storage_full(true)
+  paint_middle(tab, "Bonanza")
+  enter(tab, "Digging", "4")
+  tab.set_storage_full(false)
+  enter(tab, "Milling", "12")
+  tab.reload()
+  expect places_of(tab, "bonanza").has((32, 15))
+  expect tab.value("Digging") == "4.00" and tab.value("Milling") == "12.00"
+}
+
 test "a stroke that ends by putting the ground back leaves nothing to undo" {
   tab = open_tab("/")
   before = places_of(tab, "protected")
