@@ -24,6 +24,13 @@ test "the slice, the terms and the price are still there after a reload" {
   expect pit_value(tab) == before
 }
 
+// A test can't kill its browser, but this is the one area that outlasts that.
+test "work is kept where a crash can't take it" {
+  tab = open_tab("/")
+  enter(tab, "Milling", "12.25")
+  expect (tab.stored(:unsent, "ore-pit.mine") else "").contains("12.25")
+}
+
 test "two tabs build on each other's work, and neither can undo the other's" {
   (first, second) = (open_tab("/"), open_tab("/"))
   paint_middle(first, "Bonanza")
