@@ -11,7 +11,16 @@ import ./rules/nest { Nest }
 import ./rules/pockets { find_pockets }
 import ./rules/terms { Terms }
 
-live saved = storage.slot("ore-pit.mine", first_document(), on.outside_change: forget_steps())
+// Earlier versions of the page saved here, where a crash can take the last minute's work. It's only
+// read, and only counts until something is saved in the safer area.
+live saved_earlier = storage.slot("ore-pit.mine", first_document())
+
+live saved = storage.slot(
+  "ore-pit.mine",
+  @saved_earlier.value,
+  area: :unsent,
+  on.outside_change: forget_steps(),
+)
 
 // The mine as it was last saved.
 pub live kept = @saved.value.mine()

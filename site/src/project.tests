@@ -1,5 +1,5 @@
 import json
-import test_tabs { BrowserTab, css, open_tab, wait }
+import test_tabs { BrowserTab, css, open_blank_tab, open_tab, wait }
 import ./helpers { enter, pit_value, places_of, point_at_block }
 
 with test_tabs
@@ -31,6 +31,17 @@ test "work is kept where a crash can't take it" {
   expect (tab.stored(:unsent, "ore-pit.mine") else "").contains("12.25")
 }
 
+test "work that an earlier version saved still opens, and can be built on" {
+  tab = open_blank_tab()
+  twins = Document.from_mine(Mine { ground: Deposit.twins.ground(), terms: Terms {} })
+  tab.store(:local, "ore-pit.mine", json.encode(twins))
+  tab.visit("/")
+  expect shows_twins(tab)
+  enter(tab, "Milling", "12.25")
+  tab.reload()
+  expect shows_twins(tab) and tab.value("Milling") == "12.25"
+}
+
 test "two tabs build on each other's work, and neither can undo the other's" {
   (first, second) = (open_tab("/"), open_tab("/"))
   paint_middle(first, "Bonanza")
@@ -55,7 +66,7 @@ test "a stroke that's under way doesn't wipe out what another tab saves meanwhil
 // Saves the twins as another tab would, while this one is frozen and doesn't hear of it.
 fn save_twins_unheard(tab: BrowserTab) {
   twins = Document.from_mine(Mine { ground: Deposit.twins.ground(), terms: Terms {} })
-  tab.store(:local, "ore-pit.mine", json.encode(twins), is_heard: false)
+  tab.store(:unsent, "ore-pit.mine", json.encode(twins), is_heard: false)
 }
 
 fn shows_twins(tab: BrowserTab) -> Bool { tab.count(css(".tag")) == 2 }
@@ -100,7 +111,7 @@ test "whatever a tab that's behind does, it takes up the newer work, and says so
 test "a damaged save gives the first example" {
   tab = open_tab("/")
   fresh = pit_value(tab)
-  tab.store(:local, "ore-pit.mine", `{"rows":["x.x"],"terms":{}}`)
+  tab.store(:unsent, "ore-pit.mine", `{"rows":["x.x"],"terms":{}}`)
   tab.store(:local, "ore-pit.price", "-5")
   tab.reload()
   expect pit_value(tab) == fresh

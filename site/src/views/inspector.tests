@@ -41,7 +41,7 @@ test "the sky has no wedge" {
 
 test "a wedge's total counts the ore in it at the present price" {
   tab = open_tab("/")
-  tab.store(:local, "ore-pit.mine", json.encode(Document.from_mine(two_blocks_of_ore())))
+  tab.store(:unsent, "ore-pit.mine", json.encode(Document.from_mine(two_blocks_of_ore())))
   tab.reload()
 
   // Digging is $320,000, and each of the two earns $810,000 less $140,000 of milling.

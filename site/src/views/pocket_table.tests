@@ -53,7 +53,7 @@ test "a pocket's row has its depth, its size, its grade and how much of it is du
   ground.paint(Block { column: 10, row: 6 }, :bonanza)
   for row in 7..=8 { ground.paint(Block { column: 10, row }, :medium) }
   tab = open_tab("/")
-  tab.store(:local, "ore-pit.mine", json.encode(Document.from_mine(Mine {
+  tab.store(:unsent, "ore-pit.mine", json.encode(Document.from_mine(Mine {
     ground,
     terms: Terms {},
   })))
@@ -74,7 +74,7 @@ test "a slice that's peppered with ore lists its pockets a page at a time" {
   }
 
   tab = open_tab("/")
-  tab.store(:local, "ore-pit.mine", json.encode(Document.from_mine(Mine {
+  tab.store(:unsent, "ore-pit.mine", json.encode(Document.from_mine(Mine {
     ground,
     terms: Terms {},
   })))

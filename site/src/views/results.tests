@@ -19,7 +19,7 @@ fn small_find() -> Text {
 
 test "the figures are those of the pit, worked out by hand" {
   tab = open_tab("/")
-  tab.store(:local, "ore-pit.mine", small_find())
+  tab.store(:unsent, "ore-pit.mine", small_find())
   tab.reload()
 
   // Nine blocks are dug, five at $35,000, three at $36,000 and one at $37,000. The two of ore give
@@ -40,7 +40,7 @@ test "the largest figures that the fields allow are still exact" {
   for block in ground.blocks() { ground.paint(block, :bonanza) }
   terms = Terms { mining: 0.01, hauling: 0, processing: 0, recovery: 100, rise: 20, bonanza: 20 }
   tab = open_tab("/")
-  tab.store(:local, "ore-pit.mine", json.encode(Document.from_mine(Mine { ground, terms })))
+  tab.store(:unsent, "ore-pit.mine", json.encode(Document.from_mine(Mine { ground, terms })))
   tab.reload()
   enter(tab, "Copper price", "20000")
 
