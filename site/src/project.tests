@@ -1,5 +1,5 @@
 import json
-import test_tabs { BrowserTab, css, open_blank_tab, open_tab, wait }
+import test_tabs { BrowserTab, TabStorageArea, css, open_blank_tab, open_tab, wait }
 import ./helpers { enter, pit_value, places_of, point_at_block }
 
 with test_tabs
@@ -115,6 +115,20 @@ test "a damaged save gives the first example" {
   tab.store(:local, "ore-pit.price", "-5")
   tab.reload()
   expect pit_value(tab) == fresh
+}
+
+test "the page says so when it can't read what was saved, and keeps that text" {
+  notice = "The slice that was saved here couldn't be read, so it isn't the one that's shown."
+  tab = open_tab("/")
+  expect not tab.is_visible(notice)
+  area: TabStorageArea = each(:unsent, :local)
+  tab.store(area, "ore-pit.mine", "damaged")
+  tab.reload()
+  expect tab.is_visible(notice)
+  enter(tab, "Milling", "20")
+  tab.reload()
+  expect not tab.is_visible(notice)
+  expect tab.stored_keys(area).any(key => tab.stored(area, key) == "damaged")
 }
 
 test "painting and undo go on working when the browser can't save" {
