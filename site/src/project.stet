@@ -40,6 +40,15 @@ pub live has_own_work = @saved.value != first_document()
 pub live can_undo = @history.can_undo()
 pub live can_redo = @history.can_redo()
 
+task report_unreadable_save {
+  run while @saved.is_unreadable or (@saved.found is none and @saved_earlier.is_unreadable)
+
+  toasts.show(
+    "The slice that was saved here couldn't be read, so it isn't the one that's shown.",
+    kind: :error,
+  )
+}
+
 // Shows a change that isn't finished. However many there are, `commit` makes them one step to undo.
 pub fn preview(take changed: Mine) {
   if changed != @mine {
