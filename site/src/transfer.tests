@@ -29,6 +29,24 @@ test "opening a deposit keeps the terms, and can be undone" {
   expect pit_value(tab) == before
 }
 
+// Paints a patch in the middle of the slice.
+fn paint_middle(tab: BrowserTab) {
+  tab.click("Protected")
+  tab.focus(css(".picture > svg"))
+  tab.press("down")
+  tab.press("space")
+}
+
+fn shows_painting(tab: BrowserTab) -> Bool { places_of(tab, "protected").has((32, 15)) }
+
+test "one look at an example doesn't cost someone the ground that she painted" {
+  tab = open_tab("/")
+  paint_middle(tab)
+  helpers.open_deposit(tab, "The Twins")
+  tab.reload()
+  expect shows_painting(tab)
+}
+
 test "each surprise is different" {
   tab = open_tab("/")
   helpers.open_deposit(tab, "Surprise me")
