@@ -47,6 +47,36 @@ test "one look at an example doesn't cost someone the ground that she painted" {
   expect shows_painting(tab)
 }
 
+fn is_asking(tab: BrowserTab) -> Bool { tab.is_visible("Keep mine") }
+
+test "nothing replaces painted ground until she agrees, and Undo then brings it back" {
+  source = each(Deposit.all.map(deposit => Text(deposit.label)) + ["Surprise me", shared_address()])
+  tab = open_tab("/")
+  helpers.open_deposit(tab, "Surprise me")
+  paint_middle(tab)
+  for answer in ["Keep mine", "Open"] {
+    if source.starts_with("/#") { tab.visit(source) } else { helpers.open_deposit(tab, source) }
+    expect is_asking(tab) and shows_painting(tab)
+    tab.click(answer)
+    expect shows_painting(tab) == (answer == "Keep mine")
+  }
+
+  tab.click("Undo")
+  expect shows_painting(tab)
+}
+
+test "going from one example to another asks nothing, whatever the terms" {
+  tab = open_tab("/")
+  enter(tab, "Milling", "10")
+  for name in Deposit.all.map(deposit => deposit.label)
+      + ["Surprise me", "Surprise me", "The Twins"] {
+    helpers.open_deposit(tab, name)
+    expect not is_asking(tab)
+  }
+
+  expect shows_twins(tab)
+}
+
 test "each surprise is different" {
   tab = open_tab("/")
   helpers.open_deposit(tab, "Surprise me")
