@@ -1,4 +1,5 @@
 import site
+import widgets/dialog
 import widgets/toasts
 import widgets/tooltips
 import ./keys
@@ -36,6 +37,7 @@ view Page() {
     </main>
     <Help commands={keys.commands}/>
     <LinkOffer/>
+    <dialog.ConfirmDialog/>
     <toasts.ToastList/>
     <tooltips.Tooltips/>
   </div>

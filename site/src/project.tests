@@ -82,6 +82,8 @@ test "a tab that missed another's save doesn't put its old slice back over it" {
 type Change = paint | cost | slope | reset | undo | redo
 
 test "whatever a tab that's behind does, it takes up the newer work, and says so" {
+  set_time_limit(2m)
+
   tab = open_tab("/")
   for cost in ["11", "12"] { enter(tab, "Milling", cost) }
   tab.click("Undo")

@@ -1,6 +1,7 @@
 // The ways that a slice comes into the page, and goes out of it.
 import browser
 import router
+import widgets/dialog
 import widgets/toasts
 import ./block_model
 import ./deposits { Deposit, random_deposit }
@@ -10,11 +11,36 @@ import ./project
 import ./rules/ground { Ground }
 import ./rules/mine { Mine }
 
+pub const warning =
+  "It replaces the slice that's saved here. Undo brings that back, until you leave the page."
+
+// The latest example that was opened. A surprise can't be told from painted ground without it.
+var example: Ground? = none
+
 pub fn open_deposit(deposit: Deposit) { open_ground(deposit.ground()) }
 
 pub fn open_random_deposit() { open_ground(random_deposit(u64(Random.below(1 << 32)))) }
 
-fn open_ground(ground: Ground) { project.change(Mine { ground, terms: project.mine.terms }) }
+action open_ground(ground: Ground) {
+  skip if running
+
+  if is_painted(project.mine.ground) {
+    is_agreed = await dialog.confirm(
+      "Open this example?",
+      detail: warning,
+      accept: "Open",
+      decline: "Keep mine",
+    )
+    if not is_agreed { return }
+  }
+
+  @example = ground
+  project.change(Mine { ground, terms: project.mine.terms })
+}
+
+fn is_painted(ground: Ground) -> Bool {
+  ground != @example and Deposit.all.all(deposit => deposit.ground() != ground)
+}
 
 pub action copy_link() {
   skip if running

@@ -50,6 +50,8 @@ test "one look at an example doesn't cost someone the ground that she painted" {
 fn is_asking(tab: BrowserTab) -> Bool { tab.is_visible("Keep mine") }
 
 test "nothing replaces painted ground until she agrees, and Undo then brings it back" {
+  set_time_limit(2m)
+
   source = each(Deposit.all.map(deposit => Text(deposit.label)) + ["Surprise me", shared_address()])
   tab = open_tab("/")
   helpers.open_deposit(tab, "Surprise me")

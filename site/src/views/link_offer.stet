@@ -12,7 +12,7 @@ pub view LinkOffer() {
     on.close={transfer.decline_link()}
   >
     <h2>"Open the shared slice?"</h2>
-    <p>"It replaces the one that's saved here. Undo brings that back, until you leave the page."</p>
+    <p>{transfer.warning}</p>
     <div class="confirm-buttons">
       <button on.click={transfer.decline_link()}>"Keep mine"</button>
       <button class="primary" on.click={transfer.accept_link()}>"Open"</button>
