@@ -53,3 +53,44 @@ test "a link that's cut short or altered is refused" {
   )
   expect Link.from_fragment(codec.base64_url(json.encode(link).replace(from, to))) is none
 }
+
+// Links are out in the world for good, and a save is the same document. A round trip would still
+// pass if the format changed, so this one is written out.
+const sent_link = [
+  "eyJkb2N1bWVudCI6eyJyb3dzIjpbIjY0XyIsIjY0XyIsIjY0XyIsIjY0XyIsIjIwXzUuMzlfIiwieDUwLjR4OC54",
+  "IiwieDkubG1oYjQ5LngiLCJ4NjIueCIsIng2Mi54IiwieDYyLngiLCJ4NjIueCIsIng2Mi54IiwieDYyLngiLCJ4",
+  "NjIueCIsIng2Mi54IiwieDYyLngiLCJ4NjIueCIsIng2Mi54IiwieDYyLngiLCJ4NjIueCIsIng2Mi54IiwieDYy",
+  "LngiLCJ4NjIueCIsIng2Mi54IiwieDYyLngiLCJ4NjIueCIsIng2Mi54IiwieDYyLngiLCJ4NjIueCIsIng2Mi54",
+  "Il0sInRlcm1zIjp7Im1pbmluZyI6Mi43NSwiaGF1bGluZyI6MC4yMCwicHJvY2Vzc2luZyI6MTEuMDAsInJlY292",
+  "ZXJ5Ijo4MywicmlzZSI6MTMsImxvdyI6MC4zMCwibWVkaXVtIjowLjY1LCJoaWdoIjoxLjEwLCJib25hbnphIjoy",
+  "LjQwfX0sInByaWNlIjoxMjM0NX0",
+].join("")
+
+test "a link that has already been sent still means the same" {
+  link = Link.from_fragment(sent_link) else panic("it should be read")
+  (ground, terms) = (link.document.mine().ground, link.document.mine().terms)
+  expect link.price == 12_345
+  expect terms == Terms {
+    mining: 2.75,
+    hauling: 0.20,
+    processing: 11,
+    recovery: 83,
+    rise: 13,
+    low: 0.30,
+    medium: 0.65,
+    high: 1.10,
+    bonanza: 2.40,
+  }
+
+  expect [9, 10, 11, 12, 13].map(column => ground.at(Block { column, row: 6 }))
+    == [:waste, :low, :medium, :high, :bonanza]
+  expect ground.at(Block { column: 51, row: 5 }) == :protected
+  expect ground.surface(19) == 5 and ground.surface(20) == 4
+}
+
+test "a damaged link is refused, or gives a slice that can be saved" (place: u16, byte: u8) {
+  var bytes = codec.from_base64_exact(sent_link, codec.base64_url_safe) else panic("it's base64")
+  bytes[Int(place) % bytes.size] = byte
+  mine = Link.from_fragment(codec.base64_url(bytes))?.document.mine()
+  expect mine is none or mine.map(it => Document.from_mine(it).mine()) == mine
+}
