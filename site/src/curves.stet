@@ -37,7 +37,8 @@ fn ledger_at(nest: Nest, price: Price) -> Ledger {
 }
 
 fn curve(points: [(Int, Int)], least_top: Int = 1) -> Curve {
-  top = round_up(points.map(point => point.1).max() else 0, least_top)
+  most = points.map(point => point.1).max() else panic("a curve has some points")
+  top = round_up(most, least_top)
   line = points.map(((price, amount)) => "L{price} {chart_height - amount * chart_height / top}")
   Curve { top, path: "M0 {chart_height}{line.join("")}V{chart_height}z" }
 }

@@ -12,8 +12,8 @@ const price_gap = 450
 pub fn on_slice(pockets: [Pocket], width: Int, height: Int) -> List<(Block, Pocket)> {
   var tags = List<(Block, Pocket)>()
   for pocket in largest_first(pockets) {
-    rows = pocket.blocks.map(block => block.row)
-    (top, bottom) = (rows.min() else continue, rows.max() else continue)
+    rows = pocket.blocks.map(block => block.row).sorted()
+    (top, bottom) = (rows[0], rows[rows.size - 1])
     middle = pocket.blocks.sum(block => block.column) / pocket.blocks.size
     place = Block {
       column: middle.clamp(tag_width / 2, width - 1 - tag_width / 2),

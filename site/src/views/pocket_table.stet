@@ -83,9 +83,10 @@ view PriceButton(price: Price, label: Str) {
 fn row_of(position: Int) -> Row {
   pocket = project.pockets[position]
   count = pocket.blocks.size
+  top = pocket.blocks.map(block => block.row).min() else panic("a pocket has some ore")
   Row {
     position,
-    depth: figures.depth_of(pocket.blocks.map(block => block.row).min() else 0),
+    depth: figures.depth_of(top),
     tonnes: count * block_tonnes,
     grade: pocket.mean_grade(project.mine),
     joins_at: pocket.outlook.price(),
