@@ -44,8 +44,25 @@ The brief leaves these open, so they were decided here.
 - Pockets are lettered from the left, so painting can change their letters. Where two tags would
   overlap, only the larger pocket gets one. The table lists them all.
 - The value chart is worked out at each $250, and drawn straight in between.
-- Undo covers the ground and the terms, but not the price. A reload or another tab's change clears
-  it.
+- Undo covers the last 200 changes to the ground and the terms, but not the price. A reload or
+  another tab's change clears it.
+- The browser keeps one slice, which all its tabs share. So an example or a link asks before it
+  replaces painted ground. A tab that has missed another's save shows that, in place of its own
+  change, and says so. It also says when a save can't be read.
+- Within one stroke, Surface puts back the rock that it cut away. A later stroke fills with waste.
+- A touch that's interrupted, or that turns into a scroll, changes nothing.
+- A number may be typed with its own $ or % at one end. Any other sign is refused.
+
+### Questions for the owner
+
+- Should a slice outlive being replaced? Once she agrees to open a link or an example, only that
+  tab's Undo has her old one. Keeping a list of slices would end that.
+- Should protected ground be safe from the tools too? It only binds the pit, so paint covers it and
+  Surface cuts it away. Cutting down an end column also frees the ore beside it.
+- Should a pocket count as joining when it's only dug as waste, on the way to other ore? It does
+  now. The alternative is the lowest price at which any of it is milled.
+- Should the nested pits follow the deposit? They're at fixed steps of $2,000, so very rich ore may
+  show just one, and nothing is known above $20,000.
 
 ## What's proved
 
@@ -122,9 +139,11 @@ slice of up to 1,000 blocks each way.
   hand, and with separate models. One tries every allowed set of blocks in small slices, one finds
   a minimum cut in large ones, and one finds pockets by spreading numbers through the ore.
 - That grouping ore into pockets ends, since it uses a library's search.
-- Which blocks a stroke covers, and that it paints them.
+- Which blocks a stroke covers, that it paints them, and that the surface follows the pointer.
+- That the page tells a stroke the ground that it began on.
 - A document's way through JSON, the browser's storage and a link. Undo, redo and reloads are
-  compared with a plain list, and two tabs are used at once.
+  compared with a plain list, two tabs are used at once, and one link is written out in full. That
+  work outlasts a killed browser was tried by hand, and a test only checks where it's stored.
 - The sums that views make: a wedge's total, a pocket's top and tonnes, the count behind its percent
   dug, the strip ratio, and blocks as tonnes.
 - All that the page draws, including the paths, the charts and the tags, and the CSV. Tests read
