@@ -26,23 +26,30 @@ this one has only been tried in Chromium.
 1. A block is mined only if every block that its slope requires is mined too.
 2. Protected ground is never disturbed.
 3. The pit's value is the exact sum of its blocks.
-4. Digging nothing wins when every pit would lose money.
+4. Digging nothing wins when every pit would lose money. Only a pit that's held can lose any.
+5. At every year's end, what has been dug keeps rules 1 and 2.
+6. Each block of the pit is dug in exactly one year, no year breaks a limit, and the years' cash adds
+   up exactly to the pit's value.
 
-The brief leaves these open, so they were decided here.
+The brief leaves these open, so they were decided here, or by the owner since.
 
 - The slice is 64 blocks by 30. A block is 10 m square and weighs 10,000 tonnes.
 - A block requires each block whose center is in its wedge, or on the wedge's edge. A wall may drop
   from 4 to 28 whole meters for each 10 m across, which is 22° to 70°.
 - The two end columns are always protected, so a pit can't run off the slice.
+- Protected ground only binds the pit, so paint may cover it and Surface may cut it away.
 - Rock never hangs in the air. Air takes away what's above it, and rock in the sky stands on waste.
 - Ore is milled only if its copper pays for the milling. Otherwise it counts as waste. Digging
   costs more for each row below the 0 m line.
 - Of pits that are worth the same, the smallest wins. So rock that only breaks even isn't dug.
-- Prices are whole dollars from $0 to $20,000 a tonne. Money is counted in cents, with no rounding.
+- Prices are whole dollars from $0 to $20,000 a tonne. Money is counted in cents, and only
+  discounting rounds it.
 - A pocket is ore of any grade that touches, at an edge or a corner. It joins at the lowest price
-  that digs any of it, which may be a mere corner, so the table also says when half of it is dug.
+  that digs any of it, even as waste. That may be a mere corner, so the table also says when half of
+  it is dug.
 - Pockets are lettered from the left, so painting can change their letters. Where two tags would
   overlap, only the larger pocket gets one. The table lists them all.
+- The nested pits are outlined at steps of $2,000, whatever the deposit.
 - The value chart is worked out at each $250, and drawn straight in between.
 - Undo covers the last 200 changes to the ground and the terms, but not the price. A reload or
   another tab's change clears it.
@@ -51,18 +58,34 @@ The brief leaves these open, so they were decided here.
   change, and says so. It also says when a save can't be read.
 - Within one stroke, Surface puts back the rock that it cut away. A later stroke fills with waste.
 - A touch that's interrupted, or that turns into a scroll, changes nothing.
-- A number may be typed with its own $ or % at one end. Any other sign is refused.
+- A number may be typed with its own $, % or Mt at one end. Any other sign is refused.
 
-### Questions for the owner
+### Years
 
-- Should a slice outlive being replaced? Once she agrees to open a link or an example, only that
-  tab's Undo has her old one. Keeping a list of slices would end that.
-- Should protected ground be safe from the tools too? It only binds the pit, so paint covers it and
-  Surface cuts it away. Cutting down an end column also frees the ore beside it.
-- Should a pocket count as joining when it's only dug as waste, on the way to other ore? It does
-  now. The alternative is the lowest price at which any of it is milled.
-- Should the nested pits follow the deposit? They're at fixed steps of $2,000, so very rich ore may
-  show just one, and nothing is known above $20,000.
+- Rock dug a year and ore milled a year each take 0.10 to 20.00 Mt, in hundredths, and the discount
+  rate takes 0 to 30%, in whole numbers. They're terms, as the costs are, but they change no pit. A
+  save or a link that lacks them gets 0.50 Mt, 0.15 Mt and 10%.
+- A pit's blocks are dug in order of join price, then from the top row down, then from the left. A
+  year ends when the next block would break either limit. All rock counts toward the first, and only
+  ore that's milled at the present price toward the second.
+- A year's cash is the sum of its blocks at the present price. Year n's is discounted by (1 + rate)
+  to the power n, to the nearest cent, with halves away from zero. Those add up to the present value.
+- Choosing a year shows "By year", and outlines what has been dug by its end. The choice isn't
+  saved, and another view drops it. Nothing is outlined while the pit has fewer years than that.
+- The CSV's last column is each block's year, and is empty outside the pit.
+
+### Comparing and holding pits
+
+- "Pit by pit" lists every different nonempty pit that's best at some price, from the smallest, with
+  its figures at the present price. The highest present value is marked if it's above $0, and the
+  smaller pit wins a tie.
+- A held pit stays on show while the price moves. The drawing, the ledger, "Dug now", the schedule
+  and the CSV are of that pit, at the present price. So are the pockets' filled letters, except on
+  the charts, which a hold doesn't change.
+- What's held is the row's price. After a change to the ground or the terms, the held pit is the
+  best at that price, so it may have another number, or be empty.
+- A hold is saved and linked, and isn't undone. Opening an example lets go, as does a link without
+  a hold, or choosing a price in the pocket table. The key's prices under the slice don't.
 
 ## What's proved
 
