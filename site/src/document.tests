@@ -47,6 +47,9 @@ test "a link that's cut short or altered is refused" {
   (from, to) = each(
     ("9000", "-1"),
     (`"rise":10`, `"rise":0`),
+    (`"rock_a_year":0.50`, `"rock_a_year":0.09`),
+    (`"ore_a_year":0.15`, `"ore_a_year":0`),
+    (`"discount":10`, `"discount":31`),
     ("x62.x", "x62?x"),
     ("x62.x", "64."),
     (`"64_",`, ""),
@@ -80,6 +83,10 @@ test "a link that has already been sent still means the same" {
     medium: 0.65,
     high: 1.10,
     bonanza: 2.40,
+    // The link is older than these.
+    rock_a_year: 0.50,
+    ore_a_year: 0.15,
+    discount: 10,
   }
 
   expect [9, 10, 11, 12, 13].map(column => ground.at(Block { column, row: 6 }))

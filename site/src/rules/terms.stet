@@ -1,4 +1,4 @@
-// The costs, grades and wall angle that a mine works with, and what they make a block worth.
+// The costs, grades, wall angle and pace that a mine works with, and what they make a block worth.
 import json { Json }
 import ./economics
 import ./ground { Rock }
@@ -35,6 +35,17 @@ pub const max_rise = 28
 // How many meters a wall may drop across the width of one block, so 10 is 45 degrees.
 pub type Rise = Int where min_rise <= it <= max_rise
 
+pub const min_capacity: Hundredths = 0.10
+pub const max_capacity: Hundredths = 20
+
+// Millions of tonnes a year. A hundredth of that is one block.
+pub type Capacity = Hundredths where min_capacity <= it <= max_capacity
+
+pub const max_discount = 30
+
+// A percentage for each year.
+pub type Discount = Int where 0 <= it <= max_discount
+
 pub data Terms {
   mining: Rate = 3.50,
   // This is added to the cost of mining for each row below level ground.
@@ -46,6 +57,10 @@ pub data Terms {
   medium: Grade = 0.50,
   high: Grade = 1.00,
   bonanza: Grade = 2.00,
+  // These say when a pit's money comes, and have no part in choosing the pit.
+  rock_a_year: Capacity = 0.50,
+  ore_a_year: Capacity = 0.15,
+  discount: Discount = 10,
 }
 
 pub Terms is Json

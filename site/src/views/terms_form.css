@@ -4,6 +4,6 @@ h2 { margin: 0.9rem 0 0.3rem; font-size: 1.05rem; }
 .walls output { color: var(--primary-text); }
 
 input[type="range"] { display: block; width: 100%; }
-small { color: var(--muted-foreground); }
+small { display: block; color: var(--muted-foreground); }
 
 button { margin-top: 0.6rem; }

@@ -1,10 +1,10 @@
-// The fields for the walls, the costs and the grades.
+// The fields for the walls, the costs, the grades and the schedule.
 import ../entries
 import ../figures
 import ../project
 import ../rules/ground { Rock, block_size }
 import ../rules/mine { Mine }
-import ../rules/terms { Grade, Rate, Recovery, Terms, max_rise, min_rise }
+import ../rules/terms { Capacity, Discount, Grade, Rate, Recovery, Terms, max_rise, min_rise }
 import ./field { Field, refuse }
 
 live current = project.mine.terms
@@ -33,9 +33,22 @@ pub view TermsForm() {
   <GradeField rock={:high} on.set={project.set_terms(Terms { ..@current, high: value })}/>
   <GradeField rock={:bonanza} on.set={project.set_terms(Terms { ..@current, bonanza: value })}/>
   <RecoveryField on.set={project.set_terms(Terms { ..@current, recovery: value })}/>
+  <h2>"The schedule"</h2>
+  <CapacityField
+    label="Rock dug a year"
+    capacity={@current.rock_a_year}
+    on.set={project.set_terms(Terms { ..@current, rock_a_year: value })}
+  />
+  <CapacityField
+    label="Ore milled a year"
+    capacity={@current.ore_a_year}
+    on.set={project.set_terms(Terms { ..@current, ore_a_year: value })}
+  />
+  <DiscountField on.set={project.set_terms(Terms { ..@current, discount: value })}/>
   <button class="link" disabled={@current == Terms {}} on.click={project.set_terms(Terms {})}>
     "Reset walls, costs and grades"
   </button>
+  <small>"That resets the schedule's terms too."</small>
 }
 
 view Walls() {
@@ -87,6 +100,30 @@ view RecoveryField(on.set: Recovery) {
     unit="%"
     text="{@current.recovery}"
     on.enter={on.set(entries.recovery(value) catch e { return refuse(label, e) })}
+  >
+    {label}
+  </Field>
+}
+
+view CapacityField(label: Str, capacity: Capacity, on.set: Capacity) {
+  <Field
+    label={label}
+    unit="Mt"
+    text="{capacity}"
+    on.enter={on.set(entries.capacity(value) catch e { return refuse(label, e) })}
+  >
+    {label}
+  </Field>
+}
+
+view DiscountField(on.set: Discount) {
+  label = "Discount rate"
+
+  <Field
+    label={label}
+    unit="%"
+    text="{@current.discount}"
+    on.enter={on.set(entries.discount(value) catch e { return refuse(label, e) })}
   >
     {label}
   </Field>

@@ -1,6 +1,6 @@
 import test_tabs { BrowserTab, css, open_tab }
 import ../deposits { Deposit }
-import ../helpers { drawn_blocks, enter, open_on_phone, pit_value }
+import ../helpers { drawn_blocks, enter, open_on_phone, pit_value, places_of }
 import ../rules/models
 
 with test_tabs
@@ -94,4 +94,50 @@ test "after a touch on the wall's slider is interrupted, the slope that's shown 
   shown = tab.value("Steepest wall")
   tab.reload()
   expect tab.value("Steepest wall") == shown
+}
+
+fn schedule_terms(tab: BrowserTab) -> List<Text> {
+  ["Rock dug a year", "Ore milled a year", "Discount rate"].map(field => tab.value(field))
+}
+
+test "the schedule's terms are undone, saved and reset, and change no pit" {
+  tab = open_tab("/")
+  before = drawn_blocks(tab, ".dug")
+  expect schedule_terms(tab) == ["0.50", "0.15", "10"]
+  enter(tab, "Rock dug a year", "20")
+  enter(tab, "Ore milled a year", "0.1")
+  enter(tab, "Discount rate", "30")
+  expect drawn_blocks(tab, ".dug") == before and pit_value(tab) == "$17,611,000"
+  tab.click("Undo")
+  expect schedule_terms(tab) == ["20.00", "0.10", "10"]
+  tab.click("Redo")
+  tab.reload()
+  expect schedule_terms(tab) == ["20.00", "0.10", "30"]
+  tab.click("Reset walls, costs and grades")
+  expect schedule_terms(tab) == ["0.50", "0.15", "10"]
+}
+
+test "a limit or a rate that's out of range is refused, with what the field takes" {
+  tab = open_tab("/")
+  for field in ["Rock dug a year", "Ore milled a year"] {
+    for text in ["0.09", "20.01", "0.125"] { enter(tab, field, text) }
+    expect tab.is_visible("{field} takes a number from 0.10 to 20.00, with up to two decimals.")
+  }
+
+  for text in ["31", "7.5"] { enter(tab, "Discount rate", text) }
+  expect tab.is_visible("Discount rate takes a whole number from 0 to 30.")
+  expect schedule_terms(tab) == ["0.50", "0.15", "10"] and tab.is_disabled("Undo")
+}
+
+test "a save from before the schedule opens with its own terms, and the schedule's first" {
+  rows = List.filled(5, `"64_"`) + List.filled(24, `"x62.x"`) + [`"x30.b31.x"`]
+  terms = `"mining":2.75,"hauling":0.20,"processing":11.00,"recovery":83,"rise":13`
+  grades = `"low":0.30,"medium":0.65,"high":1.10,"bonanza":2.40`
+  tab = open_tab("/")
+  tab.store(:unsent, "ore-pit.mine", "\{\"rows\":[{rows.join(",")}],\"terms\":\{{terms},{grades}}}")
+  tab.store(:local, "ore-pit.price", "12345")
+  tab.reload()
+  expect places_of(tab, "bonanza") == [(31, 29)] and tab.value("Copper price") == "12,345"
+  expect tab.value("Digging") == "2.75" and tab.value("Copper in Bonanza") == "2.40"
+  expect schedule_terms(tab) == ["0.50", "0.15", "10"]
 }
