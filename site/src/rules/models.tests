@@ -1,8 +1,11 @@
 // Two slow ways to find the best pit, written from the brief. They know nothing of floors, and they
-// share no code with the search.
+// share no code with the search. There's a slow way to schedule a pit too, written from its ticket.
+import big
 import graph
 import ./ground { Block, Rock }
 import ./mine { Mine }
+import ./nest { Nest }
+import ./terms { Price }
 
 pub fn rock_blocks(mine: Mine) -> List<Block> {
   mine.ground.blocks().filter(block => mine.ground.at(block) != :air)
@@ -24,7 +27,7 @@ pub fn value_in_cents(mine: Mine, block: Block, price: Int) -> Int {
   max(if_milled, -digging)
 }
 
-fn must_come_off(mine: Mine, above: Block, below: Block) -> Bool {
+pub fn must_come_off(mine: Mine, above: Block, below: Block) -> Bool {
   meters_up = (below.row - above.row) * 10
   meters_up > 0 and (above.column - below.column).abs() <= meters_up / mine.terms.rise
 }
@@ -78,4 +81,45 @@ pub fn best_by_cutting(mine: Mine, price: Int) -> List<Block> {
   }
 
   pit
+}
+
+// Milling is worth it when it leaves a block worth more than its digging costs.
+pub fn is_milled(mine: Mine, block: Block, price: Int) -> Bool {
+  value_in_cents(mine, block, price) > value_in_cents(mine, block, 0)
+}
+
+// The blocks of each year, for the pit that's best at `pit_price`.
+pub fn years_by_trying(nest: Nest, pit_price: Price, price: Price) -> List<List<Block>> {
+  (mine, pit) = (nest.mine, nest.pit_at(pit_price))
+  order = rock_blocks(mine)
+    .filter(block => pit.has(block))
+    .sorted_by(block => (nest.join_price(block) else panic("it's dug"), block.row, block.column))
+  var years = List<List<Block>>()
+  for block in order {
+    if edit years.last() is some(year) and keeps_limits(mine, year + [block], price) {
+      year.push(block)
+    } else {
+      years.push([block])
+    }
+  }
+
+  years
+}
+
+pub fn keeps_limits(mine: Mine, year: [Block], price: Int) -> Bool {
+  ore = year.count(block => is_milled(mine, block, price))
+  year.size * 10_000 <= mine.terms.rock_a_year.units * 1_000_000 / 100
+    and ore * 10_000 <= mine.terms.ore_a_year.units * 1_000_000 / 100
+}
+
+// Dividing a year at a time, and rounding down each time, rounds the whole quotient down. So this
+// counts the half cents, and an odd one makes a whole.
+pub fn discounted_by_years(cash: Int, rate: Int, years: Int) -> Int {
+  var halves = big.Integer.from_int(2 * cash.abs())
+  for _ in 0..years { halves = halves.mul_int(100) }
+  for _ in 0..years {
+    halves = halves.div_rem_floor(big.Integer.from_int(100 + rate))?.quotient else panic("it's not 0")
+  }
+
+  cash.sign() * ((halves.to_int() else panic("it's small")) + 1) / 2
 }

@@ -1,0 +1,94 @@
+// The year in which each block of a pit is dug, and the money that each year brings.
+import ./discount { discounted }
+import ./ground { Block }
+import ./mine { Mine }
+import ./nest { Nest }
+import ./pushbacks { pit_prices, pushback }
+import ./terms { Cents, Price, Terms }
+
+// A year digs the blocks `from..to` of its schedule. `so_far` is its cash and all the earlier
+// years'.
+pub data Year {
+  from: Size = 0,
+  to: Size = 0,
+  ore_blocks: Int = 0,
+  cash: Cents = 0,
+  so_far: Cents = 0,
+  discounted: Cents = 0,
+}
+
+pub fn Year.waste_blocks(self) -> Int { @to - @from - @ore_blocks }
+
+// A block weighs a hundredth of a megatonne, so a limit's units are blocks.
+fn Year.has_room(self, terms: Terms, is_milled: Bool) -> Bool {
+  @to - @from < terms.rock_a_year.units and (not is_milled or @ore_blocks < terms.ore_a_year.units)
+}
+
+pub data Totals {
+  ore_blocks: Int,
+  waste_blocks: Int,
+  cash: Cents,
+  years: Size,
+  present_value: Cents,
+}
+
+// The blocks are in the order that they're dug, and are valued and milled at `price`.
+pub type Schedule {
+  pub readonly mine: Mine,
+  pub readonly price: Price,
+  pub readonly blocks: List<Block>,
+  pub readonly years: List<Year>,
+}
+
+pub fn Schedule.new(take mine: Mine, price: Price) -> Schedule {
+  Schedule { mine, price, blocks: [], years: [] }
+}
+
+// For the pit that's best at `pit_price`, when copper sells for `price`.
+pub fn Schedule.of_pit(nest: Nest, pit_price: Price, price: Price) -> Schedule {
+  var schedule = Schedule(nest.mine, price)
+  for joins_at in pit_prices(nest) {
+    if joins_at <= pit_price { schedule.dig(pushback(nest, joins_at)) }
+  }
+
+  schedule
+}
+
+// Digs some more blocks, starting with any room that's left in the last year.
+pub fn Schedule.dig(edit self, blocks: [Block]) {
+  if blocks.is_empty() { return }
+  var year = @years.pop() else Year {}
+  for block in blocks {
+    is_milled = @mine.terms.is_milled(@mine.ground.at(block), @price)
+    if not year.has_room(@mine.terms, is_milled) {
+      close(edit @years, year, @mine.terms)
+      year = Year { from: year.to, to: year.to, so_far: year.so_far }
+    }
+
+    value = @mine.block_value(block, @price)
+    @blocks.push(block)
+    year.to += 1
+    year.ore_blocks += Int(is_milled)
+    year.cash += value
+    year.so_far += value
+  }
+
+  close(edit @years, year, @mine.terms)
+}
+
+fn close(edit years: List<Year>, year: Year, terms: Terms) {
+  years.push(Year { ..year, discounted: discounted(year.cash, terms.discount, years.size + 1) })
+}
+
+pub fn Schedule.totals(self) -> Totals {
+  ore_blocks = @years.sum(year => year.ore_blocks)
+  Totals {
+    ore_blocks,
+    waste_blocks: @blocks.size - ore_blocks,
+    cash: @years.sum(year => year.cash),
+    years: @years.size,
+    present_value: @years.sum(year => year.discounted),
+  }
+}
+
+pub fn Schedule.blocks_of(self, year: Year) -> [Block] { @blocks[year.from..year.to] }

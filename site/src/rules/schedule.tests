@@ -1,0 +1,79 @@
+import ./helpers { mine_of, random_mine }
+import ./models
+import ./terms { Discount, Hundredths, Rise }
+
+// Few enough blocks that a small pit takes several years.
+type Pace = Int where 10 <= it <= 25
+
+fn paced(rock: Pace, ore: Pace, discount: Discount, rise: Rise) -> Terms {
+  Terms { rock_a_year: Hundredths.units(rock), ore_a_year: Hundredths.units(ore), discount, rise }
+}
+
+fn blocks_by_year(schedule: Schedule) -> List<List<Block>> {
+  schedule.years.map(year => schedule.blocks_of(year).list())
+}
+
+test "a year ends when its next block would break a limit, and not before" {
+  // All of it joins at one price. The mill is full after ten blocks, but waste can still be dug.
+  terms = Terms { hauling: 0, rise: 28, ore_a_year: 0.10 }
+  nest = Nest(mine_of(["xhhhhhhhhhhhhx"], terms: terms))
+  expect Schedule.of_pit(nest, 9000, 9000).years.map(year => year.to) == [10, 12]
+
+  // At $1,000 none of it is milled, so the mill's limit doesn't count.
+  expect Schedule.of_pit(nest, 9000, 1000).years.map(year => (year.to, year.cash))
+    == [(12, -420_000_00)]
+}
+
+test "waste goes on being dug once the mill is full" {
+  terms = Terms { rise: 28, ore_a_year: 0.10 }
+  nest = Nest(mine_of(["xbbbbbbbbbb.x", "x..........hx"], terms: terms))
+  expect Schedule.of_pit(nest, 9000, 9000).years.map(year => (year.ore_blocks, year.waste_blocks()))
+    == [(10, 1), (1, 0)]
+}
+
+test "an empty pit has no years" {
+  schedule = Schedule.of_pit(Nest(mine_of(["x.h.x"])), 0, 9000)
+  expect schedule.totals()
+    == Totals { ore_blocks: 0, waste_blocks: 0, cash: 0, years: 0, present_value: 0 }
+}
+
+test "the years are the model's" (
+  seed: u64,
+  rock: Pace,
+  ore: Pace,
+  rate: Discount,
+  rise: Rise,
+  price: Price,
+) {
+  mine = random_mine(seed, 30, 7, paced(rock, ore, rate, rise))
+  (nest, pit_price) = (Nest(mine), Price(each(5000, 20_000)))
+  schedule = Schedule.of_pit(nest, pit_price, price)
+  expect blocks_by_year(schedule) == models.years_by_trying(nest, pit_price, price)
+  var so_far = 0
+  for at, year in schedule.years {
+    blocks = schedule.blocks_of(year)
+    cash = blocks.sum(block => models.value_in_cents(mine, block, price))
+    so_far += cash
+    expect year.ore_blocks == blocks.count(block => models.is_milled(mine, block, price))
+    expect (year.cash, year.so_far) == (cash, so_far)
+    expect year.discounted == models.discounted_by_years(cash, rate, at + 1)
+  }
+}
+
+test "no block is dug before the rock that lies over it" (seed: u64, rise: Rise) {
+  mine = random_mine(seed, 16, 7, Terms { rise })
+  var left = models.rock_blocks(mine)
+  for block in Schedule.of_pit(Nest(mine), 20_000, 9000).blocks {
+    expect left.has(block) and mine.ground.at(block) != :protected
+    expect not left.any(above => models.must_come_off(mine, above, block))
+    left.retain(other => other != block)
+  }
+}
+
+// No pit on the page takes more years, or makes more money.
+type Late = Int where 1 <= it <= 186
+type Cash = Int where -8_000_000_000_000 <= it <= 8_000_000_000_000
+
+test "discounting is exact however late the year" (cash: Cash, rate: Discount, year: Late) {
+  expect discounted(cash, rate, year) == models.discounted_by_years(cash, rate, year)
+}
