@@ -100,8 +100,8 @@
 main {
   display: grid;
   grid-template-columns: minmax(0, 1fr) 19.5rem;
-  grid-template-rows: auto auto auto 1fr;
-  grid-template-areas: "stage summary" "stage terms" "prices terms" "pockets terms";
+  grid-template-rows: auto auto auto auto 1fr;
+  grid-template-areas: "stage summary" "stage terms" "prices terms" "pockets terms" "years terms";
   gap: 0.75rem;
   align-items: start;
 }
@@ -117,6 +117,7 @@ main {
 .stage { grid-area: stage; }
 .summary { grid-area: summary; }
 .terms { grid-area: terms; }
+.years { grid-area: years; --background: var(--card); }
 .pockets { grid-area: pockets; --background: var(--card); }
 .prices { grid-area: prices; }
 
@@ -124,7 +125,7 @@ main {
   main {
     grid-template-columns: minmax(0, 1fr);
     grid-template-rows: none;
-    grid-template-areas: "stage" "prices" "summary" "pockets" "terms";
+    grid-template-areas: "stage" "prices" "summary" "pockets" "terms" "years";
   }
 }
 

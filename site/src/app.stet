@@ -14,6 +14,7 @@ import ./views/results { Results }
 import ./views/slice { Slice }
 import ./views/terms_form { TermsForm }
 import ./views/toolbar { Toolbar }
+import ./views/year_table { YearTable }
 
 const config = site.Config { base: "./" }
 
@@ -34,6 +35,7 @@ view Page() {
       <div class="panel terms"><TermsForm/></div>
       <section class="panel prices" aria-label="Price"><Prices/></section>
       <section class="panel pockets" aria-label="Pockets"><PocketTable/></section>
+      <section class="panel years" aria-label="The schedule"><YearTable/></section>
     </main>
     <Help commands={keys.commands}/>
     <LinkOffer/>

@@ -3,13 +3,17 @@ import csv
 import ./figures
 import ./rules/ground { block_size }
 import ./rules/nest { Nest }
+import ./rules/schedule { Schedule }
 import ./rules/terms { Hundredths, Price }
 
 // A block's place is that of its top left corner, and its value is at `price`.
 pub fn to_csv(nest: Nest, price: Price) -> Text {
   (mine, pit) = (nest.mine, nest.pit_at(price))
+  years = Schedule.of_pit(nest, price, price).years_by_block()
   var out = csv.Writer.for_programs(',')
-  out.write_row(["x_m", "depth_m", "rock", "copper_percent", "value_usd", "in_pit", "joins_at_usd"])
+  out.write_row([
+    "x_m", "depth_m", "rock", "copper_percent", "value_usd", "in_pit", "joins_at_usd", "year",
+  ])
   for block in mine.ground.blocks() {
     rock = mine.ground.at(block)
     if rock == :air { continue }
@@ -21,6 +25,7 @@ pub fn to_csv(nest: Nest, price: Price) -> Text {
       "{Hundredths.units(mine.block_value(block, price))}",
       "{pit.has(block)}",
       if nest.join_price(block) is some(from) { "{from}" } else { "" },
+      if years.get(block) is some(year) { "{year}" } else { "" },
     ])
   }
 

@@ -1,6 +1,11 @@
 // Ways for page tests to read back what the page shows.
-import test_tabs { BrowserTab, css, open_blank_tab }
+import json
+import test_tabs { BrowserTab, css, open_blank_tab, open_tab }
+import ./deposits { Deposit }
+import ./document { Document }
 import ./rules/ground { Block }
+import ./rules/mine { Mine }
+import ./rules/terms { Terms }
 
 // The whole numbers in a text, in order.
 pub fn numbers_in(text: Str) -> List<Int> {
@@ -53,4 +58,23 @@ pub fn open_on_phone() -> BrowserTab {
   tab.resize(390, 800)
   tab.visit("/")
   tab
+}
+
+pub fn open_with(mine: Mine) -> BrowserTab {
+  tab = open_tab("/")
+  tab.store(:unsent, "ore-pit.mine", json.encode(Document.from_mine(mine)))
+  tab.reload()
+  tab
+}
+
+// Barren ground with one block of bonanza, 30 m down, that's dug ten blocks a year.
+pub fn open_one_bonanza() -> BrowserTab {
+  var ground = Deposit.blank.ground()
+  ground.paint(Block { column: 30, row: 8 }, :bonanza)
+  open_with(Mine { ground, terms: Terms { rock_a_year: 0.10 } })
+}
+
+// The cells of one row of a panel's table, counting from 1.
+pub fn table_row(tab: BrowserTab, panel: Str, number: Int) -> Text {
+  tab.texts(css("{panel} tbody tr:nth-child({number}) > *")).join(" | ")
 }

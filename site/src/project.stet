@@ -9,6 +9,7 @@ import ./rules/ledger { Ledger }
 import ./rules/mine { Mine }
 import ./rules/nest { Nest }
 import ./rules/pockets { find_pockets }
+import ./rules/schedule { Schedule }
 import ./rules/terms { Terms }
 
 // Earlier versions of the page saved here, where a crash can take the last minute's work. It's only
@@ -34,6 +35,7 @@ pub live mine = @draft else @kept
 pub live nest = Nest(@mine)
 pub live pit = @nest.pit_at(market.price)
 pub live ledger = Ledger.of_pit(@mine, @pit, market.price)
+pub live schedule = Schedule.of_pit(@nest, market.price, market.price)
 pub live pockets = find_pockets(@nest)
 
 pub live has_own_work = @saved.value != first_document()

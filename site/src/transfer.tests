@@ -1,6 +1,6 @@
 import csv
 import test_tabs { BrowserTab, css, open_tab, wait }
-import ./helpers { drawn_blocks, enter, pit_value, places_of }
+import ./helpers { drawn_blocks, enter, open_one_bonanza, pit_value, places_of }
 import ./rules/terms { Hundredths }
 
 with test_tabs
@@ -142,6 +142,7 @@ data CsvRow {
   value_usd: Hundredths,
   in_pit: Bool,
   joins_at_usd: Int?,
+  year: Int?,
 }
 
 CsvRow is csv.Csv
@@ -152,6 +153,7 @@ test "the download's blocks are the ones that are drawn, and add up to the pit's
   tab.click("Download the blocks as CSV")
   [file] = tab.downloads() else panic("there should be one file")
   rows = csv.decode<CsvRow>(file.text(), ',')
+  expect rows.all(row => row.in_pit == (row.year is not none))
   dug = rows.filter(row => row.in_pit)
   expect file.name == "blocks-at-9001.csv"
   expect dug.map(row => (row.x_m / 10, row.depth_m / 10 + 5))
@@ -160,4 +162,14 @@ test "the download's blocks are the ones that are drawn, and add up to the pit's
 
   // $43,335,000 of sales at $9,000 is 4,815 t of copper, so each dollar more adds $4,815.
   expect dug.sum(row => row.value_usd.units) == 17_615_815_00 and pit_value(tab) == "$17,615,815"
+}
+
+fn download(tab: BrowserTab) -> List<CsvRow> {
+  tab.click("Download the blocks as CSV")
+  csv.decode<CsvRow>(tab.downloads().last()?.text() else panic("there should be a file"), ',')
+}
+
+test "the download has each block's year" {
+  second_row = download(open_one_bonanza()).filter(row => row.depth_m == 10 and 270 <= row.x_m <= 330)
+  expect second_row.map(row => row.year) == [none, 1, 1, 1, 2, 2, none]
 }

@@ -92,3 +92,13 @@ pub fn Schedule.totals(self) -> Totals {
 }
 
 pub fn Schedule.blocks_of(self, year: Year) -> [Block] { @blocks[year.from..year.to] }
+
+// The year in which each block is dug, counting from 1.
+pub fn Schedule.years_by_block(self) -> Map<Block, Int> {
+  var numbers = Map<Block, Int>()
+  for at, year in @years {
+    for block in @blocks_of(year) { numbers[block] = at + 1 }
+  }
+
+  numbers
+}

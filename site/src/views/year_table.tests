@@ -1,0 +1,47 @@
+import test_tabs { css, open_tab }
+import ../helpers { enter, open_deposit, open_one_bonanza, table_row }
+
+with test_tabs
+
+test "Copper Ridge takes ten years, and the totals are the pit's" {
+  tab = open_tab("/")
+  expect tab.count(css(".years tbody tr:not(.total)")) == 10
+  expect [1, 2, 3, 10].map(year => table_row(tab, ".years", year)) == [
+    "1 | 0.15 Mt | 0.22 Mt | $4,464,500 | $4,464,500 | $4,058,636.36",
+    "2 | 0.03 Mt | 0.47 Mt | −$157,000 | $4,307,500 | −$129,752.07",
+    "3 | 0.00 Mt | 0.50 Mt | −$1,799,000 | $2,508,500 | −$1,351,615.33",
+    "10 | 0.07 Mt | 0.00 Mt | $350,000 | $17,611,000 | $134,940.15",
+  ]
+
+  expect table_row(tab, ".years", 11)
+    == "All years | 0.76 Mt | 3.20 Mt | $17,611,000 |  | $10,660,551.42"
+}
+
+test "one block of bonanza takes two years, worked out by hand" {
+  tab = open_one_bonanza()
+  expect [1, 2, 3].map(year => table_row(tab, ".years", year)) == [
+    "1 | 0.00 Mt | 0.10 Mt | −$353,000 | −$353,000 | −$320,909.09",
+    "2 | 0.01 Mt | 0.05 Mt | $1,259,000 | $906,000 | $1,040,495.87",
+    "All years | 0.01 Mt | 0.15 Mt | $906,000 |  | $719,586.78",
+  ]
+
+  // The mill's limit has room to spare, and a rate of 0% leaves the cash as it is.
+  enter(tab, "Rock dug a year", "0.16")
+  enter(tab, "Discount rate", "0")
+  expect table_row(tab, ".years", 1) == "1 | 0.01 Mt | 0.15 Mt | $906,000 | $906,000 | $906,000"
+  expect tab.has_text(css(".years"), "takes 1 year, and has a present value of $906,000.")
+}
+
+test "an empty pit has no years" {
+  tab = open_tab("/")
+  open_deposit(tab, "The Twins")
+  expect tab.count(css(".years tr")) == 0
+  expect tab.is_visible("Nothing is dug, so there are no years to plan.")
+}
+
+test "a long schedule is listed a page at a time, with the totals of it all" {
+  tab = open_tab("/")
+  enter(tab, "Rock dug a year", "0.10")
+  expect tab.has_text(css(".years"), "of 40") and tab.count(css(".years tbody tr")) == 26
+  expect table_row(tab, ".years", 26).starts_with("All years | 0.76 Mt | 3.20 Mt | $17,611,000")
+}
