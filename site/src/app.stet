@@ -6,8 +6,8 @@ import ./keys
 import ./views/actions { Actions }
 import ./views/help { Help }
 import ./views/inspector { Readout }
+import ./views/key { Key }
 import ./views/link_offer { LinkOffer }
-import ./views/nested
 import ./views/pocket_table { PocketTable }
 import ./views/prices { Prices }
 import ./views/results { Results }
@@ -29,7 +29,7 @@ view Page() {
     </header>
     <main>
       <section class="panel stage" aria-label="The slice">
-        <Toolbar/><Slice/><Readout/><nested.Key/>
+        <Toolbar/><Slice/><Readout/><Key/>
       </section>
       <div class="panel summary"><Results/></div>
       <div class="panel terms"><TermsForm/></div>

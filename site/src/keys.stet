@@ -3,11 +3,11 @@ import widgets/shortcuts { Command }
 import ./brush { Tip, Tool }
 import ./market
 import ./painter
+import ./picture { Picture }
 import ./project
 import ./views/help
-import ./views/nested
 
-pub type Order = pick(Tool) | next_tip | undo | redo | toggle_fill | toggle_sweep | help
+pub type Order = pick(Tool) | next_tip | undo | redo | toggle(Picture) | toggle_sweep | help
 
 pub live commands: List<Command<Order>> = [
   Command { id: :pick(:paint(:waste)), label: "Paint waste rock", keys: "1" },
@@ -19,7 +19,8 @@ pub live commands: List<Command<Order>> = [
   Command { id: :pick(:surface), label: "Draw the surface", keys: "7" },
   Command { id: :pick(:inspect), label: "Inspect", keys: "8" },
   Command { id: :next_tip, label: "Next brush size", keys: "b" },
-  Command { id: :toggle_fill, label: "Nested pits", keys: "n" },
+  Command { id: :toggle(:nested), label: "Nested pits", keys: "n" },
+  Command { id: :toggle(:by_year), label: "By year", keys: "y" },
   Command { id: :toggle_sweep, label: "Watch the price rise", keys: "p" },
   Command { id: :undo, label: "Undo", keys: "mod+z" },
   Command { id: :redo, label: "Redo", keys: "mod+shift+z" },
@@ -37,7 +38,7 @@ pub fn press(event: KeyEvent) {
     :next_tip => painter.pick_tip(Tip.all[(Int(painter.held.tip) + 1) % Tip.all.size])
     :undo => project.step_back()
     :redo => project.step_forward()
-    :toggle_fill => nested.toggle_fill()
+    :toggle(choice) => picture.toggle(choice)
     :toggle_sweep => market.toggle_sweep()
     :help => help.open()
   }

@@ -29,10 +29,14 @@ test "a digit that's typed in a field doesn't change the tool" {
   expect tab.attribute("High grade", "aria-pressed") == "true"
 }
 
-test "the keys show the nested pits, a sweep and the help" {
+test "the keys show the nested pits, the years, a sweep and the help" {
   tab = open_tab("/")
   tab.press("n")
   expect tab.attribute("Nested pits", "aria-pressed") == "true"
+  tab.press("y")
+  expect tab.attribute("By year", "aria-pressed") == "true"
+  tab.press("y")
+  expect tab.attribute("This pit", "aria-pressed") == "true"
   tab.press("p")
   expect tab.is_visible("Stop here")
   tab.press("p")

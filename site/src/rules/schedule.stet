@@ -1,7 +1,7 @@
 // The year in which each block of a pit is dug, and the money that each year brings.
 import ./discount { discounted }
 import ./ground { Block }
-import ./mine { Mine }
+import ./mine { Mine, Pit }
 import ./nest { Nest }
 import ./pushbacks { pit_prices, pushback }
 import ./terms { Cents, Price, Terms }
@@ -101,4 +101,16 @@ pub fn Schedule.years_by_block(self) -> Map<Block, Int> {
   }
 
   numbers
+}
+
+// What has been dug by the end of a year, counting from 1.
+pub fn Schedule.pit_after(self, year: Int) -> Pit {
+  require 1 <= year <= @years.size
+
+  var depths = List.filled(@mine.ground.width(), 0)
+  for block in @blocks[..@years[year - 1].to] {
+    depths[block.column] = max(depths[block.column], block.row + 1)
+  }
+
+  Pit { depths }
 }

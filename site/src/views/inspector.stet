@@ -2,6 +2,7 @@
 import ../figures
 import ../market
 import ../painter
+import ../picture
 import ../project
 import ../rules/ground { Block }
 import ../rules/pockets { outlook }
@@ -23,6 +24,8 @@ live wedge = if @inspected is some(block) and not painter.is_painting {
 
 live obstacles = @wedge.filter(block => project.mine.ground.at(block) == :protected)
 
+live years = project.schedule.years_by_block()
+
 pub view Wedge() {
   <g class.strong={painter.held.tool == :inspect}>
     <path class="wedge" d={shapes.area(@wedge)}/>
@@ -43,6 +46,9 @@ pub view Readout() {
         <span>"Worth {figures.money(project.mine.block_value(block, market.price))}. "</span>
         if not @wedge.is_empty() and @obstacles.is_empty() { <span>"{describe_wedge()} "</span> }
         <span>{describe_outlook(block)}</span>
+        if picture.shown == :by_year and @years.get(block) is some(year) {
+          <span>" Dug in year {year}."</span>
+        }
       }
     } else {
       <span class="muted">

@@ -1,15 +1,6 @@
 .fill { fill: var(--band); }
 .line { fill: none; stroke: var(--band); stroke-width: 1; stroke-linejoin: round; }
 
-.key {
-  display: flex;
-  flex-wrap: wrap;
-  gap: 0.4rem 1rem;
-  align-items: center;
-  justify-content: space-between;
-  margin: 0.5rem 0 0 var(--gutter);
-}
-
 .ramp { display: flex; flex: 0 1 27rem; gap: 1px; }
 
 .ramp button {

@@ -27,6 +27,7 @@ svg:focus-visible { outline-offset: -2px; }
 .shallow { stop-color: var(--waste); }
 .deep { stop-color: var(--waste-deep); }
 .joints { fill: none; stroke: rgb(40 25 10 / 0.13); stroke-width: 0.5; }
+.speck { fill: #14213d; stroke: white; stroke-width: 0.5; }
 .hatch-ground { fill: var(--protected); }
 .hatch { stroke: var(--protected-line); stroke-width: 1; }
 

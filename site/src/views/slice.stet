@@ -2,10 +2,12 @@
 import ../deposits { slice_height, slice_width }
 import ../figures
 import ../painter
+import ../picture
 import ../project
 import ../rules/ground { Block, Ground, Rock, block_size }
 import ../rules/terms { datum_row }
 import ../shapes
+import ./by_year
 import ./inspector { Wedge }
 import ./nested
 import ./pocket_tags { SliceTags }
@@ -37,13 +39,14 @@ pub view Slice() {
       >
         <Patterns/>
         <Rocks ground={@ground}/>
-        if not nested.is_filled {
+        if picture.shown == :this_pit {
           <path class="dug" d={shapes.pit_area(@ground, project.pit)}/>
         }
-        <nested.Outlines/>
+        if picture.shown != :by_year { <nested.Outlines/> }
         <path class="outline" d={shapes.pit_outline(@ground, project.pit)}/>
+        <by_year.Outline/>
         <Scenery ground={@ground}/>
-        if not nested.is_filled { <Truck ground={@ground} pit={project.pit}/> }
+        if picture.shown == :this_pit { <Truck ground={@ground} pit={project.pit}/> }
         <Wedge/>
         if painter.cursor is some(block) {
           <path class="brush" d={shapes.area(painter.held.footprint(@ground, block))}/>
@@ -94,6 +97,9 @@ view Patterns() {
     <pattern id="joints" width={block_size} height={block_size} patternUnits="userSpaceOnUse">
       <path class="joints" d="M0 0H10V10H0z"/>
     </pattern>
+    <pattern id="specks" width={block_size} height={block_size} patternUnits="userSpaceOnUse">
+      <circle class="speck" cx="5" cy="5" r="1.5"/>
+    </pattern>
     <pattern id="hatching" width="5" height="5" patternUnits="userSpaceOnUse">
       <rect class="hatch-ground" width="5" height="5"/>
       <path class="hatch" d="M-1 1L1 -1M0 5L5 0M4 6L6 4"/>
@@ -106,9 +112,10 @@ view Rocks(ground: Ground) {
 
   // Waste rock is drawn behind everything, so that no sky shows in the seams between rocks.
   <path d={@solid} fill="url(#bedrock)"/>
-  if nested.is_filled { <nested.Fills/> }
+  if picture.shown == :nested { <nested.Fills/> }
   for rock in [Rock.low, :medium, :high, :bonanza, :protected] {
     <path class="rock" data-rock={rock} d={shapes.rock_area(ground, rock)}/>
   }
+  if picture.shown == :by_year { <by_year.Fills/> }
   <path d={@solid} fill="url(#joints)"/>
 }

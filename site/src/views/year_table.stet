@@ -3,6 +3,7 @@ import fields
 import extra/data_table
 import ../figures
 import ../market
+import ../picture
 import ../project
 import ../rules/terms { Cents }
 
@@ -30,7 +31,8 @@ pub view YearTable() {
   } else {
     <p>
       "At {figures.dollars(market.price)} a tonne, this pit takes {@totals.years.with_noun("year", "years")}, "
-      "and has a present value of {figures.money(@totals.present_value)}."
+      "and has a present value of {figures.money(@totals.present_value)}. "
+      "Choose a year to outline what has been dug by its end."
     </p>
     <Years/>
   }
@@ -55,13 +57,26 @@ view Years() {
 
 view Cell(row: Row, field: Text) {
   match field {
-    "year" => "{row.year}"
+    "year" => <YearButton number={row.year}/>
     "ore" => "{figures.megatonnes(row.ore)}"
     "waste" => "{figures.megatonnes(row.waste)}"
     "cash" => "{figures.money(row.cash)}"
     "so_far" => "{figures.money(row.so_far)}"
     else => "{figures.money(row.discounted)}"
   }
+}
+
+view YearButton(number: Int) {
+  live is_chosen = picture.year == number
+
+  <button
+    class="small"
+    aria-label="Outline year {number}"
+    aria-pressed={@is_chosen}
+    on.click={picture.choose_year(if @is_chosen { none } else { number })}
+  >
+    "{number}"
+  </button>
 }
 
 // This is for all the years, whichever page of them is showing.

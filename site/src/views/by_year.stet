@@ -1,0 +1,67 @@
+// The pit colored by the year in which each block is dug, and the key to that.
+import ../picture
+import ../project
+import ../rules/ground { Block }
+import ../rules/schedule { Year }
+import ../shapes
+
+live count = project.schedule.years.size
+
+// The colors cover the ore, so it's marked with specks.
+pub view Fills() {
+  live ore = project.schedule.blocks.filter(block => project.mine.ground.at(block).is_ore())
+
+  for at, year in project.schedule.years key at {
+    <path
+      class="year"
+      data-year={at + 1}
+      style.--along={along(at)}
+      class.even={at % 2 == 1}
+      d={area_of(project.schedule.blocks_of(year))}
+    />
+  }
+  <path d={area_of(@ore)} fill="url(#specks)"/>
+}
+
+// What has been dug by the end of the chosen year.
+pub view Outline() {
+  number = picture.year else return
+  path = shapes.pit_outline(project.mine.ground, project.schedule.pit_after(number))
+
+  <path class="halo" d={path}/>
+  <path class="year-end" d={path}/>
+}
+
+pub view Key() {
+  if @count == 0 {
+    <span class="muted">"Nothing is dug, so there are no years."</span>
+    return
+  }
+
+  <select
+    aria-label="Outline what's dug by"
+    value={picture.year else 0}
+    on.change={picture.choose_year(if value == 0 { none } else { value })}
+  >
+    <option value={0}>"Outline no year"</option>
+    for number in 1..=@count { <option value={number}>"End of year {number}"</option> }
+  </select>
+  <small class="note">"Dots mark ore."</small>
+  <div class="ramp" role="img" aria-label="The colors of years 1 to {@count}, from light to dark">
+    for at in 0..@count {
+      <span class="year" style.--along={along(at)} class.even={at % 2 == 1}>
+        if at % label_step(@count) == 0 { <small>"{at + 1}"</small> }
+      </span>
+    }
+  </div>
+}
+
+// How far a year is through the schedule, from 0 to 1.
+fn along(at: Int) -> F64 { F64(at) / F64(max(@count - 1, 1)) }
+
+// The key has room for about a dozen numbers.
+fn label_step(years: Int) -> Int { years.ceil_div(12) }
+
+fn area_of(blocks: [Block]) -> Text {
+  shapes.area(blocks.sorted_by(block => (block.column, block.row)))
+}
