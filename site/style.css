@@ -100,8 +100,8 @@
 main {
   display: grid;
   grid-template-columns: minmax(0, 1fr) 19.5rem;
-  grid-template-rows: auto auto auto auto 1fr;
-  grid-template-areas: "stage summary" "stage terms" "prices terms" "pockets terms" "years terms";
+  grid-template-rows: repeat(5, auto) 1fr;
+  grid-template-areas: "stage summary" "stage terms" "prices terms" "pockets terms" "pits terms" "years terms";
   gap: 0.75rem;
   align-items: start;
 }
@@ -117,15 +117,20 @@ main {
 .stage { grid-area: stage; }
 .summary { grid-area: summary; }
 .terms { grid-area: terms; }
-.years { grid-area: years; --background: var(--card); }
 .pockets { grid-area: pockets; --background: var(--card); }
 .prices { grid-area: prices; }
+.pits { grid-area: pits; --background: var(--card); }
+.years { grid-area: years; --background: var(--card); }
+
+/* These tables are long, so their rows are closer together. */
+:is(.pits, .years) tbody :is(td, th) { height: 2.2rem; padding-block: 0.15rem; }
+.pits tr:has(.mark) { --row-background: color-mix(in srgb, var(--primary) 12%, var(--card)); font-weight: 600; }
 
 @media (width < 62rem) {
   main {
     grid-template-columns: minmax(0, 1fr);
     grid-template-rows: none;
-    grid-template-areas: "stage" "prices" "summary" "pockets" "terms" "years";
+    grid-template-areas: "stage" "prices" "summary" "pockets" "terms" "pits" "years";
   }
 }
 

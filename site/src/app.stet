@@ -8,6 +8,7 @@ import ./views/help { Help }
 import ./views/inspector { Readout }
 import ./views/key { Key }
 import ./views/link_offer { LinkOffer }
+import ./views/pit_table { PitTable }
 import ./views/pocket_table { PocketTable }
 import ./views/prices { Prices }
 import ./views/results { Results }
@@ -35,6 +36,7 @@ view Page() {
       <div class="panel terms"><TermsForm/></div>
       <section class="panel prices" aria-label="Price"><Prices/></section>
       <section class="panel pockets" aria-label="Pockets"><PocketTable/></section>
+      <section class="panel pits" aria-label="Pit by pit"><PitTable/></section>
       <section class="panel years" aria-label="The schedule"><YearTable/></section>
     </main>
     <Help commands={keys.commands}/>

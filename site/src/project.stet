@@ -5,6 +5,7 @@ import widgets/toasts
 import ./deposits { Deposit }
 import ./document { Document }
 import ./market
+import ./rules/candidates { compare_pits }
 import ./rules/ledger { Ledger }
 import ./rules/mine { Mine }
 import ./rules/nest { Nest }
@@ -36,6 +37,7 @@ pub live nest = Nest(@mine)
 pub live pit = @nest.pit_at(market.price)
 pub live ledger = Ledger.of_pit(@mine, @pit, market.price)
 pub live schedule = Schedule.of_pit(@nest, market.price, market.price)
+pub live candidates = compare_pits(@nest, market.price)
 pub live pockets = find_pockets(@nest)
 
 pub live has_own_work = @saved.value != first_document()

@@ -1,0 +1,106 @@
+// A row for each pit that's best at some price.
+import fields
+import icons { Icon }
+import extra/data_table
+import ../figures
+import ../market
+import ../project
+import ../rules/candidates { most_valuable }
+import ../rules/terms { Cents, Price, max_price }
+
+// `ore` and `waste` are in blocks.
+data Row {
+  number: Int,
+  best_from: Price,
+  ore: Int,
+  waste: Int,
+  value: Cents,
+  years: Int,
+  present_value: Cents,
+}
+
+pub Row is fields.Fields
+
+live columns = [
+  data_table.column("number", "Pit"),
+  data_table.column("best_from", "Best from"),
+  data_table.column("ore", "Ore"),
+  data_table.column("waste", "Waste"),
+  data_table.column("value", "Value"),
+  data_table.column("years", "Years"),
+  data_table.column("present_value", "Present value"),
+]
+
+live marked = most_valuable(project.candidates)
+
+pub view PitTable() {
+  <h2>"Pit by pit"</h2>
+  if project.candidates.is_empty() {
+    <p>
+      "No pit makes money at any price up to {figures.dollars(max_price)}, so there are none to compare."
+    </p>
+  } else {
+    <Verdict/>
+    <Pits/>
+  }
+}
+
+// The marked row may be on another page of the table, so this names it too.
+view Verdict() {
+  <p>
+    "At {figures.dollars(market.price)} a tonne, "
+    if @marked is some(at) and project.candidates.get(at) is some(pit) {
+      <strong>"pit {at + 1}"</strong>
+      " has the highest present value, {figures.money(pit.totals.present_value)}."
+    } else {
+      "no pit has a present value above $0, so none is marked."
+    }
+  </p>
+}
+
+view Pits() {
+  live rows = List.filled_by(project.candidates.size, row_of)
+  live table = data_table.table(@rows, row => "{row.number}", @columns, default_sort: "number")
+
+  <data_table.Table table={@table} label="Pits" cards={false} class="pin-first" cell={Cell}/>
+  if @table.page_count > 1 { <data_table.Footer table={@table} label="Pages of pits"/> }
+}
+
+view Cell(row: Row, field: Text) {
+  match field {
+    "number" => <Number number={row.number}/>
+    "best_from" => "{figures.dollars(row.best_from)}"
+    "ore" => "{figures.megatonnes(row.ore)}"
+    "waste" => "{figures.megatonnes(row.waste)}"
+    "value" => "{figures.money(row.value)}"
+    "years" => "{row.years}"
+    else => "{figures.money(row.present_value)}"
+  }
+}
+
+view Number(number: Int) {
+  if @marked == number - 1 {
+    <span
+      class="mark"
+      role="img"
+      aria-label="Highest present value"
+      data-tip="Highest present value"
+    >
+      <Icon name={icons.star}/>
+    </span>
+  }
+  "{number}"
+}
+
+fn row_of(position: Int) -> Row {
+  pit = project.candidates[position]
+  Row {
+    number: position + 1,
+    best_from: pit.best_from,
+    ore: pit.totals.ore_blocks,
+    waste: pit.totals.waste_blocks,
+    value: pit.totals.cash,
+    years: pit.totals.years,
+    present_value: pit.totals.present_value,
+  }
+}
