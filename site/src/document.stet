@@ -29,7 +29,7 @@ pub fn Document.mine(self) -> Mine {
   Mine { ground: read_ground(@rows) else panic("a document's rows can be read"), terms: @terms }
 }
 
-pub data Link { document: Document, price: Price }
+pub data Link { document: Document, price: Price, held: Price? = none }
 
 Link is Json
 

@@ -2,15 +2,16 @@ import ./brush { Brush }
 import ./deposits { Deposit, random_deposit }
 import ./rules/ground { Block }
 
-test "a link gives back the slice, the terms and the price" (
+test "a link gives back the slice, the terms, the price and the hold" (
   seed: u64,
   terms: Terms,
   price: Price,
+  held: Price?,
 ) {
   mine = Mine { ground: random_deposit(seed), terms }
-  fragment = Link { document: Document.from_mine(mine), price }.fragment()
+  fragment = Link { document: Document.from_mine(mine), price, held }.fragment()
   link = Link.from_fragment(fragment) else panic("it should read back")
-  expect link.document.mine() == mine and link.price == price
+  expect link.document.mine() == mine and link.price == price and link.held == held
 }
 
 // A stroke may begin or end outside the slice.
@@ -46,6 +47,7 @@ test "a link that's cut short or altered is refused" {
   expect Link.from_fragment(link.fragment().first_bytes(200)) is none
   (from, to) = each(
     ("9000", "-1"),
+    ("9000", `9000,"held":20001`),
     (`"rise":10`, `"rise":0`),
     (`"rock_a_year":0.50`, `"rock_a_year":0.09`),
     (`"ore_a_year":0.15`, `"ore_a_year":0`),
@@ -72,7 +74,7 @@ const sent_link = [
 test "a link that has already been sent still means the same" {
   link = Link.from_fragment(sent_link) else panic("it should be read")
   (ground, terms) = (link.document.mine().ground, link.document.mine().terms)
-  expect link.price == 12_345
+  expect link.price == 12_345 and link.held is none
   expect terms == Terms {
     mining: 2.75,
     hauling: 0.20,

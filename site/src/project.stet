@@ -5,7 +5,7 @@ import widgets/toasts
 import ./deposits { Deposit }
 import ./document { Document }
 import ./market
-import ./rules/candidates { compare_pits }
+import ./rules/candidates { compare_pits, position_at }
 import ./rules/ledger { Ledger }
 import ./rules/mine { Mine }
 import ./rules/nest { Nest }
@@ -34,10 +34,14 @@ var draft: Mine? = none
 
 pub live mine = @draft else @kept
 pub live nest = Nest(@mine)
-pub live pit = @nest.pit_at(market.price)
+pub live pit = @nest.pit_at(market.pit_price)
 pub live ledger = Ledger.of_pit(@mine, @pit, market.price)
-pub live schedule = Schedule.of_pit(@nest, market.price, market.price)
+pub live schedule = Schedule.of_pit(@nest, market.pit_price, market.price)
 pub live candidates = compare_pits(@nest, market.price)
+
+// It's none if nothing is held, or if the held pit is empty.
+pub live held_position = position_at(@candidates, try market.held)
+
 pub live pockets = find_pockets(@nest)
 
 pub live has_own_work = @saved.value != first_document()

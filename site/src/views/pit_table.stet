@@ -23,6 +23,7 @@ pub Row is fields.Fields
 
 live columns = [
   data_table.column("number", "Pit"),
+  data_table.column("hold", "Hold", has_data: false),
   data_table.column("best_from", "Best from"),
   data_table.column("ore", "Ore"),
   data_table.column("waste", "Waste"),
@@ -55,6 +56,7 @@ view Verdict() {
     } else {
       "no pit has a present value above $0, so none is marked."
     }
+    " Hold a pit to keep it on show while the price moves."
   </p>
 }
 
@@ -69,6 +71,7 @@ view Pits() {
 view Cell(row: Row, field: Text) {
   match field {
     "number" => <Number number={row.number}/>
+    "hold" => <HoldButton row={row}/>
     "best_from" => "{figures.dollars(row.best_from)}"
     "ore" => "{figures.megatonnes(row.ore)}"
     "waste" => "{figures.megatonnes(row.waste)}"
@@ -90,6 +93,19 @@ view Number(number: Int) {
     </span>
   }
   "{number}"
+}
+
+view HoldButton(row: Row) {
+  live is_held = project.held_position == row.number - 1
+
+  <button
+    class="small"
+    class.primary={@is_held}
+    aria-label={if @is_held { "Let go of pit {row.number}" } else { "Hold pit {row.number}" }}
+    on.click={if @is_held { market.let_go() } else { market.set_held(row.best_from) }}
+  >
+    if @is_held { "Let go" } else { "Hold" }
+  </button>
 }
 
 fn row_of(position: Int) -> Row {

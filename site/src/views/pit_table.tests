@@ -13,17 +13,17 @@ test "Copper Ridge has fifteen pits, and the ninth is marked" {
   tab = open_tab("/")
   expect row_count(tab) == 15 and marked_pits(tab) == ["9"]
   expect [1, 5, 9, 15].map(pit => table_row(tab, ".pits", pit)) == [
-    "1 | $3,271 | 0.17 Mt | 0.22 Mt | $5,726,500 | 2 | $5,101,611.57",
-    "5 | $6,312 | 0.52 Mt | 1.98 Mt | $16,086,000 | 6 | $10,370,539.97",
-    "9 | $8,267 | 0.76 Mt | 3.20 Mt | $17,611,000 | 10 | $10,660,551.42",
-    "15 | $16,238 | 1.09 Mt | 5.24 Mt | $12,988,500 | 15 | $9,126,371.55",
+    "1 | Hold | $3,271 | 0.17 Mt | 0.22 Mt | $5,726,500 | 2 | $5,101,611.57",
+    "5 | Hold | $6,312 | 0.52 Mt | 1.98 Mt | $16,086,000 | 6 | $10,370,539.97",
+    "9 | Hold | $8,267 | 0.76 Mt | 3.20 Mt | $17,611,000 | 10 | $10,660,551.42",
+    "15 | Hold | $16,238 | 1.09 Mt | 5.24 Mt | $12,988,500 | 15 | $9,126,371.55",
   ]
 
   expect tab.has_text(css(".pits"), "pit 9 has the highest present value, $10,660,551.42.")
 }
 
 fn present_value(tab: BrowserTab, pit: Int) -> Text {
-  tab.texts(css(".pits tbody tr:nth-child({pit}) > :nth-child(7)")).join("")
+  tab.texts(css(".pits tbody tr:nth-child({pit}) > :last-child")).join("")
 }
 
 test "the marked pit may be smaller than the best one, and the smaller wins a tie" {
@@ -39,14 +39,15 @@ test "the marked pit may be smaller than the best one, and the smaller wins a ti
 test "one block of bonanza has one pit" {
   tab = open_one_bonanza()
   expect row_count(tab) == 1
-  expect table_row(tab, ".pits", 1) == "1 | $3,967 | 0.01 Mt | 0.15 Mt | $906,000 | 2 | $719,586.78"
+  expect table_row(tab, ".pits", 1)
+    == "1 | Hold | $3,967 | 0.01 Mt | 0.15 Mt | $906,000 | 2 | $719,586.78"
 }
 
 test "the page says why no pit is marked, and why none is listed" {
   tab = open_tab("/")
   open_deposit(tab, "The Twins")
   expect row_count(tab) == 1 and marked_pits(tab).is_empty()
-  expect table_row(tab, ".pits", 1).starts_with("1 | $11,100 | ")
+  expect table_row(tab, ".pits", 1).starts_with("1 | Hold | $11,100 | ")
   expect table_row(tab, ".pits", 1).contains(" | −$6,329,000 | 15 | −$8,352,044.66")
   expect tab.has_text(css(".pits"), "no pit has a present value above $0, so none is marked.")
   open_deposit(tab, "Barren ground")

@@ -4,7 +4,7 @@ import ../figures
 import ../market
 import ../project
 import ../rules/pockets { Outlook, Pocket }
-import ../rules/terms { max_price }
+import ../rules/terms { Price, max_price }
 import ../tags
 
 pub view SliceTags() {
@@ -14,13 +14,14 @@ pub view SliceTags() {
       style.left="{(F64(place.column) + 0.5) * 100.0 / F64(slice_width)}%"
       style.top="{F64(place.row) * 100.0 / F64(slice_height)}%"
     >
-      <Letter pocket={pocket}/>" "{summary(pocket.outlook)}
+      <Letter pocket={pocket} pit_price={market.pit_price}/>" "{summary(pocket.outlook)}
     </div>
   }
 }
 
-pub view Letter(pocket: Pocket) {
-  <span class="letter" class.joined={pocket.outlook is :joins(price) and price <= market.price}>
+// It's filled in if the pit that's best at `pit_price` has reached the pocket.
+pub view Letter(pocket: Pocket, pit_price: Price) {
+  <span class="letter" class.joined={pocket.outlook is :joins(price) and price <= pit_price}>
     {pocket.name}
   </span>
 }

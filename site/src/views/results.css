@@ -1,7 +1,10 @@
 /* It keeps its height when nothing is dug, so that the fields below don't jump. */
 .results { min-height: 13.25rem; }
 
+header { display: flex; gap: 0.5rem; align-items: center; justify-content: space-between; }
+header button { flex: none; }
 h2 { font: inherit; color: var(--muted-foreground); }
+strong { color: var(--foreground); }
 
 .value {
   margin: 0 0 0.5rem;
@@ -11,6 +14,7 @@ h2 { font: inherit; color: var(--muted-foreground); }
 }
 
 .nothing { margin: 0; }
+.beside { margin: -0.3rem 0 0.5rem; }
 
 dl, dd, dt { margin: 0; }
 dl { display: grid; gap: 0.15rem; }

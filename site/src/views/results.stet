@@ -7,14 +7,26 @@ import ../rules/ledger { Ledger }
 pub view Results() {
   live ledger = project.ledger
 
-  <section class="results" aria-label="The pit">
-    <h2>"The best pit at {figures.dollars(market.price)} a tonne"</h2>
+  <section class="results" aria-label="The pit" tabindex="-1">
+    if market.held is none {
+      <h2>"The best pit at {figures.dollars(market.price)} a tonne"</h2>
+    } else {
+      <HeldHeading/>
+    }
     <p class="value">{figures.money(@ledger.value())}</p>
-    if @ledger.blocks() == 0 {
+    if market.held is some(held) {
+      <p class="beside">
+        if @ledger.blocks() == 0 {
+          "The held pit is empty, since nothing is worth digging at {figures.dollars(held)}. "
+        }
+        {describe_best()}
+      </p>
+    } else if @ledger.blocks() == 0 {
       <p class="nothing">
         "No pit would make money at this price, so the best plan is to dig nothing."
       </p>
-    } else {
+    }
+    if @ledger.blocks() > 0 {
       <dl class="money">
         <div><dt>"Copper sold"</dt><dd>{figures.money(@ledger.sales)}</dd></div>
         <div><dt>"Digging"</dt><dd>{figures.money(-@ledger.digging)}</dd></div>
@@ -29,7 +41,23 @@ pub view Results() {
   </section>
 }
 
-// A pit is only dug if it makes money, so it has some ore.
+view HeldHeading() {
+  live name = if project.held_position is some(at) { "Pit {at + 1}" } else { "An empty pit" }
+
+  <header>
+    <h2><strong>"{@name} is held"</strong>", at {figures.dollars(market.price)} a tonne"</h2>
+    <button class="small" on.click={market.let_go()}>"Let go"</button>
+  </header>
+}
+
+fn describe_best() -> Text {
+  best = Ledger.of_pit(project.mine, project.nest.pit_at(market.price), market.price)
+  if best.blocks() == 0 { return "At this price, digging nothing wins." }
+  "At this price, the best pit is worth {figures.money(best.value())}."
+}
+
+// A held pit may have nothing that's worth milling.
 fn strip_ratio(ledger: Ledger) -> Text {
+  if ledger.ore_blocks == 0 { return "No ore" }
   "{(F64(ledger.waste_blocks) / F64(ledger.ore_blocks)).to_fixed(1)} : 1"
 }

@@ -24,13 +24,14 @@ live columns = [
 
 pub view YearTable() {
   live totals = project.schedule.totals()
+  live name = if market.held is none { "the best pit" } else { "the held pit" }
 
   <h2>"Year by year"</h2>
   if @totals.years == 0 {
     <p>"Nothing is dug, so there are no years to plan."</p>
   } else {
     <p>
-      "At {figures.dollars(market.price)} a tonne, this pit takes {@totals.years.with_noun("year", "years")}, "
+      "At {figures.dollars(market.price)} a tonne, {@name} takes {@totals.years.with_noun("year", "years")}, "
       "and has a present value of {figures.money(@totals.present_value)}. "
       "Choose a year to outline what has been dug by its end."
     </p>
