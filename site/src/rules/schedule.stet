@@ -1,5 +1,5 @@
 // The year in which each block of a pit is dug, and the money that each year brings.
-import ./discount { discounted }
+import ./discount { Factor }
 import ./ground { Block }
 import ./mine { Mine, Pit }
 import ./nest { Nest }
@@ -38,10 +38,12 @@ pub type Schedule {
   pub readonly price: Price,
   pub readonly blocks: List<Block>,
   pub readonly years: List<Year>,
+  // This is for the last year, and is kept since it's slow to work out afresh.
+  factor: Factor,
 }
 
 pub fn Schedule.new(take mine: Mine, price: Price) -> Schedule {
-  Schedule { mine, price, blocks: [], years: [] }
+  Schedule { factor: Factor(mine.terms.discount).next(), mine, price, blocks: [], years: [] }
 }
 
 // For the pit that's best at `pit_price`, when copper sells for `price`.
@@ -61,7 +63,8 @@ pub fn Schedule.dig(edit self, blocks: [Block]) {
   for block in blocks {
     is_milled = @mine.terms.is_milled(@mine.ground.at(block), @price)
     if not year.has_room(@mine.terms, is_milled) {
-      close(edit @years, year, @mine.terms)
+      @years.push(year.closed(@factor))
+      @factor = @factor.next()
       year = Year { from: year.to, to: year.to, so_far: year.so_far }
     }
 
@@ -73,12 +76,10 @@ pub fn Schedule.dig(edit self, blocks: [Block]) {
     year.so_far += value
   }
 
-  close(edit @years, year, @mine.terms)
+  @years.push(year.closed(@factor))
 }
 
-fn close(edit years: List<Year>, year: Year, terms: Terms) {
-  years.push(Year { ..year, discounted: discounted(year.cash, terms.discount, years.size + 1) })
-}
+fn Year.closed(self, factor: Factor) -> Year { Year { ..self, discounted: factor.discount(@cash) } }
 
 pub fn Schedule.totals(self) -> Totals {
   ore_blocks = @years.sum(year => year.ore_blocks)

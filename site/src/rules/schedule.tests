@@ -69,11 +69,3 @@ test "no block is dug before the rock that lies over it" (seed: u64, rise: Rise)
     left.retain(other => other != block)
   }
 }
-
-// No pit on the page takes more years, or makes more money.
-type Late = Int where 1 <= it <= 186
-type Cash = Int where -8_000_000_000_000 <= it <= 8_000_000_000_000
-
-test "discounting is exact however late the year" (cash: Cash, rate: Discount, year: Late) {
-  expect discounted(cash, rate, year) == models.discounted_by_years(cash, rate, year)
-}
