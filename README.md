@@ -79,6 +79,8 @@ The brief leaves these open, so they were decided here, or by the owner since.
 - "Pit by pit" lists every different nonempty pit that's best at some price, from the smallest, with
   its figures at the present price. The highest present value is marked if it's above $0, and the
   smaller pit wins a tie.
+- The tables of pits and years catch up when a stroke ends, or a drag of the wall's slider, so that
+  painting stays quick. The picture and the ledger follow at once.
 - A held pit stays on show while the price moves. The drawing, the ledger, "Dug now", the schedule
   and the CSV are of that pit, at the present price. So are the pockets' filled letters, except on
   the charts, which a hold doesn't change.

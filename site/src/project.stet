@@ -5,7 +5,6 @@ import widgets/toasts
 import ./deposits { Deposit }
 import ./document { Document }
 import ./market
-import ./rules/candidates { compare_pits, position_at }
 import ./rules/ledger { Ledger }
 import ./rules/mine { Mine }
 import ./rules/nest { Nest }
@@ -31,18 +30,17 @@ var history = undo.History<Mine>.new(max_steps: 200)
 
 // The mine as it stands partway through a stroke, or a slider's drag.
 var draft: Mine? = none
+var nest_before_draft: Nest? = none
 
 pub live mine = @draft else @kept
 pub live nest = Nest(@mine)
 pub live pit = @nest.pit_at(market.pit_price)
 pub live ledger = Ledger.of_pit(@mine, @pit, market.price)
 pub live schedule = Schedule.of_pit(@nest, market.pit_price, market.price)
-pub live candidates = compare_pits(@nest, market.price)
-
-// It's none if nothing is held, or if the held pit is empty.
-pub live held_position = position_at(@candidates, try market.held)
-
 pub live pockets = find_pockets(@nest)
+
+// Redrawing the long tables at each dab would slow a stroke by a third, so they wait for its end.
+pub live settled_nest = if @draft is not none and @nest_before_draft is some(before) { before } else { @nest }
 
 pub live has_own_work = @saved.value != first_document()
 pub live can_undo = @history.can_undo()
@@ -60,6 +58,7 @@ task report_unreadable_save {
 // Shows a change that isn't finished. However many there are, `commit` makes them one step to undo.
 pub fn preview(take changed: Mine) {
   if changed != @mine {
+    if @draft is none { @nest_before_draft = @nest }
     @draft = if changed == @kept { none } else { changed }
   }
 }

@@ -24,7 +24,7 @@ pub fn most_valuable(pits: [Candidate]) -> Size? {
   pits.find_where(pit => pit.totals.present_value == highest and highest > 0)
 }
 
-// The position of the pit that's best at a price, or none if it's best to dig nothing.
-pub fn position_at(pits: [Candidate], price: Price) -> Size? {
-  pits.find_last_where(pit => pit.best_from <= price)
+// The number of the pit that's best at a price, counting from 1. It's 0 for the empty pit.
+pub fn pit_number(nest: Nest, price: Price) -> Size {
+  pit_prices(nest).count(from => from <= price)
 }

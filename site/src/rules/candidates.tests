@@ -36,7 +36,7 @@ test "there's a row for each price that digs more rock than a dollar less does" 
     count = rock.count(block => pit.has(block))
     if count != dug { prices.push(Price(price)) }
     dug = count
-    expect (position_at(pits, Price(price)) else -1) == prices.size - 1
+    expect pit_number(nest, Price(price)) == prices.size
   }
 
   expect prices.size > 1 and pits.map(pit => pit.best_from) == prices

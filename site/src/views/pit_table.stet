@@ -5,7 +5,7 @@ import extra/data_table
 import ../figures
 import ../market
 import ../project
-import ../rules/candidates { most_valuable }
+import ../rules/candidates { compare_pits, most_valuable, pit_number }
 import ../rules/terms { Cents, Price, max_price }
 
 // `ore` and `waste` are in blocks.
@@ -32,11 +32,13 @@ live columns = [
   data_table.column("present_value", "Present value"),
 ]
 
-live marked = most_valuable(project.candidates)
+live pits = compare_pits(project.settled_nest, market.price)
+live marked = most_valuable(@pits)
+live held_number = market.held.map(price => pit_number(project.settled_nest, price))
 
 pub view PitTable() {
   <h2>"Pit by pit"</h2>
-  if project.candidates.is_empty() {
+  if @pits.is_empty() {
     <p>
       "No pit makes money at any price up to {figures.dollars(max_price)}, so there are none to compare."
     </p>
@@ -50,7 +52,7 @@ pub view PitTable() {
 view Verdict() {
   <p>
     "At {figures.dollars(market.price)} a tonne, "
-    if @marked is some(at) and project.candidates.get(at) is some(pit) {
+    if @marked is some(at) and @pits.get(at) is some(pit) {
       <strong>"pit {at + 1}"</strong>
       " has the highest present value, {figures.money(pit.totals.present_value)}."
     } else {
@@ -61,7 +63,7 @@ view Verdict() {
 }
 
 view Pits() {
-  live rows = List.filled_by(project.candidates.size, row_of)
+  live rows = List.filled_by(@pits.size, row_of)
   live table = data_table.table(@rows, row => "{row.number}", @columns, default_sort: "number")
 
   <data_table.Table table={@table} label="Pits" cards={false} class="pin-first" cell={Cell}/>
@@ -96,7 +98,7 @@ view Number(number: Int) {
 }
 
 view HoldButton(row: Row) {
-  live is_held = project.held_position == row.number - 1
+  live is_held = @held_number == row.number
 
   <button
     class="small"
@@ -109,7 +111,7 @@ view HoldButton(row: Row) {
 }
 
 fn row_of(position: Int) -> Row {
-  pit = project.candidates[position]
+  pit = @pits[position]
   Row {
     number: position + 1,
     best_from: pit.best_from,

@@ -2,6 +2,7 @@
 import ../figures
 import ../market
 import ../project
+import ../rules/candidates { pit_number }
 import ../rules/ledger { Ledger }
 
 pub view Results() {
@@ -42,7 +43,8 @@ pub view Results() {
 }
 
 view HeldHeading() {
-  live name = if project.held_position is some(at) { "Pit {at + 1}" } else { "An empty pit" }
+  live number = pit_number(project.nest, market.pit_price)
+  live name = if @number > 0 { "Pit {@number}" } else { "An empty pit" }
 
   <header>
     <h2><strong>"{@name} is held"</strong>", at {figures.dollars(market.price)} a tonne"</h2>

@@ -5,6 +5,7 @@ import ../figures
 import ../market
 import ../picture
 import ../project
+import ../rules/schedule { Schedule }
 import ../rules/terms { Cents }
 
 // `ore` and `waste` are in blocks.
@@ -22,8 +23,10 @@ live columns = [
   data_table.column("discounted", "Discounted", sortable: false),
 ]
 
+live schedule = Schedule.of_pit(project.settled_nest, market.pit_price, market.price)
+live totals = @schedule.totals()
+
 pub view YearTable() {
-  live totals = project.schedule.totals()
   live name = if market.held is none { "the best pit" } else { "the held pit" }
 
   <h2>"Year by year"</h2>
@@ -40,7 +43,7 @@ pub view YearTable() {
 }
 
 view Years() {
-  live rows = List.filled_by(project.schedule.years.size, row_of)
+  live rows = List.filled_by(@schedule.years.size, row_of)
   live table = data_table.table(@rows, row => "{row.year}", @columns)
 
   <data_table.Table table={@table} label="Years" cards={false} class="pin-first">
@@ -82,8 +85,6 @@ view YearButton(number: Int) {
 
 // This is for all the years, whichever page of them is showing.
 view Total() {
-  live totals = project.schedule.totals()
-
   <tr class="total">
     <th scope="row">"All years"</th>
     <td>{figures.megatonnes(@totals.ore_blocks)}</td>
@@ -95,7 +96,7 @@ view Total() {
 }
 
 fn row_of(position: Int) -> Row {
-  year = project.schedule.years[position]
+  year = @schedule.years[position]
   Row {
     year: position + 1,
     ore: year.ore_blocks,

@@ -1,5 +1,7 @@
-import test_tabs { css, open_tab }
-import ../helpers { enter, open_deposit, open_one_bonanza, table_row }
+import test_tabs { BrowserTab, css, open_tab }
+import ../helpers {
+  drawn_blocks, enter, open_deposit, open_one_bonanza, pit_value, point_at_block, table_row,
+}
 
 with test_tabs
 
@@ -44,4 +46,22 @@ test "a long schedule is listed a page at a time, with the totals of it all" {
   enter(tab, "Rock dug a year", "0.10")
   expect tab.has_text(css(".years"), "of 40") and tab.count(css(".years tbody tr")) == 26
   expect table_row(tab, ".years", 26).starts_with("All years | 0.76 Mt | 3.20 Mt | $17,611,000")
+}
+
+fn total_cash(tab: BrowserTab) -> Text { tab.texts(css(".total > :nth-child(4)")).join("") }
+
+test "the picture follows a stroke, and the tables catch up when it ends" {
+  set_time_limit(2m)
+
+  tab = open_tab("/")
+  tab.click("By year")
+  before = table_row(tab, ".pits", 1)
+  point_at_block(tab, 30, 6)
+  tab.pointer_down()
+  expect drawn_blocks(tab, "[data-year='1']").any(block => block.column == 30)
+  expect pit_value(tab) != "$17,611,000"
+  is_kept = each(true, false)
+  if is_kept { tab.pointer_up() } else { tab.press("escape") }
+  expect total_cash(tab) == pit_value(tab)
+  expect (table_row(tab, ".pits", 1) != before) == is_kept
 }
