@@ -123,7 +123,7 @@ main {
 .years { grid-area: years; --background: var(--card); }
 
 /* These tables are long, so their rows are closer together. */
-:is(.pits, .years) tbody :is(td, th) { height: 2.2rem; padding-block: 0.15rem; }
+:is(.pits, .years) tbody :is(td, th) { height: 2.25rem; padding-block: 0.125rem; }
 .pits tr:has(.mark) { --row-background: color-mix(in srgb, var(--primary) 12%, var(--card)); font-weight: 600; }
 
 @media (width < 62rem) {
@@ -138,4 +138,5 @@ main {
   :root { --gutter: 2.2rem; --tick-size: 0.62rem; }
   .page { padding-inline: 0.4rem; }
   .panel { padding-inline: 0.7rem; }
+  :is(.pits, .years) :is(td, th) { padding-inline: 0.3rem; font-size: 0.8rem; }
 }

@@ -12,7 +12,7 @@
 .halo { stroke: white; stroke-width: 4.4; }
 .year-end { stroke: #0b4fc4; stroke-width: 2.2; }
 
-select { width: auto; }
+select { width: 10rem; }
 .note { margin-inline-end: auto; }
 
 .ramp { display: flex; flex: 0 1 27rem; height: 1.7rem; }

@@ -32,22 +32,25 @@ pub view Outline() {
   <path class="year-end" d={path}/>
 }
 
+// It keeps its size when there are no years, so that the price's slider doesn't jump.
 pub view Key() {
-  if @count == 0 {
-    <span class="muted">"Nothing is dug, so there are no years."</span>
-    return
-  }
-
   <select
     aria-label="Outline what's dug by"
+    disabled={@count == 0}
     value={picture.year else 0}
     on.change={picture.choose_year(if value == 0 { none } else { value })}
   >
     <option value={0}>"Outline no year"</option>
     for number in 1..=@count { <option value={number}>"End of year {number}"</option> }
   </select>
-  <small class="note">"Dots mark ore."</small>
-  <div class="ramp" role="img" aria-label="The colors of years 1 to {@count}, from light to dark">
+  <small class="note">
+    if @count == 0 { "Nothing is dug." } else { "Dots mark ore." }
+  </small>
+  <div
+    class="ramp"
+    role="img"
+    aria-label="The years' colors, from the first in yellow to the last in purple"
+  >
     for at in 0..@count {
       <span class="year" style.--along={along(at)} class.even={at % 2 == 1}>
         if at % label_step(@count) == 0 { <small>"{at + 1}"</small> }

@@ -1,6 +1,6 @@
 import test_tabs { css, open_tab }
 import ../deposits { Deposit }
-import ../helpers { drawn_blocks, enter, open_one_bonanza }
+import ../helpers { drawn_blocks, enter, open_on_phone, open_one_bonanza }
 import ../rules/mine { Mine }
 import ../rules/models
 import ../rules/nest { Nest }
@@ -47,7 +47,7 @@ test "no year is outlined in another view, or once the pit has no such year" {
   enter(tab, "Copper price", "4000")
   expect tab.count(css(".year-end")) == 0 and tab.value("Outline what's dug by") == "0"
   enter(tab, "Copper price", "0")
-  expect tab.is_visible("Nothing is dug, so there are no years.")
+  expect tab.is_visible("Nothing is dug.") and tab.is_disabled("Outline what's dug by")
   enter(tab, "Copper price", "9000")
   expect tab.count(css(".year-end")) == 1
   tab.click("This pit")
@@ -64,4 +64,17 @@ test "the readout gives a block's year, for anyone who can't tell the colors apa
   expect tab.has_text(css(".readout"), "Dug in year 2.")
   for _ in 0..2 { tab.press("left") }
   expect tab.has_text(css(".readout"), "Dug in year 1.")
+}
+
+test "on a phone, a pit can be held and a year outlined, and the slider stays where it is" {
+  set_time_limit(2m)
+
+  tab = open_on_phone()
+  tab.tap("Hold pit 9")
+  tab.tap("Outline year 3")
+  expect tab.count(css(".year-end")) == 1 and not tab.overflows_horizontally(css("html"))
+  tab.tap("Let go")
+  height = tab.bounding_box(css(".stage")).height
+  tab.type("Price slider", "0")
+  expect tab.count(css("[data-year]")) == 0 and tab.bounding_box(css(".stage")).height == height
 }

@@ -27,13 +27,24 @@ pub view Help(commands: [Command<Order>]) {
       "If protected ground is in that wedge, the block is locked. The two ends of the slice are always protected."
     </p>
     <p>
-      <strong>"The pit is the best there is. "</strong>
+      <strong>"The pit is the best there is, unless you hold one. "</strong>
       "Of all the pits that keep those rules, it's the one whose blocks add up to the most. "
       "Rock that would only break even stays in the ground."
     </p>
     <p>
       <strong>"The pits nest. "</strong>
       "A higher price never makes the best pit smaller. It grows in jumps, as each pocket becomes worth the rock above it."
+    </p>
+    <p>
+      <strong>"A pit takes years. "</strong>
+      "Its blocks are dug in the order that they join, then from the top down, then from the left. "
+      "A year ends when the next block would break the limit on rock or on ore. "
+      "Each year's cash is discounted from that year's end, and those add up to the present value."
+    </p>
+    <p>
+      <strong>"You can hold a pit. "</strong>
+      "It then stays on show, valued at whatever price you set, even if it loses money. "
+      "If you change the ground or the terms, it becomes the pit that the same row's price now gives."
     </p>
     <p class="muted">
       "This is a sketch in two dimensions. A real pit has walls on every side and ramps for its trucks, so it moves more waste."

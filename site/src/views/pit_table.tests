@@ -1,5 +1,12 @@
+import random
 import test_tabs { BrowserTab, css, open_tab }
-import ../helpers { enter, open_deposit, open_one_bonanza, pit_value, table_row }
+import ../deposits { Deposit }
+import ../helpers { enter, open_deposit, open_one_bonanza, open_with, pit_value, table_row }
+import ../rules/ground { Rock }
+import ../rules/mine { Mine }
+import ../rules/models
+import ../rules/nest { Nest }
+import ../rules/terms { Terms }
 
 with test_tabs
 
@@ -61,4 +68,27 @@ test "the mark stays with its pit when the rows are sorted" {
   tab = open_tab("/")
   for _ in 0..2 { tab.click("Present value") }
   expect table_row(tab, ".pits", 1).starts_with("9 | ") and marked_pits(tab) == ["9"]
+}
+
+test "a hundred pits are listed a page at a time, and the last can be held for its many years" {
+  set_time_limit(3m)
+
+  var ground = Deposit.blank.ground(), rng = random.new(1)
+  for block in ground.blocks() {
+    ground.paint(block, [Rock.waste, :low, :low, :low, :medium][rng.below(5)])
+  }
+
+  nest = Nest(Mine { ground, terms: Terms { rise: 28, hauling: 0.70, rock_a_year: 0.10 } })
+  (count, years) = (nest.shells.size - 1, models.years_by_trying(nest, 20_000, 9000).size)
+  expect count >= 100 and years >= 100
+
+  tab = open_with(nest.mine)
+  expect row_count(tab) == 25 and tab.has_text(css(".pits"), "of {count}")
+  tab.click("Pit")
+  tab.click("Hold pit {count}")
+  expect tab.has_text(css(".years"), "the held pit takes {years} years")
+  expect tab.texts(css(".total > :last-child")) == [present_value(tab, 1)]
+  expect tab.texts(css(".total > :nth-child(4)")) == [pit_value(tab)]
+  tab.click("By year")
+  expect tab.count(css("[data-year]")) == years and tab.count(css(".key .year small")) <= 12
 }

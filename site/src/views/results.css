@@ -14,7 +14,7 @@ strong { color: var(--foreground); }
 }
 
 .nothing { margin: 0; }
-.beside { margin: -0.3rem 0 0.5rem; }
+.beside { min-height: 2lh; margin: -0.3rem 0 0.5rem; }
 
 dl, dd, dt { margin: 0; }
 dl { display: grid; gap: 0.15rem; }
