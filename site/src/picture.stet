@@ -23,7 +23,9 @@ pub fn show(picture: Picture) {
   if picture != :by_year { @chosen_year = none }
 }
 
-pub fn toggle(picture: Picture) { show(if @shown == picture { :this_pit } else { picture }) }
+pub fn toggle(picture: Picture) {
+  show(if @shown == picture { :this_pit } else { picture })
+}
 
 pub fn choose_year(number: Int?) {
   show(:by_year)

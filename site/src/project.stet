@@ -40,7 +40,11 @@ pub live schedule = Schedule.of_pit(@nest, market.pit_price, market.price)
 pub live pockets = find_pockets(@nest)
 
 // Redrawing the long tables at each dab would slow a stroke by a third, so they wait for its end.
-pub live settled_nest = if @draft is not none and @nest_before_draft is some(before) { before } else { @nest }
+pub live settled_nest = if @draft is not none and @nest_before_draft is some(before) {
+  before
+} else {
+  @nest
+}
 
 pub live has_own_work = @saved.value != first_document()
 pub live can_undo = @history.can_undo()

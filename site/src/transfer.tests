@@ -170,6 +170,7 @@ fn download(tab: BrowserTab) -> List<CsvRow> {
 }
 
 test "the download has each block's year" {
-  second_row = download(open_one_bonanza()).filter(row => row.depth_m == 10 and 270 <= row.x_m <= 330)
+  second_row =
+    download(open_one_bonanza()).filter(row => row.depth_m == 10 and 270 <= row.x_m <= 330)
   expect second_row.map(row => row.year) == [none, 1, 1, 1, 2, 2, none]
 }

@@ -118,7 +118,8 @@ pub fn discounted_by_years(cash: Int, rate: Int, years: Int) -> Int {
   var halves = big.Integer.from_int(2 * cash.abs())
   for _ in 0..years { halves = halves.mul_int(100) }
   for _ in 0..years {
-    halves = halves.div_rem_floor(big.Integer.from_int(100 + rate))?.quotient else panic("it's not 0")
+    halves =
+      halves.div_rem_floor(big.Integer.from_int(100 + rate))?.quotient else panic("it's not 0")
   }
 
   cash.sign() * ((halves.to_int() else panic("it's small")) + 1) / 2

@@ -4,7 +4,8 @@ import ./floors { Floor, highest_floor, lowest_floor, pit_above }
 import ./ground { Block, block_size }
 import ./mine { Mine, Pit }
 import ./nest_proofs {
-  beats_all, best_between_is_best, best_floor_gives_best_pit, best_floors_nest, stays_best,
+  beats_all, best_between_is_best, best_floor_gives_best_pit, best_floors_nest, one_floor_gives_pit,
+  stays_best,
 }
 import ./search { best_floor }
 import ./spec
@@ -16,12 +17,13 @@ pub data Shell { from: Price, to: Price, floor: Floor }
 pub type Nest { pub readonly mine: Mine, pub readonly shells: List<Shell> }
   claim @mine.is_modest() and reach(@mine, @shells, max_price)
 
-// The shells cover each price from 0 to `price`, in order.
+// The shells cover each price from 0 to `price`, in order, and each has a floor of its own.
 spec fn reach(mine: Mine, shells: [Shell], price: Int) -> Bool {
   shells.size > 0
     and shells[0].from == 0
     and shells[shells.size - 1].to == price
     and (every at in 1..shells.size { shells[at].from == shells[at - 1].to + 1 })
+    and (every at in 1..shells.size { shells[at].floor != shells[at - 1].floor })
     and every shell in shells { is_sound(mine, shell) }
 }
 
@@ -118,6 +120,33 @@ pub proof fn pits_nest(nest: Nest, low: Price, high: Price) {
 
   inner = nest.shells[nest.shell_index(low)].floor
   best_floors_nest(nest.mine, low, inner, high, nest.shells[nest.shell_index(high)].floor)
+}
+
+// The pit changes just where a shell begins.
+pub proof fn shell_starts_new_pit(nest: Nest, price: Price) {
+  claim (any at in 1..nest.shells.size { nest.shells[at].from == price })
+    == (price > 0 and nest.pit_at(price) != nest.pit_at(price - 1))
+
+  at = nest.shell_index(price)
+  if price > 0 {
+    before = nest.shell_index(price - 1)
+    shells_are_in_order(nest)
+    if nest.pit_at(price) == nest.pit_at(price - 1) {
+      one_floor_gives_pit(
+        nest.mine,
+        price - 1,
+        nest.shells[before].floor,
+        price,
+        nest.shells[at].floor,
+      )
+    }
+  }
+}
+
+pub proof fn shells_are_in_order(nest: Nest) {
+  claim every later in 0..nest.shells.size {
+    every earlier in 0..later { nest.shells[earlier].to < nest.shells[later].from }
+  }
 }
 
 proof fn first_shell_decides(nest: Nest, block: Block, found: Size?, price: Price) {

@@ -147,3 +147,15 @@ pub proof fn best_floor_gives_best_pit(mine: Mine, price: Price, floor: Floor) {
     }
   }
 }
+
+// Best floors that give the same pit are the same floor.
+pub proof fn one_floor_gives_pit(mine: Mine, low: Price, inner: Floor, high: Price, outer: Floor) {
+  require low <= high, beats_all(mine, low, inner), beats_all(mine, high, outer)
+  require pit_above(inner) == pit_above(outer)
+  claim inner == outer
+
+  best_floors_nest(mine, low, inner, high, outer)
+  worth_is_value(mine, high, inner, pit_above(inner), inner.size)
+  worth_is_value(mine, high, outer, pit_above(inner), inner.size)
+  prove beats(mine, high, outer, inner)
+}

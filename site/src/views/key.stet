@@ -7,7 +7,11 @@ pub view Key() {
   <div class="key">
     <div class="segmented" role="group" aria-label="What to show">
       for choice in Picture.all {
-        <button class="small" aria-pressed={picture.shown == choice} on.click={picture.show(choice)}>
+        <button
+          class="small"
+          aria-pressed={picture.shown == choice}
+          on.click={picture.show(choice)}
+        >
           {choice.label}
         </button>
       }

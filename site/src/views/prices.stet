@@ -82,7 +82,9 @@ view Charts() {
     <div class="now" style.left="{across(market.price)}%"></div>
     <div class="joins" aria-hidden="true">
       for (price, pocket) in tags.along_prices(project.pockets) key pocket.name {
-        <span style.left="{across(price)}%"><Letter pocket={pocket} pit_price={market.price}/></span>
+        <span style.left="{across(price)}%">
+          <Letter pocket={pocket} pit_price={market.price}/>
+        </span>
       }
     </div>
   </div>
