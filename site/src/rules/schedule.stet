@@ -4,6 +4,12 @@ import ./ground { Block }
 import ./mine { Mine, Pit }
 import ./nest { Nest }
 import ./pushbacks { pit_prices, pushback }
+import ./schedule_proofs {
+  next_pit_is_ordered, price_before, same_pit_since, starts_empty, years_add_up,
+}
+import ./schedule_spec {
+  adds_up_to, are_totals, are_years, dug_by, is_order, is_schedule, is_tallied,
+}
 import ./terms { Cents, Price, Terms }
 
 // A year digs the blocks `from..to` of its schedule. `so_far` is its cash and all the earlier
@@ -41,26 +47,64 @@ pub type Schedule {
   // This is for the last year, and is kept since it's slow to work out afresh.
   factor: Factor,
 }
+  claim every block in @blocks { @mine.ground.has(block) }
+  claim is_schedule(@mine, @price, @blocks, @years)
+  claim @factor.rate == @mine.terms.discount and @factor.year == max(@years.size, 1)
 
 pub fn Schedule.new(take mine: Mine, price: Price) -> Schedule {
+  claim identical(result.mine, mine) and result.price == price and result.blocks.is_empty()
+
   Schedule { factor: Factor(mine.terms.discount).next(), mine, price, blocks: [], years: [] }
 }
 
 // For the pit that's best at `pit_price`, when copper sells for `price`.
 pub fn Schedule.of_pit(nest: Nest, pit_price: Price, price: Price) -> Schedule {
+  claim result.is_of(nest, pit_price, price)
+
   var schedule = Schedule(nest.mine, price)
-  for joins_at in pit_prices(nest) {
-    if joins_at <= pit_price { schedule.dig(pushback(nest, joins_at)) }
+  prices = pit_prices(nest)
+  proof starts_empty(nest)
+  for at, joins_at in prices {
+    invariant schedule.is_of(nest, price_before(prices, at), price)
+    invariant price_before(prices, at) <= pit_price
+
+    if joins_at > pit_price {
+      proof same_pit_since(nest, at, pit_price)
+      return schedule
+    }
+
+    proof next_pit_is_ordered(nest, at, schedule.blocks)
+    schedule.dig(pushback(nest, joins_at))
   }
 
+  proof same_pit_since(nest, prices.size, pit_price)
   schedule
+}
+
+pub spec fn Schedule.is_of(self, nest: Nest, pit_price: Price, price: Price) -> Bool {
+  identical(@mine, nest.mine)
+    and @price == price
+    and is_order(nest, pit_price, @blocks)
+    and adds_up_to(nest.mine, @blocks, nest.pit_at(pit_price))
 }
 
 // Digs some more blocks, starting with any room that's left in the last year.
 pub fn Schedule.dig(edit self, blocks: [Block]) {
+  proved require every block in blocks { @mine.ground.has(block) }
+  claim identical(@mine, old @mine) and @price == old @price and @blocks == old @blocks + blocks
+
   if blocks.is_empty() { return }
   var year = @years.pop() else Year {}
-  for block in blocks {
+  for at, block in blocks {
+    invariant identical(@mine, old @mine)
+      and @price == old @price
+      and @blocks == old @blocks + blocks[..at]
+    invariant @factor.rate == @mine.terms.discount and @factor.year == @years.size + 1
+    invariant are_years(@mine, @price, @blocks, @years) and is_tallied(@mine, @price, @blocks, year)
+    invariant year.from == dug_by(@years, @years.size) and year.to == @blocks.size
+    invariant year.from < year.to or (at == 0 and @years.is_empty())
+    invariant every done in @years { done.to < @blocks.size }
+
     is_milled = @mine.terms.is_milled(@mine.ground.at(block), @price)
     if not year.has_room(@mine.terms, is_milled) {
       @years.push(year.closed(@factor))
@@ -82,6 +126,9 @@ pub fn Schedule.dig(edit self, blocks: [Block]) {
 fn Year.closed(self, factor: Factor) -> Year { Year { ..self, discounted: factor.discount(@cash) } }
 
 pub fn Schedule.totals(self) -> Totals {
+  claim are_totals(@mine, @price, @blocks, @years, result)
+
+  proof years_add_up(@mine, @price, @blocks, @years, @years.size)
   ore_blocks = @years.sum(year => year.ore_blocks)
   Totals {
     ore_blocks,

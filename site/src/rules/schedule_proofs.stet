@@ -1,0 +1,60 @@
+// Why pushbacks make up a pit, and why its years add up.
+import ./ground { Block }
+import ./mine { Mine }
+import ./nest { Nest }
+import ./promises { never_digs_for_nothing }
+import ./pushbacks { pit_prices, pushback }
+import ./schedule { Year }
+import ./schedule_spec { adds_up_to, are_years, cash_of, dug_by, is_order, sum_of }
+import ./terms { Price }
+
+// The price of the pit before the one at this position, which for the first is the empty pit's.
+pub spec fn price_before(prices: [Price], at: Int) -> Price {
+  if at == 0 { 0 } else { prices[at - 1] }
+}
+
+pub proof fn starts_empty(nest: Nest) {
+  claim is_order(nest, 0, []) and adds_up_to(nest.mine, [], nest.pit_at(0))
+
+  never_digs_for_nothing(nest)
+}
+
+// The pit stays the same from one of its prices up to the next.
+pub proof fn same_pit_since(nest: Nest, at: Int, price: Price) {
+  require 0 <= at <= pit_prices(nest).size, price_before(pit_prices(nest), at) <= price
+  require at == pit_prices(nest).size or price < pit_prices(nest)[at]
+  claim nest.pit_at(price) == nest.pit_at(price_before(pit_prices(nest), at))
+  decreases price
+
+  if price > price_before(pit_prices(nest), at) {
+    prove not pit_prices(nest).has(price)
+    same_pit_since(nest, at, price - 1)
+  }
+}
+
+// A pit's blocks and the next pushback are the next pit's blocks.
+pub proof fn next_pit_is_ordered(nest: Nest, at: Int, blocks: [Block]) {
+  require 0 <= at < pit_prices(nest).size
+  require is_order(nest, price_before(pit_prices(nest), at), blocks)
+  require adds_up_to(nest.mine, blocks, nest.pit_at(price_before(pit_prices(nest), at)))
+
+  spec price = pit_prices(nest)[at]
+  claim price > 0 and is_order(nest, price, blocks + pushback(nest, price))
+  claim adds_up_to(nest.mine, blocks + pushback(nest, price), nest.pit_at(price))
+
+  prove pit_prices(nest).has(price)
+  same_pit_since(nest, at, price - 1)
+}
+
+pub proof fn years_add_up(mine: Mine, price: Price, blocks: [Block], years: [Year], count: Int) {
+  require are_years(mine, price, blocks, years), 0 <= count <= years.size
+  require every block in blocks { mine.ground.has(block) }
+
+  spec dug = blocks[..dug_by(years, count)]
+  claim years[..count].sum(year => year.cash) == cash_of(mine, price, dug)
+  claim years[..count].sum(year => year.ore_blocks) == sum_of(mine, price, dug, :ore_blocks)
+
+  decreases count
+
+  if count > 0 { years_add_up(mine, price, blocks, years, count - 1) }
+}
