@@ -2,6 +2,9 @@
 import ./nest { Nest }
 import ./pushbacks { pit_prices, pushback }
 import ./schedule { Schedule, Totals }
+import ./schedule_proofs {
+  next_pit_is_ordered, only_one_schedule, price_before, same_pit_since, starts_empty,
+}
 import ./terms { Price }
 
 pub data Candidate { best_from: Price, totals: Totals }
@@ -9,9 +12,30 @@ pub data Candidate { best_from: Price, totals: Totals }
 // Every different pit but the empty one, from the smallest. Each is the one before and one more
 // pushback, so a single schedule grows through them all.
 pub fn compare_pits(nest: Nest, price: Price) -> List<Candidate> {
+  claim result.map(pit => pit.best_from) == pit_prices(nest)
+  claim every pit in result {
+    pit.totals == Schedule.of_pit(nest, pit.best_from, price).totals()
+  }
+
   var found = List<Candidate>(), schedule = Schedule(nest.mine, price)
-  for best_from in pit_prices(nest) {
+  prices = pit_prices(nest)
+  proof starts_empty(nest)
+  for at, best_from in prices {
+    invariant schedule.is_of(nest, price_before(prices, at), price)
+    invariant found.map(pit => pit.best_from) == prices[..at]
+    invariant every pit in found {
+      pit.totals == Schedule.of_pit(nest, pit.best_from, price).totals()
+    }
+
+    proof next_pit_is_ordered(nest, at, schedule.blocks)
     schedule.dig(pushback(nest, best_from))
+    proof only_one_schedule(
+      nest,
+      best_from,
+      price,
+      schedule,
+      Schedule.of_pit(nest, best_from, price),
+    )
     found.push(Candidate { best_from, totals: schedule.totals() })
   }
 
@@ -20,11 +44,25 @@ pub fn compare_pits(nest: Nest, price: Price) -> List<Candidate> {
 
 // The position of the highest present value, or none if none is above $0. The first wins a tie.
 pub fn most_valuable(pits: [Candidate]) -> Size? {
+  claim (result is none) == every pit in pits { pit.totals.present_value <= 0 }
+  claim if result is some(marked) {
+    marked < pits.size and every at, pit in pits {
+      lead = pits[marked].totals.present_value - pit.totals.present_value
+      lead > 0 or (lead == 0 and marked <= at)
+    }
+  }
+
   highest = try pits.map(pit => pit.totals.present_value).max()
   pits.find_where(pit => pit.totals.present_value == highest and highest > 0)
 }
 
 // The number of the pit that's best at a price, counting from 1. It's 0 for the empty pit.
 pub fn pit_number(nest: Nest, price: Price) -> Size {
-  pit_prices(nest).count(from => from <= price)
+  claim result <= pit_prices(nest).size
+  claim nest.pit_at(price) == nest.pit_at(price_before(pit_prices(nest), result))
+
+  prices = pit_prices(nest)
+  number = prices.find_where(from => from > price) else prices.size
+  proof same_pit_since(nest, number, price)
+  number
 }

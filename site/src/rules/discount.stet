@@ -60,3 +60,8 @@ proof fn stays_within(amount: Int, cash: Int, numerator: Int, denominator: Int) 
     (amount * denominator - cash * numerator).abs() < denominator
   claim min(cash, 0) <= amount <= max(cash, 0)
 }
+
+pub proof fn rounds_one_way(a: Int, b: Int, cash: Int, rate: Discount, year: Int) {
+  require is_discounted(a, cash, rate, year), is_discounted(b, cash, rate, year)
+  claim a == b
+}

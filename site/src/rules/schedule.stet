@@ -8,7 +8,7 @@ import ./schedule_proofs {
   next_pit_is_ordered, price_before, same_pit_since, starts_empty, years_add_up,
 }
 import ./schedule_spec {
-  adds_up_to, are_totals, are_years, dug_by, is_order, is_schedule, is_tallied,
+  adds_up_to, are_totals, are_years, dug_by, is_order, is_outline, is_schedule, is_tallied,
 }
 import ./terms { Cents, Price, Terms }
 
@@ -143,20 +143,39 @@ pub fn Schedule.blocks_of(self, year: Year) -> [Block] { @blocks[year.from..year
 
 // The year in which each block is dug, counting from 1.
 pub fn Schedule.years_by_block(self) -> Map<Block, Int> {
+  claim @has_numbered(result, @blocks.size)
+
   var numbers = Map<Block, Int>()
   for at, year in @years {
-    for block in @blocks_of(year) { numbers[block] = at + 1 }
+    invariant @has_numbered(numbers, dug_by(@years, at))
+
+    for position in year.from..year.to {
+      invariant @has_numbered(numbers, position)
+
+      numbers[@blocks[position]] = at + 1
+    }
   }
 
   numbers
 }
 
+// The map has the first `count` blocks and no others, each with a year that digs it.
+spec fn Schedule.has_numbered(self, numbers: Map<Block, Int>, count: Int) -> Bool {
+  (every block: Block { numbers.has(block) == @blocks[..count].has(block) })
+    and every block, number in numbers {
+      1 <= number <= @years.size and @blocks_of(@years[number - 1]).has(block)
+    }
+}
+
 // What has been dug by the end of a year, counting from 1.
 pub fn Schedule.pit_after(self, year: Int) -> Pit {
   require 1 <= year <= @years.size
+  claim is_outline(@mine, result, @blocks[..dug_by(@years, year)])
 
   var depths = List.filled(@mine.ground.width(), 0)
-  for block in @blocks[..@years[year - 1].to] {
+  for at, block in @blocks[..@years[year - 1].to] {
+    invariant is_outline(@mine, Pit { depths }, @blocks[..at])
+
     depths[block.column] = max(depths[block.column], block.row + 1)
   }
 

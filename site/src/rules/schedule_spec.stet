@@ -107,3 +107,12 @@ pub spec fn are_totals(
     and totals.years == years.size
     and totals.present_value == years.sum(year => year.discounted)
 }
+
+// In each column, the pit goes down just as far as the deepest of the blocks.
+pub spec fn is_outline(mine: Mine, pit: Pit, blocks: [Block]) -> Bool {
+  pit.depths.size == mine.ground.width()
+    and (every block in blocks { mine.ground.has(block) and pit.has(block) })
+    and every column, depth in pit.depths {
+      depth == 0 or any block in blocks { block.column == column and block.row + 1 == depth }
+    }
+}

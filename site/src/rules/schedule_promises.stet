@@ -1,0 +1,174 @@
+// The harms that a schedule must never do, stated apart from the rules that prevent them.
+import ./ground { Block }
+import ./ledger { Ledger }
+import ./ledger_spec { amount }
+import ./mine { Mine }
+import ./nest { Nest, pits_nest }
+import ./pushbacks { pit_prices, pushback }
+import ./schedule { Schedule }
+import ./schedule_proofs { years_add_up }
+import ./schedule_spec { cash_of, dug_by, goes_first, is_rock, sum_of }
+import ./spec
+import ./terms { Price, Terms }
+
+// At every year's end, what has been dug keeps the slope rule and spares protected ground.
+pub proof fn never_undercuts(
+  schedule: Schedule,
+  nest: Nest,
+  pit_price: Price,
+  year: Int,
+  block: Block,
+  other: Block,
+) {
+  require schedule.is_of(nest, pit_price, schedule.price)
+
+  require 0 <= year <= schedule.years.size
+
+  spec dug = schedule.blocks[..dug_by(schedule.years, year)]
+
+  require dug.has(block)
+
+  claim nest.mine.ground.at(block) != :protected
+  claim if is_rock(nest.mine, other) and spec.requires(block, other, nest.mine.terms.rise) {
+    dug.has(other)
+  }
+
+  prove schedule.blocks.has(block) and spec.is_dug(nest.mine, nest.pit_at(pit_price), block)
+  if is_rock(nest.mine, other)
+      and spec.requires(block, other, nest.mine.terms.rise)
+      and other != block {
+    wedge_goes_first(nest, pit_price, block, other)
+    prove schedule.blocks.has(other)
+  }
+}
+
+proof fn wedge_goes_first(nest: Nest, pit_price: Price, block: Block, other: Block) {
+  require spec.is_dug(nest.mine, nest.pit_at(pit_price), block), nest.mine.ground.has(other)
+  require spec.requires(block, other, nest.mine.terms.rise), other != block
+  claim goes_first(nest, other, block)
+
+  if nest.join_price(block) is some(from) {
+    prove spec.is_dug(nest.mine, nest.pit_at(from), block)
+    prove nest.pit_at(from).has(other)
+  }
+}
+
+// The outline of a year's end has just the rock that has been dug by then.
+pub proof fn never_outlines_undug_rock(
+  schedule: Schedule,
+  nest: Nest,
+  pit_price: Price,
+  year: Int,
+  block: Block,
+) {
+  require schedule.is_of(nest, pit_price, schedule.price)
+
+  require 1 <= year <= schedule.years.size, is_rock(nest.mine, block)
+
+  claim schedule.pit_after(year).has(block)
+    == schedule.blocks[..dug_by(schedule.years, year)].has(block)
+
+  depth = schedule.pit_after(year).depths[block.column]
+  if block.row < depth {
+    never_undercuts(schedule, nest, pit_price, year, Block { ..block, row: depth - 1 }, block)
+  }
+}
+
+// Each block of the pit is dug in exactly one year, and no other block is dug at all.
+pub proof fn never_skips_or_repeats(
+  schedule: Schedule,
+  nest: Nest,
+  pit_price: Price,
+  block: Block,
+) {
+  require schedule.is_of(nest, pit_price, schedule.price)
+  claim schedule.years.sum(year => schedule.blocks_of(year).count(dug => dug == block))
+    == Int(is_rock(nest.mine, block) and nest.pit_at(pit_price).has(block))
+
+  years_cover(schedule, block, schedule.years.size)
+  listed_once(schedule.blocks, block)
+}
+
+proof fn years_cover(schedule: Schedule, block: Block, count: Int) {
+  require 0 <= count <= schedule.years.size
+  claim schedule.years[..count].sum(year => schedule.blocks_of(year).count(dug => dug == block))
+    == schedule.blocks[..dug_by(schedule.years, count)].count(dug => dug == block)
+  decreases count
+
+  if count > 0 { years_cover(schedule, block, count - 1) }
+}
+
+proof fn listed_once(blocks: [Block], block: Block) {
+  require every later in 0..blocks.size {
+    every earlier in 0..later { blocks[earlier] != blocks[later] }
+  }
+
+  claim blocks.count(other => other == block) == Int(blocks.has(block))
+
+  if blocks.size > 0 { listed_once(blocks[..blocks.size - 1], block) }
+}
+
+// The years' cash adds up exactly to the pit's value, and their ore and waste to its ledger's.
+pub proof fn never_loses_a_cent(schedule: Schedule, nest: Nest, pit_price: Price, ledger: Ledger) {
+  spec price = schedule.price
+
+  require schedule.is_of(nest, pit_price, price)
+  require ledger == Ledger.of_pit(nest.mine, nest.pit_at(pit_price), price)
+
+  claim schedule.years.sum(year => year.cash)
+    == spec.value(nest.mine, price, nest.pit_at(pit_price))
+  claim schedule.totals().cash == ledger.value()
+  claim schedule.totals().ore_blocks == ledger.ore_blocks
+  claim schedule.totals().waste_blocks == ledger.waste_blocks
+
+  lines_agree(nest.mine, price, schedule.blocks)
+  years_add_up(nest.mine, price, schedule.blocks, schedule.years, schedule.years.size)
+  prove sum_of(nest.mine, price, schedule.blocks, :sales) == amount(ledger, :sales)
+  prove sum_of(nest.mine, price, schedule.blocks, :digging) == amount(ledger, :digging)
+  prove sum_of(nest.mine, price, schedule.blocks, :milling) == amount(ledger, :milling)
+  prove cash_of(nest.mine, price, schedule.blocks) == ledger.value()
+}
+
+proof fn lines_agree(mine: Mine, price: Price, blocks: [Block]) {
+  require every block in blocks { is_rock(mine, block) }
+  claim cash_of(mine, price, blocks)
+    == sum_of(mine, price, blocks, :sales)
+      - sum_of(mine, price, blocks, :digging)
+      - sum_of(mine, price, blocks, :milling)
+  claim blocks.size == sum_of(mine, price, blocks, :blocks)
+
+  if blocks.size > 0 { lines_agree(mine, price, blocks[..blocks.size - 1]) }
+}
+
+// No pit is listed that has no more rock than the one before it.
+pub proof fn never_lists_a_pit_twice(nest: Nest, price: Price) {
+  require pit_prices(nest).has(price)
+  claim pushback(nest, price).size > 0
+
+  (inner, outer) = (nest.pit_at(price - 1), nest.pit_at(price))
+  pits_nest(nest, price - 1, price)
+  prove spec.beats(nest.mine, price, outer, inner)
+  prove Ledger.of_pit(nest.mine, outer, price).value()
+    > Ledger.of_pit(nest.mine, inner, price).value()
+}
+
+// The yearly limits and the discount rate never change a pit.
+pub proof fn pace_never_moves_a_pit(a: Nest, b: Nest, price: Price) {
+  spec paced = b.mine.terms
+
+  require identical(a.mine.ground, b.mine.ground)
+  require identical(paced, Terms {
+    ..a.mine.terms,
+    rock_a_year: paced.rock_a_year,
+    ore_a_year: paced.ore_a_year,
+    discount: paced.discount,
+  })
+
+  claim a.pit_at(price) == b.pit_at(price)
+
+  (first, second) = (a.pit_at(price), b.pit_at(price))
+  prove spec.value(a.mine, price, first) == spec.value(b.mine, price, first)
+  prove spec.value(a.mine, price, second) == spec.value(b.mine, price, second)
+  prove spec.is_allowed(a.mine, second) and spec.is_allowed(b.mine, first)
+  prove spec.beats(a.mine, price, first, second) and spec.beats(b.mine, price, second, first)
+}
