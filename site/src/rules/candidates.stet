@@ -21,11 +21,8 @@ pub fn compare_pits(nest: Nest, price: Price) -> List<Candidate> {
   prices = pit_prices(nest)
   proof starts_empty(nest)
   for at, best_from in prices {
+    // So far it's the schedule of the pit before this one.
     invariant schedule.is_of(nest, price_before(prices, at), price)
-    invariant found.map(pit => pit.best_from) == prices[..at]
-    invariant every pit in found {
-      pit.totals == Schedule.of_pit(nest, pit.best_from, price).totals()
-    }
 
     proof next_pit_is_ordered(nest, at, schedule.blocks)
     schedule.dig(pushback(nest, best_from))

@@ -155,6 +155,8 @@ pub proof fn one_floor_gives_pit(mine: Mine, low: Price, inner: Floor, high: Pri
   claim inner == outer
 
   best_floors_nest(mine, low, inner, high, outer)
+
+  // They're worth the same, so the better one is nowhere deeper.
   worth_is_value(mine, high, inner, pit_above(inner), inner.size)
   worth_is_value(mine, high, outer, pit_above(inner), inner.size)
   prove beats(mine, high, outer, inner)

@@ -20,7 +20,6 @@ pub fn pit_prices(nest: Nest) -> List<Price> {
     shell_starts_new_pit(nest, price)
   }
 
-  proof shells_are_in_order(nest)
   nest.shells[1..].map(shell => shell.from)
 }
 
@@ -63,6 +62,7 @@ fn rock_between(mine: Mine, inner: Pit, outer: Pit) -> List<Block> {
 
   var blocks = List<Block>()
   for column, depth in outer.depths {
+    // The columns to the left are done, and their sums are the difference between the pits'.
     invariant is_gathered(mine, inner, outer, blocks, Block { column, row: 0 })
     invariant every price: Price {
       every line: Line {

@@ -66,7 +66,6 @@ pub fn Schedule.of_pit(nest: Nest, pit_price: Price, price: Price) -> Schedule {
   proof starts_empty(nest)
   for at, joins_at in prices {
     invariant schedule.is_of(nest, price_before(prices, at), price)
-    invariant price_before(prices, at) <= pit_price
 
     if joins_at > pit_price {
       proof same_pit_since(nest, at, pit_price)
@@ -173,9 +172,7 @@ pub fn Schedule.pit_after(self, year: Int) -> Pit {
   claim is_outline(@mine, result, @blocks[..dug_by(@years, year)])
 
   var depths = List.filled(@mine.ground.width(), 0)
-  for at, block in @blocks[..@years[year - 1].to] {
-    invariant is_outline(@mine, Pit { depths }, @blocks[..at])
-
+  for block in @blocks[..@years[year - 1].to] {
     depths[block.column] = max(depths[block.column], block.row + 1)
   }
 

@@ -47,10 +47,7 @@ proof fn wedge_goes_first(nest: Nest, pit_price: Price, block: Block, other: Blo
   require spec.requires(block, other, nest.mine.terms.rise), other != block
   claim goes_first(nest, other, block)
 
-  if nest.join_price(block) is some(from) {
-    prove spec.is_dug(nest.mine, nest.pit_at(from), block)
-    prove nest.pit_at(from).has(other)
-  }
+  if nest.join_price(block) is some(from) { prove spec.is_dug(nest.mine, nest.pit_at(from), block) }
 }
 
 // The outline of a year's end has just the rock that has been dug by then.
@@ -126,7 +123,6 @@ pub proof fn never_loses_a_cent(schedule: Schedule, nest: Nest, pit_price: Price
   prove sum_of(nest.mine, price, schedule.blocks, :sales) == amount(ledger, :sales)
   prove sum_of(nest.mine, price, schedule.blocks, :digging) == amount(ledger, :digging)
   prove sum_of(nest.mine, price, schedule.blocks, :milling) == amount(ledger, :milling)
-  prove cash_of(nest.mine, price, schedule.blocks) == ledger.value()
 }
 
 proof fn lines_agree(mine: Mine, price: Price, blocks: [Block]) {
@@ -147,7 +143,6 @@ pub proof fn never_lists_a_pit_twice(nest: Nest, price: Price) {
 
   (inner, outer) = (nest.pit_at(price - 1), nest.pit_at(price))
   pits_nest(nest, price - 1, price)
-  prove spec.beats(nest.mine, price, outer, inner)
   prove Ledger.of_pit(nest.mine, outer, price).value()
     > Ledger.of_pit(nest.mine, inner, price).value()
 }

@@ -29,10 +29,7 @@ pub proof fn same_pit_since(nest: Nest, at: Int, price: Price) {
   claim nest.pit_at(price) == nest.pit_at(price_before(pit_prices(nest), at))
   decreases price
 
-  if price > price_before(pit_prices(nest), at) {
-    prove not pit_prices(nest).has(price)
-    same_pit_since(nest, at, price - 1)
-  }
+  if price > price_before(pit_prices(nest), at) { same_pit_since(nest, at, price - 1) }
 }
 
 // A pit's blocks and the next pushback are the next pit's blocks.
@@ -45,7 +42,6 @@ pub proof fn next_pit_is_ordered(nest: Nest, at: Int, blocks: [Block]) {
   claim price > 0 and is_order(nest, price, blocks + pushback(nest, price))
   claim adds_up_to(nest.mine, blocks + pushback(nest, price), nest.pit_at(price))
 
-  prove pit_prices(nest).has(price)
   same_pit_since(nest, at, price - 1)
 }
 
@@ -87,7 +83,6 @@ proof fn years_agree(mine: Mine, price: Price, blocks: [Block], a: [Year], b: [Y
   if count > 0 {
     years_agree(mine, price, blocks, a, b, count - 1)
     (first, second) = (a[count - 1], b[count - 1])
-    prove first.from == second.from
     if first.to != second.to {
       fewer_keep_limits(
         mine,
@@ -99,9 +94,7 @@ proof fn years_agree(mine: Mine, price: Price, blocks: [Block], a: [Year], b: [Y
       )
     }
 
-    prove first.to == second.to and first.cash == second.cash
     rounds_one_way(first.discounted, second.discounted, first.cash, mine.terms.discount, count)
-    prove first == second
   }
 }
 
