@@ -61,7 +61,7 @@ test "the readout gives a block's year, for anyone who can't tell the colors apa
 
   // The cursor starts at column 32 of row 15, and row 6 is 10 m down.
   for _ in 0..10 { tab.press("up") }
-  expect tab.has_text(css(".readout"), "Dug in year 2.")
+  expect tab.has_text(css(".readout"), "Joins at $3,967. Dug in year 2.")
   for _ in 0..2 { tab.press("left") }
   expect tab.has_text(css(".readout"), "Dug in year 1.")
 }

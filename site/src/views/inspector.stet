@@ -46,9 +46,6 @@ pub view Readout() {
         <span>"Worth {figures.money(project.mine.block_value(block, market.price))}. "</span>
         if not @wedge.is_empty() and @obstacles.is_empty() { <span>"{describe_wedge()} "</span> }
         <span>{describe_outlook(block)}</span>
-        if picture.shown == :by_year and @years.get(block) is some(year) {
-          <span>" Dug in year {year}."</span>
-        }
       }
     } else {
       <span class="muted">
@@ -66,6 +63,8 @@ fn describe_wedge() -> Text {
 
 fn describe_outlook(block: Block) -> Text {
   match outlook(project.nest, [block]) {
+    :joins(price) if picture.shown == :by_year and @years.get(block) is some(year) =>
+      "Joins at {figures.dollars(price)}. Dug in year {year}."
     :joins(price) => "Joins the pit at {figures.dollars(price)}."
     :too_costly => "Not dug by {figures.dollars(max_price)}."
     :locked => "Locked, since its wedge has protected ground in it."
