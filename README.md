@@ -2,7 +2,8 @@
 
 Paint a vertical slice of ground with waste rock, copper ore and protected land, and the page finds
 the most profitable open pit, allowing for all the rock that must come off first. It draws the
-nested pits for rising prices, and gives the price at which each pocket of ore joins.
+nested pits for rising prices, and gives the price at which each pocket of ore joins. You can compare
+those pits, hold one while the price moves, and plan it year by year.
 
 It's written in Stet, and runs in the browser with no server. Stet's pages are experimental, and
 this one has only been tried in Chromium.
@@ -18,6 +19,8 @@ this one has only been tried in Chromium.
 - **Set** the price, the wall angle, the costs and the grades. The pit follows at once.
 - **Point** at a block to see its value, its wedge and the price that brings it in.
 - **Watch it rise** runs through the prices, and **Nested pits** colors the rock by price.
+- **Pit by pit** compares the pits by present value. **Hold** one to see it at other prices.
+- **Year by year** says when the money comes, and **By year** colors the pit to match.
 - Your work is kept in the browser. You can undo, copy a link, or download the blocks as CSV.
   Press `?` for the keys.
 
@@ -93,9 +96,10 @@ The brief leaves these open, so they were decided here, or by the owner since.
 
 The claims are held to definitions that never run, and are written apart from the code:
 [spec.stet](site/src/rules/spec.stet) for pits, [economics.stet](site/src/rules/economics.stet) for
-a block's worth, [ledger_spec.stet](site/src/rules/ledger_spec.stet) and
-[pocket_spec.stet](site/src/rules/pocket_spec.stet). These hold for any terms, any price, and any
-slice of up to 1,000 blocks each way.
+a block's worth, [ledger_spec.stet](site/src/rules/ledger_spec.stet),
+[pocket_spec.stet](site/src/rules/pocket_spec.stet) and
+[schedule_spec.stet](site/src/rules/schedule_spec.stet). These hold for any terms, any price, and
+any slice of up to 1,000 blocks each way.
 
 **Blocks and money**
 
@@ -105,7 +109,7 @@ slice of up to 1,000 blocks each way.
 - The ledger's sales, digging, milling, copper, ore and waste are each the sum over the pit's
   blocks. Its value is the sum of their values, and each block of rock is counted once.
 
-**The pit**
+**The best pit**
 
 - It keeps rules 1 and 2. Nothing under protected ground is dug either.
 - No pit that keeps those rules is worth more, and any that's worth as much contains this one.
@@ -114,6 +118,28 @@ slice of up to 1,000 blocks each way.
 - A block is in the pit at its join price and above, and at no other price.
 - The nested pits are the best pits at their prices, largest first. There's one for each multiple
   of $2,000 whose pit differs from the one before, and no others.
+- The yearly limits and the discount rate never change it.
+
+**Years,** for the best pit at any price, valued at that price or any other
+
+- At every year's end, each block that's dug has had all the rock in its wedge dug too, and none is
+  protected. That year's outline takes in just the rock that's dug by then.
+- Each block of the pit is dug in exactly one year, and no other block is dug. They go in order of
+  join price, then row, then column. The year that's looked up for a block is the one that digs it.
+- No year is empty or breaks a limit, and each but the last ends only because its next block would.
+- A year's ore, cash and cash so far are the sums over its blocks, or all the blocks so far. The
+  years' cash adds up to the pit's value, and the totals of ore and waste are the ledger's.
+- Discounted cash is right to the nearest cent, with halves away from zero, however late the year.
+  It's never further from $0 than the cash, or on the other side. The present value is its sum.
+
+**Pit by pit**
+
+- There's a row for each price at which the best pit differs from that at a dollar less, from the
+  lowest, and no other. Each has more rock than the one before.
+- A row's figures are the totals of that pit's own schedule.
+- The marked row has the highest present value, and is the first of any that tie. None is marked
+  exactly when none is above $0.
+- The number that's given to a held pit is that of its row, or 0 if it comes before them all.
 
 **Wedges**
 
@@ -149,20 +175,24 @@ slice of up to 1,000 blocks each way.
 - The claims share a few one-line definitions with the code, such as `Ground.at`, `Ground.has` and
   `Pit.has`, and the ranges of the terms. Read those as part of the claims.
 - They end at the values that the views are given. None says what's drawn, or that the page passes
-  the present slice and price.
+  the present slice, price and hold.
 
 ## What's checked as it runs
 
 - A save or a link is tested as it's read: that its rows are a slice of 64 by 30, and that its
-  terms and price are in range. So is each number that's typed.
+  terms, price and hold are in range. So is each number that's typed.
 - Each `require` that its caller doesn't prove, such as the size of the slice that's searched or
-  saved, and the indexes and sums in the rest of the page. One that failed would end that event.
+  saved, and the indexes and sums in the schedule and the rest of the page. One that failed would end
+  that event.
 
 ## What's only tested
 
 - That the definitions say what the brief means. Tests compare the code with figures worked by
   hand, and with separate models. One tries every allowed set of blocks in small slices, one finds
-  a minimum cut in large ones, and one finds pockets by spreading numbers through the ore.
+  a minimum cut in large ones, one finds pockets by spreading numbers through the ore, and one plans
+  each pit's years by itself.
+- Holding: what follows the held pit and what doesn't, what lets go, and that it's saved and linked.
+- That the tables catch up with a stroke. That painting is as quick as before was timed by hand.
 - That grouping ore into pockets ends, since it uses a library's search.
 - Which blocks a stroke covers, that it paints them, and that the surface follows the pointer.
 - That the page tells a stroke the ground that it began on.
@@ -170,7 +200,7 @@ slice of up to 1,000 blocks each way.
   compared with a plain list, two tabs are used at once, and one link is written out in full. That
   work outlasts a killed browser was tried by hand, and a test only checks where it's stored.
 - The sums that views make: a wedge's total, a pocket's top and tonnes, the count behind its percent
-  dug, the strip ratio, and blocks as tonnes.
+  dug, the strip ratio, a year's waste, and blocks as tonnes.
 - All that the page draws, including the paths, the charts and the tags, and the CSV. Tests read
   the drawings and figures back.
 
@@ -179,12 +209,15 @@ slice of up to 1,000 blocks each way.
 [site/src/rules](site/src/rules) has no vars or views. `floors.stet` treats a pit as a depth in
 meters for each column, which turns the wedges into a rule about neighbors. `search.stet` finds the
 best floor by dynamic programming, and `nest.stet` halves the range of prices until it has found
-every price at which the pit changes. The page's state is in `project.stet`, `market.stet` and
-`painter.stet`, and its views are in [site/src/views](site/src/views).
+every price at which the pit changes. `pushbacks.stet` lists the rock that joins at each of those,
+`schedule.stet` deals it into years, and `candidates.stet` grows one schedule through all the pits.
+The page's state is in `project.stet`, `market.stet`, `painter.stet` and `picture.stet`, and its
+views are in [site/src/views](site/src/views).
 
 It uses Stet's look, icons, data table, undo, dialog, menus, toasts, tooltips and shortcuts. These
 parts were left out:
 
 - extra/zoomable and extra/gestures take a drag to mean panning, and here a drag paints.
-- widgets/tabs switches between panels, and "This pit" and "Nested pits" only restyle one picture.
+- widgets/tabs switches between panels, and "This pit", "Nested pits" and "By year" only restyle
+  one picture.
 - extra/panes fills a box of fixed size, and this page scrolls, with a slice of fixed shape.
