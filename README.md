@@ -2,8 +2,8 @@
 
 Paint a vertical slice of ground with waste rock, copper ore and protected land, and the page finds
 the most profitable open pit, allowing for all the rock that must come off first. It draws the
-nested pits for rising prices, and gives the price at which each pocket of ore joins. You can compare
-those pits, hold one while the price moves, and plan it year by year.
+nested pits for rising prices, and gives the price at which each pocket of ore joins. You can
+compare those pits, hold one while the price moves, and plan it year by year.
 
 It's written in Stet, and runs in the browser with no server. Stet's pages are experimental, and
 this one has only been tried in Chromium.
@@ -31,8 +31,8 @@ this one has only been tried in Chromium.
 3. The pit's value is the exact sum of its blocks.
 4. Digging nothing wins when every pit would lose money. Only a pit that's held can lose any.
 5. At every year's end, what has been dug keeps rules 1 and 2.
-6. Each block of the pit is dug in exactly one year, no year breaks a limit, and the years' cash adds
-   up exactly to the pit's value.
+6. Each block of the pit is dug in exactly one year, no year breaks a limit, and the years' cash
+   adds up exactly to the pit's value.
 
 The brief leaves these open, so they were decided here, or by the owner since.
 
@@ -72,7 +72,8 @@ The brief leaves these open, so they were decided here, or by the owner since.
   year ends when the next block would break either limit. All rock counts toward the first, and only
   ore that's milled at the present price toward the second.
 - A year's cash is the sum of its blocks at the present price. Year n's is discounted by (1 + rate)
-  to the power n, to the nearest cent, with halves away from zero. Those add up to the present value.
+  to the power n, to the nearest cent, with halves away from zero. Those add up to the present
+  value.
 - Choosing a year shows "By year", and outlines what has been dug by its end. The choice isn't
   saved, and another view drops it. Nothing is outlined while the pit has fewer years than that.
 - The CSV's last column is each block's year, and is empty outside the pit.
@@ -182,8 +183,8 @@ any slice of up to 1,000 blocks each way.
 - A save or a link is tested as it's read: that its rows are a slice of 64 by 30, and that its
   terms, price and hold are in range. So is each number that's typed.
 - Each `require` that its caller doesn't prove, such as the size of the slice that's searched or
-  saved, and the indexes and sums in the schedule and the rest of the page. One that failed would end
-  that event.
+  saved, and the indexes and sums in the schedule and the rest of the page. One that failed would
+  end that event.
 
 ## What's only tested
 
