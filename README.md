@@ -33,6 +33,8 @@ this one has only been tried in Chromium.
 5. At every year's end, what has been dug keeps rules 1 and 2.
 6. Each block of the pit is dug in exactly one year, no year breaks a limit, and the years' cash
    adds up exactly to the pit's value.
+7. Turning on "Keep digging when the mill is full" never puts a block in a later year, and never
+   changes a pit's ore, waste or value.
 
 The brief leaves these open, so they were decided here, or by the owner since.
 
@@ -68,9 +70,16 @@ The brief leaves these open, so they were decided here, or by the owner since.
 - Rock dug a year and ore milled a year each take 0.10 to 20.00 Mt, in hundredths, and the discount
   rate takes 0 to 30%, in whole numbers. They're terms, as the costs are, but they change no pit. A
   save or a link that lacks them gets 0.50 Mt, 0.15 Mt and 10%.
-- A pit's blocks are dug in order of join price, then from the top row down, then from the left. A
-  year ends when the next block would break either limit. All rock counts toward the first, and only
-  ore that's milled at the present price toward the second.
+- A pit's blocks are taken in order of join price, then from the top row down, then from the left.
+  All rock counts toward the first limit, and only ore that's milled at the present price toward the
+  second. Any other ore is waste here.
+- "Keep digging when the mill is full" is a term too. It's off at first, and in a save or a link
+  that lacks it. While it's off, a year ends when the next block would break either limit.
+- While it's on, a year passes over ore that the mill has no room for, and goes on with the pit's
+  waste, in the same order. Rule 5 still holds, so it also passes over waste that has undug rock in
+  its wedge. It ends at the digging limit, or when it has nothing more to take.
+- Blocks that are passed over keep their places in the order, for the next year. There's no
+  stockpile: ore is milled in the year that it's dug.
 - A year's cash is the sum of its blocks at the present price. Year n's is discounted by (1 + rate)
   to the power n, to the nearest cent, with halves away from zero. Those add up to the present
   value.
@@ -81,8 +90,8 @@ The brief leaves these open, so they were decided here, or by the owner since.
 ### Comparing and holding pits
 
 - "Pit by pit" lists every different nonempty pit that's best at some price, from the smallest, with
-  its figures at the present price. The highest present value is marked if it's above $0, and the
-  smaller pit wins a tie.
+  its figures at the present price. Each is planned from its own blocks alone. The highest present
+  value is marked if it's above $0, and the smaller pit wins a tie.
 - The tables of pits and years catch up when a stroke ends, or a drag of the wall's slider, so that
   painting stays quick. The picture and the ledger follow at once.
 - A held pit stays on show while the price moves. The drawing, the ledger, "Dug now", the schedule
