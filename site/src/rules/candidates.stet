@@ -5,6 +5,7 @@ import ./schedule { Schedule, Totals }
 import ./schedule_proofs {
   next_pit_is_ordered, only_one_schedule, price_before, same_pit_since, starts_empty,
 }
+import ./schedule_spec { blocks_of }
 import ./terms { Price }
 
 pub data Candidate { best_from: Price, totals: Totals }
@@ -24,7 +25,7 @@ pub fn compare_pits(nest: Nest, price: Price) -> List<Candidate> {
     // So far it's the schedule of the pit before this one.
     invariant schedule.is_of(nest, price_before(prices, at), price)
 
-    proof next_pit_is_ordered(nest, at, schedule.blocks)
+    proof next_pit_is_ordered(nest, at, blocks_of(schedule.digs))
     schedule.dig(pushback(nest, best_from))
     proof only_one_schedule(
       nest,

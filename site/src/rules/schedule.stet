@@ -8,26 +8,28 @@ import ./schedule_proofs {
   next_pit_is_ordered, price_before, same_pit_since, starts_empty, years_add_up,
 }
 import ./schedule_spec {
-  adds_up_to, are_totals, are_years, dug_by, is_order, is_outline, is_schedule, is_tallied,
+  adds_up_to, are_closed, are_planned, are_tallied, are_totals, blocks_of, dug_by, is_first_chance,
+  is_order, is_outline, is_schedule,
 }
 import ./terms { Cents, Price, Terms }
 
-// A year digs the blocks `from..to` of its schedule. `so_far` is its cash and all the earlier
-// years'.
+// A block, and the year that digs it, counting from 1.
+pub data Dig { block: Block, year: Int }
+
+// `so_far` is a year's cash and all the earlier years'.
 pub data Year {
-  from: Size = 0,
-  to: Size = 0,
+  blocks: List<Block> = [],
   ore_blocks: Int = 0,
   cash: Cents = 0,
   so_far: Cents = 0,
   discounted: Cents = 0,
 }
 
-pub fn Year.waste_blocks(self) -> Int { @to - @from - @ore_blocks }
+pub fn Year.waste_blocks(self) -> Int { @blocks.size - @ore_blocks }
 
 // A block weighs a hundredth of a megatonne, so a limit's units are blocks.
 fn Year.has_room(self, terms: Terms, is_milled: Bool) -> Bool {
-  @to - @from < terms.rock_a_year.units and (not is_milled or @ore_blocks < terms.ore_a_year.units)
+  @blocks.size < terms.rock_a_year.units and (not is_milled or @ore_blocks < terms.ore_a_year.units)
 }
 
 pub data Totals {
@@ -38,23 +40,29 @@ pub data Totals {
   present_value: Cents,
 }
 
-// The blocks are in the order that they're dug, and are valued and milled at `price`.
+// The digs are in the order that each year goes through them. Their blocks are valued and milled at
+// `price`.
 pub type Schedule {
   pub readonly mine: Mine,
   pub readonly price: Price,
-  pub readonly blocks: List<Block>,
+  pub readonly digs: List<Dig>,
   pub readonly years: List<Year>,
-  // This is for the last year, and is kept since it's slow to work out afresh.
-  factor: Factor,
+  // There's one for each year from 0, kept since they're slow to work out afresh.
+  factors: List<Factor>,
 }
-  claim every block in @blocks { @mine.ground.has(block) }
-  claim is_schedule(@mine, @price, @blocks, @years)
-  claim @factor.rate == @mine.terms.discount and @factor.year == max(@years.size, 1)
+  claim every dig in @digs { @mine.ground.has(dig.block) }
+  claim is_schedule(@mine, @price, @digs, @years)
+  claim are_factors(@mine.terms, @factors, @years.size)
+
+spec fn are_factors(terms: Terms, factors: [Factor], years: Int) -> Bool {
+  factors.size == years + 1
+    and every year, factor in factors { factor.rate == terms.discount and factor.year == year }
+}
 
 pub fn Schedule.new(take mine: Mine, price: Price) -> Schedule {
-  claim identical(result.mine, mine) and result.price == price and result.blocks.is_empty()
+  claim identical(result.mine, mine) and result.price == price and result.digs.is_empty()
 
-  Schedule { factor: Factor(mine.terms.discount).next(), mine, price, blocks: [], years: [] }
+  Schedule { factors: [Factor(mine.terms.discount)], mine, price, digs: [], years: [] }
 }
 
 // For the pit that's best at `pit_price`, when copper sells for `price`.
@@ -72,7 +80,7 @@ pub fn Schedule.of_pit(nest: Nest, pit_price: Price, price: Price) -> Schedule {
       return schedule
     }
 
-    proof next_pit_is_ordered(nest, at, schedule.blocks)
+    proof next_pit_is_ordered(nest, at, blocks_of(schedule.digs))
     schedule.dig(pushback(nest, joins_at))
   }
 
@@ -83,96 +91,80 @@ pub fn Schedule.of_pit(nest: Nest, pit_price: Price, price: Price) -> Schedule {
 pub spec fn Schedule.is_of(self, nest: Nest, pit_price: Price, price: Price) -> Bool {
   identical(@mine, nest.mine)
     and @price == price
-    and is_order(nest, pit_price, @blocks)
-    and adds_up_to(nest.mine, @blocks, nest.pit_at(pit_price))
+    and is_order(nest, pit_price, blocks_of(@digs))
+    and adds_up_to(nest.mine, blocks_of(@digs), nest.pit_at(pit_price))
 }
 
-// Digs some more blocks, starting with any room that's left in the last year.
+// Digs some more blocks, each in the first year that can take it. That depends only on the blocks
+// before it in the order, so none of those has to move.
 pub fn Schedule.dig(edit self, blocks: [Block]) {
   proved require every block in blocks { @mine.ground.has(block) }
-  claim identical(@mine, old @mine) and @price == old @price and @blocks == old @blocks + blocks
+  claim identical(@mine, old @mine) and @price == old @price
+  claim blocks_of(@digs) == blocks_of(old @digs) + blocks
 
-  if blocks.is_empty() { return }
-  var year = @years.pop() else Year {}
-  for at, block in blocks {
-    invariant identical(@mine, old @mine)
-      and @price == old @price
-      and @blocks == old @blocks + blocks[..at]
-    invariant @factor.rate == @mine.terms.discount and @factor.year == @years.size + 1
-    invariant are_years(@mine, @price, @blocks, @years) and is_tallied(@mine, @price, @blocks, year)
-    invariant year.from == dug_by(@years, @years.size) and year.to == @blocks.size
-    invariant year.from < year.to or (at == 0 and @years.is_empty())
-    invariant every done in @years { done.to < @blocks.size }
-
+  cash_before = @years.map(year => year.cash)
+  for block in blocks {
     is_milled = @mine.terms.is_milled(@mine.ground.at(block), @price)
-    if not year.has_room(@mine.terms, is_milled) {
-      @years.push(year.closed(@factor))
-      @factor = @factor.next()
-      year = Year { from: year.to, to: year.to, so_far: year.so_far }
+    at = first_chance(@mine.terms, @years, is_milled)
+    if at == @years.size {
+      @years.push(Year {})
+      @factors.push(@factors[at].next())
     }
 
-    value = @mine.block_value(block, @price)
-    @blocks.push(block)
-    year.to += 1
+    @digs.push(Dig { block, year: at + 1 })
+    edit year = @years[at]
+    year.blocks.push(block)
     year.ore_blocks += Int(is_milled)
-    year.cash += value
-    year.so_far += value
+    year.cash += @mine.block_value(block, @price)
   }
 
-  @years.push(year.closed(@factor))
+  var so_far = 0
+  for at, edit year in @years {
+    so_far += year.cash
+    year.so_far = so_far
+
+    // Discounting is slow, and a pushback leaves most years as they were.
+    if cash_before.get(at) != year.cash { year.discounted = @factors[at + 1].discount(year.cash) }
+  }
 }
 
-fn Year.closed(self, factor: Factor) -> Year { Year { ..self, discounted: factor.discount(@cash) } }
+// The position of the first year that can take the next block, which may be a new year.
+fn first_chance(terms: Terms, years: [Year], is_milled: Bool) -> Size {
+  if years.last() is some(year) and year.has_room(terms, is_milled) { return years.size - 1 }
+  years.size
+}
 
 pub fn Schedule.totals(self) -> Totals {
-  claim are_totals(@mine, @price, @blocks, @years, result)
+  claim are_totals(@mine, @price, blocks_of(@digs), @years, result)
 
-  proof years_add_up(@mine, @price, @blocks, @years, @years.size)
+  proof years_add_up(@mine, @price, @digs, @years, @years.size)
   ore_blocks = @years.sum(year => year.ore_blocks)
   Totals {
     ore_blocks,
-    waste_blocks: @blocks.size - ore_blocks,
+    waste_blocks: @digs.size - ore_blocks,
     cash: @years.sum(year => year.cash),
     years: @years.size,
     present_value: @years.sum(year => year.discounted),
   }
 }
 
-pub fn Schedule.blocks_of(self, year: Year) -> [Block] { @blocks[year.from..year.to] }
-
 // The year in which each block is dug, counting from 1.
 pub fn Schedule.years_by_block(self) -> Map<Block, Int> {
-  claim @has_numbered(result, @blocks.size)
-
-  var numbers = Map<Block, Int>()
-  for at, year in @years {
-    invariant @has_numbered(numbers, dug_by(@years, at))
-
-    for position in year.from..year.to {
-      invariant @has_numbered(numbers, position)
-
-      numbers[@blocks[position]] = at + 1
-    }
+  claim every block: Block { result.has(block) == blocks_of(@digs).has(block) }
+  claim every block, number in result {
+    1 <= number <= @years.size and @years[number - 1].blocks.has(block)
   }
 
-  numbers
-}
-
-// The map has the first `count` blocks and no others, each with a year that digs it.
-spec fn Schedule.has_numbered(self, numbers: Map<Block, Int>, count: Int) -> Bool {
-  (every block: Block { numbers.has(block) == @blocks[..count].has(block) })
-    and every block, number in numbers {
-      1 <= number <= @years.size and @blocks_of(@years[number - 1]).has(block)
-    }
+  Map.of(@digs, dig => (dig.block, dig.year))
 }
 
 // What has been dug by the end of a year, counting from 1.
 pub fn Schedule.pit_after(self, year: Int) -> Pit {
   require 1 <= year <= @years.size
-  claim is_outline(@mine, result, @blocks[..dug_by(@years, year)])
+  claim is_outline(@mine, result, dug_by(@digs, year))
 
   var depths = List.filled(@mine.ground.width(), 0)
-  for block in @blocks[..@years[year - 1].to] {
+  for block in @digs.filter(dig => dig.year <= year).map(dig => dig.block) {
     depths[block.column] = max(depths[block.column], block.row + 1)
   }
 

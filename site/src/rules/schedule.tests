@@ -10,17 +10,17 @@ fn paced(rock: Pace, ore: Pace, discount: Discount, rise: Rise) -> Terms {
 }
 
 fn blocks_by_year(schedule: Schedule) -> List<List<Block>> {
-  schedule.years.map(year => schedule.blocks_of(year).list())
+  schedule.years.map(year => year.blocks)
 }
 
 test "a year ends when its next block would break a limit, and not before" {
   // All of it joins at one price. The mill is full after ten blocks, but waste can still be dug.
   terms = Terms { hauling: 0, rise: 28, ore_a_year: 0.10 }
   nest = Nest(mine_of(["xhhhhhhhhhhhhx"], terms: terms))
-  expect Schedule.of_pit(nest, 9000, 9000).years.map(year => year.to) == [10, 12]
+  expect Schedule.of_pit(nest, 9000, 9000).years.map(year => year.blocks.size) == [10, 2]
 
   // At $1,000 none of it is milled, so the mill's limit doesn't count.
-  expect Schedule.of_pit(nest, 9000, 1000).years.map(year => (year.to, year.cash))
+  expect Schedule.of_pit(nest, 9000, 1000).years.map(year => (year.blocks.size, year.cash))
     == [(12, -420_000_00)]
 }
 
@@ -51,7 +51,7 @@ test "the years are the model's" (
   expect blocks_by_year(schedule) == models.years_by_trying(nest, pit_price, price)
   var so_far = 0
   for at, year in schedule.years {
-    blocks = schedule.blocks_of(year)
+    blocks = year.blocks
     cash = blocks.sum(block => models.value_in_cents(mine, block, price))
     so_far += cash
     expect year.ore_blocks == blocks.count(block => models.is_milled(mine, block, price))
@@ -63,7 +63,7 @@ test "the years are the model's" (
 test "no block is dug before the rock that lies over it" (seed: u64, rise: Rise) {
   mine = random_mine(seed, 16, 7, Terms { rise })
   var left = models.rock_blocks(mine)
-  for block in Schedule.of_pit(Nest(mine), 20_000, 9000).blocks {
+  for block in Schedule.of_pit(Nest(mine), 20_000, 9000).years.flat_map(year => year.blocks) {
     expect left.has(block) and mine.ground.at(block) != :protected
     expect not left.any(above => models.must_come_off(mine, above, block))
     left.retain(other => other != block)

@@ -7,7 +7,7 @@ import ./nest { Nest, pits_nest }
 import ./pushbacks { pit_prices, pushback }
 import ./schedule { Schedule }
 import ./schedule_proofs { years_add_up }
-import ./schedule_spec { cash_of, dug_by, goes_first, is_rock, sum_of }
+import ./schedule_spec { blocks_of, cash_of, dug_by, goes_first, is_rock, keeps_limits, sum_of }
 import ./spec
 import ./terms { Price, Terms }
 
@@ -24,7 +24,7 @@ pub proof fn never_undercuts(
 
   require 0 <= year <= schedule.years.size
 
-  spec dug = schedule.blocks[..dug_by(schedule.years, year)]
+  spec dug = dug_by(schedule.digs, year)
 
   require dug.has(block)
 
@@ -33,12 +33,13 @@ pub proof fn never_undercuts(
     dug.has(other)
   }
 
-  prove schedule.blocks.has(block) and spec.is_dug(nest.mine, nest.pit_at(pit_price), block)
+  prove blocks_of(schedule.digs).has(block)
+    and spec.is_dug(nest.mine, nest.pit_at(pit_price), block)
   if is_rock(nest.mine, other)
       and spec.requires(block, other, nest.mine.terms.rise)
       and other != block {
     wedge_goes_first(nest, pit_price, block, other)
-    prove schedule.blocks.has(other)
+    prove blocks_of(schedule.digs).has(other)
   }
 }
 
@@ -62,8 +63,7 @@ pub proof fn never_outlines_undug_rock(
 
   require 1 <= year <= schedule.years.size, is_rock(nest.mine, block)
 
-  claim schedule.pit_after(year).has(block)
-    == schedule.blocks[..dug_by(schedule.years, year)].has(block)
+  claim schedule.pit_after(year).has(block) == dug_by(schedule.digs, year).has(block)
 
   depth = schedule.pit_after(year).depths[block.column]
   if block.row < depth {
@@ -79,17 +79,17 @@ pub proof fn never_skips_or_repeats(
   block: Block,
 ) {
   require schedule.is_of(nest, pit_price, schedule.price)
-  claim schedule.years.sum(year => schedule.blocks_of(year).count(dug => dug == block))
+  claim schedule.years.sum(year => year.blocks.count(dug => dug == block))
     == Int(is_rock(nest.mine, block) and nest.pit_at(pit_price).has(block))
 
   years_cover(schedule, block, schedule.years.size)
-  listed_once(schedule.blocks, block)
+  listed_once(blocks_of(schedule.digs), block)
 }
 
 proof fn years_cover(schedule: Schedule, block: Block, count: Int) {
   require 0 <= count <= schedule.years.size
-  claim schedule.years[..count].sum(year => schedule.blocks_of(year).count(dug => dug == block))
-    == schedule.blocks[..dug_by(schedule.years, count)].count(dug => dug == block)
+  claim schedule.years[..count].sum(year => year.blocks.count(dug => dug == block))
+    == dug_by(schedule.digs, count).count(dug => dug == block)
   decreases count
 
   if count > 0 { years_cover(schedule, block, count - 1) }
@@ -105,6 +105,22 @@ proof fn listed_once(blocks: [Block], block: Block) {
   if blocks.size > 0 { listed_once(blocks[..blocks.size - 1], block) }
 }
 
+// The blocks are dug strictly in order, and a year ends only when the next would break a limit.
+pub proof fn never_ends_a_year_early(schedule: Schedule, at: Int) {
+  require 0 < at < schedule.digs.size
+
+  spec last = schedule.digs[at - 1]
+  spec next = schedule.digs[at]
+  claim next.year == last.year or next.year == last.year + 1
+  claim if next.year != last.year {
+    not keeps_limits(
+      schedule.mine,
+      schedule.price,
+      schedule.years[last.year - 1].blocks + [next.block],
+    )
+  }
+}
+
 // The years' cash adds up exactly to the pit's value, and their ore and waste to its ledger's.
 pub proof fn never_loses_a_cent(schedule: Schedule, nest: Nest, pit_price: Price, ledger: Ledger) {
   spec price = schedule.price
@@ -118,11 +134,11 @@ pub proof fn never_loses_a_cent(schedule: Schedule, nest: Nest, pit_price: Price
   claim schedule.totals().ore_blocks == ledger.ore_blocks
   claim schedule.totals().waste_blocks == ledger.waste_blocks
 
-  lines_agree(nest.mine, price, schedule.blocks)
-  years_add_up(nest.mine, price, schedule.blocks, schedule.years, schedule.years.size)
-  prove sum_of(nest.mine, price, schedule.blocks, :sales) == amount(ledger, :sales)
-  prove sum_of(nest.mine, price, schedule.blocks, :digging) == amount(ledger, :digging)
-  prove sum_of(nest.mine, price, schedule.blocks, :milling) == amount(ledger, :milling)
+  lines_agree(nest.mine, price, blocks_of(schedule.digs))
+  years_add_up(nest.mine, price, schedule.digs, schedule.years, schedule.years.size)
+  prove sum_of(nest.mine, price, blocks_of(schedule.digs), :sales) == amount(ledger, :sales)
+  prove sum_of(nest.mine, price, blocks_of(schedule.digs), :digging) == amount(ledger, :digging)
+  prove sum_of(nest.mine, price, blocks_of(schedule.digs), :milling) == amount(ledger, :milling)
 }
 
 proof fn lines_agree(mine: Mine, price: Price, blocks: [Block]) {

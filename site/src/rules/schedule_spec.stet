@@ -4,7 +4,7 @@ import ./ground { Block }
 import ./ledger_spec { Line, entry, total }
 import ./mine { Mine, Pit }
 import ./nest { Nest }
-import ./schedule { Totals, Year }
+import ./schedule { Dig, Totals, Year }
 import ./spec
 import ./terms { Price }
 
@@ -34,7 +34,7 @@ pub spec fn goes_first(nest: Nest, a: Block, b: Block) -> Bool {
     and (first < second or (first == second and is_higher(a, b)))
 }
 
-// The blocks are all the rock of the best pit at `pit_price`, in the order that it's dug.
+// The blocks are all the rock of the best pit at `pit_price`, in the order that it's taken.
 pub spec fn is_order(nest: Nest, pit_price: Price, blocks: [Block]) -> Bool {
   (every block: Block {
     blocks.has(block) == (is_rock(nest.mine, block) and nest.pit_at(pit_price).has(block))
@@ -61,37 +61,56 @@ pub spec fn keeps_limits(mine: Mine, price: Price, blocks: [Block]) -> Bool {
       <= mine.terms.ore_a_year.units * 1_000_000 / 100
 }
 
-// A year keeps the limits, and its figures are those of its blocks.
-pub spec fn is_tallied(mine: Mine, price: Price, blocks: [Block], year: Year) -> Bool {
-  year.from <= year.to <= blocks.size
-    and keeps_limits(mine, price, blocks[year.from..year.to])
-    and year.ore_blocks == sum_of(mine, price, blocks[year.from..year.to], :ore_blocks)
-    and year.cash == cash_of(mine, price, blocks[year.from..year.to])
-    and year.so_far == cash_of(mine, price, blocks[..year.to])
+pub spec fn blocks_of(digs: [Dig]) -> [Block] { digs.map(dig => dig.block) }
+
+pub spec fn dug_in(digs: [Dig], year: Int) -> [Block] {
+  blocks_of(digs.filter(dig => dig.year == year))
 }
 
-// A year digs something, and goes on until the next block would break a limit, or none is left.
-pub spec fn is_year(mine: Mine, price: Price, blocks: [Block], year: Year, number: Int) -> Bool {
-  is_tallied(mine, price, blocks, year)
-    and year.from < year.to
-    and (year.to == blocks.size or not keeps_limits(mine, price, blocks[year.from..year.to + 1]))
-    and is_discounted(year.discounted, year.cash, mine.terms.discount, number)
+pub spec fn dug_by(digs: [Dig], year: Int) -> [Block] {
+  blocks_of(digs.filter(dig => dig.year <= year))
 }
 
-// How many blocks the first `count` years dig.
-pub spec fn dug_by(years: [Year], count: Int) -> Int {
-  if count == 0 { 0 } else { years[count - 1].to }
+// Whether a year can take a block when it comes to it, having gone through the `earlier` ones.
+pub spec fn can_take(mine: Mine, price: Price, earlier: [Dig], block: Block, year: Int) -> Bool {
+  keeps_limits(mine, price, dug_in(earlier, year) + [block])
+    and every dig in earlier { dig.year <= year }
 }
 
-// Each year takes up where the one before left off.
-pub spec fn are_years(mine: Mine, price: Price, blocks: [Block], years: [Year]) -> Bool {
-  every at, year in years {
-    year.from == dug_by(years, at) and is_year(mine, price, blocks, year, at + 1)
+// A year takes each block that it can, and leaves the others to the next.
+pub spec fn is_first_chance(mine: Mine, price: Price, earlier: [Dig], dig: Dig) -> Bool {
+  dig.year >= 1
+    and can_take(mine, price, earlier, dig.block, dig.year)
+    and every year in 1..dig.year { not can_take(mine, price, earlier, dig.block, year) }
+}
+
+pub spec fn are_planned(mine: Mine, price: Price, digs: [Dig]) -> Bool {
+  every at, dig in digs { is_first_chance(mine, price, digs[..at], dig) }
+}
+
+// Each year digs something and keeps the limits, and its ore and cash are those of its blocks.
+pub spec fn are_tallied(mine: Mine, price: Price, digs: [Dig], years: [Year]) -> Bool {
+  (every dig in digs { 1 <= dig.year <= years.size }) and every at, year in years {
+    year.blocks == dug_in(digs, at + 1)
+      and year.blocks.size > 0
+      and keeps_limits(mine, price, year.blocks)
+      and year.ore_blocks == sum_of(mine, price, year.blocks, :ore_blocks)
+      and year.cash == cash_of(mine, price, year.blocks)
   }
 }
 
-pub spec fn is_schedule(mine: Mine, price: Price, blocks: [Block], years: [Year]) -> Bool {
-  are_years(mine, price, blocks, years) and dug_by(years, years.size) == blocks.size
+// These figures depend on where a year comes among the others.
+pub spec fn are_closed(mine: Mine, price: Price, digs: [Dig], years: [Year]) -> Bool {
+  every at, year in years {
+    year.so_far == cash_of(mine, price, dug_by(digs, at + 1))
+      and is_discounted(year.discounted, year.cash, mine.terms.discount, at + 1)
+  }
+}
+
+pub spec fn is_schedule(mine: Mine, price: Price, digs: [Dig], years: [Year]) -> Bool {
+  are_planned(mine, price, digs)
+    and are_tallied(mine, price, digs, years)
+    and are_closed(mine, price, digs, years)
 }
 
 pub spec fn are_totals(

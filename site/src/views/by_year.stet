@@ -9,7 +9,9 @@ live count = project.schedule.years.size
 
 // The colors cover the ore, so it's marked with specks.
 pub view Fills() {
-  live ore = project.schedule.blocks.filter(block => project.mine.ground.at(block).is_ore())
+  live ore = project.schedule.digs
+    .map(dig => dig.block)
+    .filter(block => project.mine.ground.at(block).is_ore())
 
   for at, year in project.schedule.years key at {
     <path
@@ -17,7 +19,7 @@ pub view Fills() {
       data-year={at + 1}
       style.--along={along(at)}
       class.even={at % 2 == 1}
-      d={area_of(project.schedule.blocks_of(year))}
+      d={area_of(year.blocks)}
     />
   }
   <path d={area_of(@ore)} fill="url(#specks)"/>
