@@ -52,6 +52,7 @@ test "a link that's cut short or altered is refused" {
     (`"rock_a_year":0.50`, `"rock_a_year":0.09`),
     (`"ore_a_year":0.15`, `"ore_a_year":0`),
     (`"discount":10`, `"discount":31`),
+    (`"keeps_digging":false`, `"keeps_digging":"yes"`),
     ("x62.x", "x62?x"),
     ("x62.x", "64."),
     (`"64_",`, ""),
@@ -89,6 +90,7 @@ test "a link that has already been sent still means the same" {
     rock_a_year: 0.50,
     ore_a_year: 0.15,
     discount: 10,
+    keeps_digging: false,
   }
 
   expect [9, 10, 11, 12, 13].map(column => ground.at(Block { column, row: 6 }))

@@ -1,6 +1,6 @@
 import ./helpers { mine_of, random_mine }
 import ./models
-import ./terms { Discount, Rise, Terms, max_price }
+import ./terms { Discount, Hundredths, Rise, Terms, max_price }
 
 test "each row has the figures of its pit, when that's planned by itself" (
   seed: u64,
@@ -8,7 +8,10 @@ test "each row has the figures of its pit, when that's planned by itself" (
   rise: Rise,
   price: Price,
 ) {
-  mine = random_mine(seed, 24, 6, Terms { rock_a_year: 0.13, ore_a_year: 0.10, discount, rise })
+  (keeps_digging, rock) = each((false, 13), (true, 13), (true, 25))
+  rock_a_year = Hundredths.units(rock)
+  terms = Terms { rock_a_year, ore_a_year: 0.10, discount, rise, keeps_digging }
+  mine = random_mine(seed, 24, 6, terms)
   nest = Nest(mine)
   for pit in compare_pits(nest, price) {
     years = models.years_by_trying(nest, pit.best_from, price)

@@ -19,7 +19,7 @@ pub data Pit { depths: List<Int> }
 pub fn Pit.has(self, block: Block) -> Bool { block.row < @depths[block.column] }
 
 // Whether `other` is in the wedge that widens upward from `block`, measured between their centers.
-fn requires(block: Block, other: Block, rise: Rise) -> Bool {
+pub fn requires(block: Block, other: Block, rise: Rise) -> Bool {
   (block.column - other.column).abs() * rise <= (block.row - other.row) * block_size
 }
 

@@ -94,6 +94,7 @@ pub fn years_by_trying(nest: Nest, pit_price: Price, price: Price) -> List<List<
   order = rock_blocks(mine)
     .filter(block => pit.has(block))
     .sorted_by(block => (nest.join_price(block) else panic("it's dug"), block.row, block.column))
+  if mine.terms.keeps_digging { return years_passing_over(mine, order, price) }
   var years = List<List<Block>>()
   for block in order {
     if edit years.last() is some(year) and keeps_limits(mine, year + [block], price) {
@@ -101,6 +102,28 @@ pub fn years_by_trying(nest: Nest, pit_price: Price, price: Price) -> List<List<
     } else {
       years.push([block])
     }
+  }
+
+  years
+}
+
+// Each year goes through all that's left. It passes over ore that the mill has no room for, and any
+// block that lies under one that it has passed over.
+fn years_passing_over(mine: Mine, order: [Block], price: Price) -> List<List<Block>> {
+  var years = List<List<Block>>(), left = order.list()
+  while not left.is_empty() {
+    var year = List<Block>(), passed = List<Block>()
+    for block in left {
+      if keeps_limits(mine, year + [block], price)
+          and not passed.any(above => must_come_off(mine, above, block)) {
+        year.push(block)
+      } else {
+        passed.push(block)
+      }
+    }
+
+    years.push(year)
+    left = passed
   }
 
   years

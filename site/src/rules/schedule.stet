@@ -1,7 +1,7 @@
 // The year in which each block of a pit is dug, and the money that each year brings.
 import ./discount { Factor }
 import ./ground { Block }
-import ./mine { Mine, Pit }
+import ./mine { Mine, Pit, requires }
 import ./nest { Nest }
 import ./pushbacks { pit_prices, pushback }
 import ./schedule_proofs {
@@ -105,7 +105,7 @@ pub fn Schedule.dig(edit self, blocks: [Block]) {
   cash_before = @years.map(year => year.cash)
   for block in blocks {
     is_milled = @mine.terms.is_milled(@mine.ground.at(block), @price)
-    at = first_chance(@mine.terms, @years, is_milled)
+    at = first_chance(@mine.terms, @years, block, is_milled)
     if at == @years.size {
       @years.push(Year {})
       @factors.push(@factors[at].next())
@@ -128,10 +128,21 @@ pub fn Schedule.dig(edit self, blocks: [Block]) {
   }
 }
 
-// The position of the first year that can take the next block, which may be a new year.
-fn first_chance(terms: Terms, years: [Year], is_milled: Bool) -> Size {
-  if years.last() is some(year) and year.has_room(terms, is_milled) { return years.size - 1 }
-  years.size
+// The position of the first year that can take the next block, which may be a new year. It looks
+// back from the last year, as far as one that the block has to wait for.
+fn first_chance(terms: Terms, years: [Year], block: Block, is_milled: Bool) -> Size {
+  var first = years.size
+  for at, year in reverse years {
+    if year.has_room(terms, is_milled) { first = at }
+    if year.holds_up(terms, block) { break }
+  }
+
+  first
+}
+
+// Whether a block that's later in the order can't be dug in any year before this one.
+fn Year.holds_up(self, terms: Terms, block: Block) -> Bool {
+  not terms.keeps_digging or @blocks.any(other => requires(block, other, terms.rise))
 }
 
 pub fn Schedule.totals(self) -> Totals {

@@ -31,6 +31,15 @@ test "waste goes on being dug once the mill is full" {
     == [(10, 1), (1, 0)]
 }
 
+test "with the switch on, a year passes over ore and the waste under it, and takes other waste" {
+  // At $1,000 only the bonanza is milled, and its eleventh block has to wait.
+  terms = Terms { rise: 28, ore_a_year: 0.10, keeps_digging: true }
+  nest = Nest(mine_of(["xbbbbbbbbbbb.x", "x.........hhhx"], terms: terms))
+  years = blocks_by_year(Schedule.of_pit(nest, 9000, 1000))
+  expect years.map(year => year.map(block => (block.column, block.row)))
+    == [List.filled_by(10, at => (at + 1, 0)) + [(10, 1), (12, 0), (12, 1)], [(11, 0), (11, 1)]]
+}
+
 test "an empty pit has no years" {
   schedule = Schedule.of_pit(Nest(mine_of(["x.h.x"])), 0, 9000)
   expect schedule.totals()
@@ -45,7 +54,8 @@ test "the years are the model's" (
   rise: Rise,
   price: Price,
 ) {
-  mine = random_mine(seed, 30, 7, paced(rock, ore, rate, rise))
+  terms = Terms { ..paced(rock, ore, rate, rise), keeps_digging: each(false, true) }
+  mine = random_mine(seed, 30, 7, terms)
   (nest, pit_price) = (Nest(mine), Price(each(5000, 20_000)))
   schedule = Schedule.of_pit(nest, pit_price, price)
   expect blocks_by_year(schedule) == models.years_by_trying(nest, pit_price, price)
@@ -61,11 +71,29 @@ test "the years are the model's" (
 }
 
 test "no block is dug before the rock that lies over it" (seed: u64, rise: Rise) {
-  mine = random_mine(seed, 16, 7, Terms { rise })
+  mine = random_mine(seed, 16, 7, Terms { rise, keeps_digging: each(false, true) })
   var left = models.rock_blocks(mine)
   for block in Schedule.of_pit(Nest(mine), 20_000, 9000).years.flat_map(year => year.blocks) {
     expect left.has(block) and mine.ground.at(block) != :protected
     expect not left.any(above => models.must_come_off(mine, above, block))
     left.retain(other => other != block)
   }
+}
+
+test "the switch never puts a block in a later year, or changes the ore, the waste or the value" (
+  seed: u64,
+  rock: Pace,
+  rise: Rise,
+  price: Price,
+) {
+  terms = paced(rock, 10, 10, rise)
+  [off, on] = [false, true].map(keeps_digging => {
+    Schedule.of_pit(Nest(random_mine(seed, 30, 7, Terms { ..terms, keeps_digging })), 20_000, price)
+  }) else panic("there are two")
+
+  years = on.years_by_block()
+  expect years.size == off.digs.size
+  expect off.digs.all(dig => years.get(dig.block) is some(year) and year <= dig.year)
+  (before, after) = (off.totals(), on.totals())
+  expect before == Totals { ..after, years: before.years, present_value: before.present_value }
 }

@@ -105,9 +105,10 @@ proof fn listed_once(blocks: [Block], block: Block) {
   if blocks.size > 0 { listed_once(blocks[..blocks.size - 1], block) }
 }
 
-// The blocks are dug strictly in order, and a year ends only when the next would break a limit.
+// With the switch off, the blocks are dug strictly in order, and a year ends only when the next
+// would break a limit.
 pub proof fn never_ends_a_year_early(schedule: Schedule, at: Int) {
-  require 0 < at < schedule.digs.size
+  require not schedule.mine.terms.keeps_digging, 0 < at < schedule.digs.size
 
   spec last = schedule.digs[at - 1]
   spec next = schedule.digs[at]
@@ -163,7 +164,7 @@ pub proof fn never_lists_a_pit_twice(nest: Nest, price: Price) {
     > Ledger.of_pit(nest.mine, inner, price).value()
 }
 
-// The yearly limits and the discount rate never change a pit.
+// The yearly limits, the discount rate and the switch never change a pit.
 pub proof fn pace_never_moves_a_pit(a: Nest, b: Nest, price: Price) {
   spec paced = b.mine.terms
 
@@ -173,6 +174,7 @@ pub proof fn pace_never_moves_a_pit(a: Nest, b: Nest, price: Price) {
     rock_a_year: paced.rock_a_year,
     ore_a_year: paced.ore_a_year,
     discount: paced.discount,
+    keeps_digging: paced.keeps_digging,
   })
 
   claim a.pit_at(price) == b.pit_at(price)

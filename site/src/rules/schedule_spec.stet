@@ -71,10 +71,16 @@ pub spec fn dug_by(digs: [Dig], year: Int) -> [Block] {
   blocks_of(digs.filter(dig => dig.year <= year))
 }
 
+// A block waits for every one that's before it in the order. When digging goes on past a full mill,
+// it only waits for those in its wedge.
+pub spec fn waits_for(mine: Mine, block: Block, earlier: Block) -> Bool {
+  not mine.terms.keeps_digging or spec.requires(block, earlier, mine.terms.rise)
+}
+
 // Whether a year can take a block when it comes to it, having gone through the `earlier` ones.
 pub spec fn can_take(mine: Mine, price: Price, earlier: [Dig], block: Block, year: Int) -> Bool {
   keeps_limits(mine, price, dug_in(earlier, year) + [block])
-    and every dig in earlier { dig.year <= year }
+    and every dig in earlier { dig.year <= year or not waits_for(mine, block, dig.block) }
 }
 
 // A year takes each block that it can, and leaves the others to the next.

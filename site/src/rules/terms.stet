@@ -61,6 +61,8 @@ pub data Terms {
   rock_a_year: Capacity = 0.50,
   ore_a_year: Capacity = 0.15,
   discount: Discount = 10,
+  // Whether a year goes on with waste once the mill is full.
+  keeps_digging: Bool = false,
 }
 
 pub Terms is Json
