@@ -3,7 +3,7 @@ import json
 import test_tabs { BrowserTab, css, open_blank_tab, open_tab }
 import ./deposits { Deposit }
 import ./document { Document }
-import ./rules/ground { Block }
+import ./rules/ground { Block, Rock }
 import ./rules/mine { Mine }
 import ./rules/terms { Terms }
 
@@ -73,6 +73,24 @@ pub fn open_one_bonanza() -> BrowserTab {
   ground.paint(Block { column: 30, row: 8 }, :bonanza)
   open_with(Mine { ground, terms: Terms { rock_a_year: 0.10 } })
 }
+
+// Twenty blocks of high grade along the top row of rock, and one of bonanza, 40 m down. `cover` is
+// the top block over the bonanza.
+pub fn open_strip(cover: Rock = :waste) -> BrowserTab {
+  var ground = Deposit.blank.ground()
+  for column in 5..25 { ground.paint(Block { column, row: 5 }, :high) }
+  ground.paint(Block { column: 45, row: 9 }, :bonanza)
+  ground.paint(Block { column: 45, row: 5 }, cover)
+  open_with(Mine { ground, terms: Terms { rock_a_year: 0.25 } })
+}
+
+pub fn copied_address(tab: BrowserTab) -> Text {
+  tab.click("Copy a link to this slice")
+  (_, code) = (tab.copied() else "").cut('#')
+  "/#{code else panic("the link has a fragment")}"
+}
+
+pub const keep_digging = "Keep digging when the mill is full"
 
 // The cells of one row of a panel's table, counting from 1.
 pub fn table_row(tab: BrowserTab, panel: Str, number: Int) -> Text {

@@ -42,6 +42,7 @@ test "the keys show the nested pits, the years, a sweep and the help" {
   tab.press("p")
   tab.press("?")
   expect tab.has_text(css("dialog"), "The pits nest.")
+  expect tab.has_text(css("dialog"), "The shovels can keep digging when the mill is full.")
   tab.click("Close")
   expect tab.count(css("dialog")) == 0
 }

@@ -1,6 +1,8 @@
 import csv
 import test_tabs { BrowserTab, css, open_tab, wait }
-import ./helpers { drawn_blocks, enter, open_deposit, pit_value, places_of, table_row }
+import ./helpers {
+  copied_address, drawn_blocks, enter, open_deposit, pit_value, places_of, table_row,
+}
 import ./rules/terms { Hundredths }
 
 with test_tabs
@@ -27,12 +29,6 @@ fn expect_ninth_is_held(tab: BrowserTab) {
     css(".years"),
     "the held pit takes 9 years, and has a present value of $1,914,553.23.",
   )
-}
-
-fn copied_address(tab: BrowserTab) -> Text {
-  tab.click("Copy a link to this slice")
-  (_, code) = (tab.copied() else "").cut('#')
-  "/#{code else panic("the link has a fragment")}"
 }
 
 test "a held pit stays on show as copper falls, until it's let go" {

@@ -1,6 +1,8 @@
 import csv
 import test_tabs { BrowserTab, css, open_tab, wait }
-import ./helpers { drawn_blocks, enter, open_one_bonanza, pit_value, places_of }
+import ./helpers {
+  drawn_blocks, enter, keep_digging, open_one_bonanza, open_strip, pit_value, places_of,
+}
 import ./rules/terms { Hundredths }
 
 with test_tabs
@@ -173,4 +175,12 @@ test "the download has each block's year" {
   second_row =
     download(open_one_bonanza()).filter(row => row.depth_m == 10 and 270 <= row.x_m <= 330)
   expect second_row.map(row => row.year) == [none, 1, 1, 1, 2, 2, none]
+}
+
+test "the download's years follow the switch" {
+  tab = open_strip()
+  tab.click(keep_digging)
+  years = Map.of(download(tab), row => ((row.x_m, row.depth_m), row.year else 0))
+  expect [(190, 0), (490, 0), (420, 10), (200, 0), (430, 10)].map(place => years[place])
+    == [1, 1, 1, 2, 2]
 }

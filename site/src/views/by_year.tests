@@ -1,6 +1,6 @@
-import test_tabs { css, open_tab }
+import test_tabs { BrowserTab, css, open_tab }
 import ../deposits { Deposit }
-import ../helpers { drawn_blocks, enter, open_on_phone, open_one_bonanza }
+import ../helpers { drawn_blocks, enter, keep_digging, open_on_phone, open_one_bonanza, open_strip }
 import ../rules/mine { Mine }
 import ../rules/models
 import ../rules/nest { Nest }
@@ -64,6 +64,32 @@ test "the readout gives a block's year, for anyone who can't tell the colors apa
   expect tab.has_text(css(".readout"), "Joins at $3,967. Dug in year 2.")
   for _ in 0..2 { tab.press("left") }
   expect tab.has_text(css(".readout"), "Dug in year 1.")
+}
+
+test "the colors, the outline and the readout follow the switch" {
+  tab = open_strip()
+  tab.click("Outline year 1")
+  ore = List.filled_by(15, at => (5 + at, 5))
+  expect first_year(tab) == ore
+  tab.click(keep_digging)
+  expect first_year(tab)
+    == ore + [(41, 5), (42, 5), (42, 6)] + List.filled_by(7, at => (43 + at, 5))
+
+  // The ore and the waste each get a line of their own, from rim to rim.
+  over_ore = "M50 50{List.filled_by(15, at => "V60H{60 + 10 * at}").join("")}V50"
+  over_waste = "M410 50V60H420V70H430V60H440V60H450V60H460V60H470V60H480V60H490V60H500V50"
+  expect tab.attribute(css(".year-end"), "d") == over_ore + over_waste
+
+  // The first key puts the cursor at column 32 of row 15.
+  tab.focus(css(".picture > svg"))
+  for key in List.filled(10, "up") + List.filled(10, "right") { tab.press(key) }
+  expect tab.has_text(css(".readout"), "Joins at $5,806. Dug in year 1.")
+  tab.press("right")
+  expect tab.has_text(css(".readout"), "Joins at $5,806. Dug in year 2.")
+}
+
+fn first_year(tab: BrowserTab) -> List<(Int, Int)> {
+  drawn_blocks(tab, "[data-year='1']").map(block => (block.column, block.row))
 }
 
 test "on a phone, a pit can be held and a year outlined, and the slider stays where it is" {

@@ -42,6 +42,11 @@ pub view Help(commands: [Command<Order>]) {
       "Each year's cash is discounted from that year's end, and those add up to the present value."
     </p>
     <p>
+      <strong>"The shovels can keep digging when the mill is full. "</strong>
+      "With that switch on, a year passes over ore that the mill has no room for, and goes on with any waste that the walls allow, up to the limit on rock. "
+      "That can reach later ore sooner, but it pays for the digging sooner too."
+    </p>
+    <p>
       <strong>"You can hold a pit. "</strong>
       "It then stays on show, valued at whatever price you set, even if it loses money. "
       "If you change the ground or the terms, it becomes the pit that the same row's price now gives."

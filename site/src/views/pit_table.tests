@@ -1,7 +1,9 @@
 import random
 import test_tabs { BrowserTab, css, open_tab }
 import ../deposits { Deposit }
-import ../helpers { enter, open_deposit, open_one_bonanza, open_with, pit_value, table_row }
+import ../helpers {
+  enter, keep_digging, open_deposit, open_one_bonanza, open_strip, open_with, pit_value, table_row,
+}
 import ../rules/ground { Rock }
 import ../rules/mine { Mine }
 import ../rules/models
@@ -50,6 +52,21 @@ test "one block of bonanza has one pit" {
     == "1 | Hold | $3,967 | 0.01 Mt | 0.15 Mt | $906,000 | 2 | $719,586.78"
 }
 
+test "a pit that digs on when the mill is full takes no waste from a larger pit" {
+  tab = open_strip()
+  first = "1 | Hold | $1,945 | 0.20 Mt | 0.00 Mt | $12,700,000 | 2 | $11,283,057.85"
+  expect table_row(tab, ".pits", 1) == first
+  tab.click(keep_digging)
+  expect row_count(tab) == 2 and marked_pits(tab) == ["2"]
+  expect [1, 2].map(pit => table_row(tab, ".pits", pit))
+    == [first, "2 | Hold | $5,806 | 0.21 Mt | 0.24 Mt | $13,275,000 | 2 | $11,729,256.20"]
+
+  tab.click("Hold pit 1")
+  expect table_row(tab, ".years", 1).starts_with("1 | 0.15 Mt | 0.00 Mt |")
+  expect table_row(tab, ".years", 2).starts_with("2 | 0.05 Mt | 0.00 Mt |")
+  expect table_row(tab, ".years", 3).starts_with("All years |")
+}
+
 test "the page says why no pit is marked, and why none is listed" {
   tab = open_tab("/")
   open_deposit(tab, "The Twins")
@@ -78,7 +95,12 @@ test "a hundred pits are listed a page at a time, and the last can be held for i
     ground.paint(block, [Rock.waste, :low, :low, :low, :medium][rng.below(5)])
   }
 
-  nest = Nest(Mine { ground, terms: Terms { rise: 28, hauling: 0.70, rock_a_year: 0.10 } })
+  terms = each(
+    Terms { rise: 28, hauling: 0.70, rock_a_year: 0.10 },
+    Terms { rise: 28, hauling: 0.70, rock_a_year: 0.14, ore_a_year: 0.10, keeps_digging: true },
+  )
+
+  nest = Nest(Mine { ground, terms })
   (count, years) = (nest.shells.size - 1, models.years_by_trying(nest, 20_000, 9000).size)
   expect count >= 100 and years >= 100
 

@@ -45,6 +45,15 @@ pub view TermsForm() {
     on.set={project.set_terms(Terms { ..@current, ore_a_year: value })}
   />
   <DiscountField on.set={project.set_terms(Terms { ..@current, discount: value })}/>
+  <label class="switch">
+    "Keep digging when the mill is full"
+    <input
+      type="checkbox"
+      role="switch"
+      checked={@current.keeps_digging}
+      on.change={project.set_terms(Terms { ..@current, keeps_digging: checked })}
+    />
+  </label>
   <button class="link" disabled={@current == Terms {}} on.click={project.set_terms(Terms {})}>
     "Reset walls, costs and grades"
   </button>

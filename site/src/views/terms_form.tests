@@ -1,6 +1,9 @@
+import codec
 import test_tabs { BrowserTab, css, open_tab }
 import ../deposits { Deposit }
-import ../helpers { drawn_blocks, enter, open_on_phone, pit_value, places_of }
+import ../helpers {
+  copied_address, drawn_blocks, enter, keep_digging, open_on_phone, pit_value, places_of,
+}
 import ../rules/models
 
 with test_tabs
@@ -140,4 +143,56 @@ test "a save from before the schedule opens with its own terms, and the schedule
   expect places_of(tab, "bonanza") == [(31, 29)] and tab.value("Copper price") == "12,345"
   expect tab.value("Digging") == "2.75" and tab.value("Copper in Bonanza") == "2.40"
   expect schedule_terms(tab) == ["0.50", "0.15", "10"]
+}
+
+fn expect_switch(tab: BrowserTab, is_on: Bool) {
+  expect tab.is_checked(keep_digging) == is_on
+  expect tab.has_text(css(".years"), if is_on { "takes 9 years" } else { "takes 10 years" })
+}
+
+test "the switch works by keyboard, is undone, saved, linked and reset, and changes no pit" {
+  tab = open_tab("/")
+  before = drawn_blocks(tab, ".dug")
+  expect_switch(tab, false)
+  tab.press_in("Discount rate", "tab")
+  tab.press("space")
+  expect_switch(tab, true)
+  expect drawn_blocks(tab, ".dug") == before and tab.is_focused(keep_digging)
+
+  by_keys = each(true, false)
+  if by_keys { tab.press("ctrl+z") } else { tab.click("Undo") }
+  expect_switch(tab, false)
+  if by_keys { tab.press("ctrl+shift+z") } else { tab.click("Redo") }
+  expect_switch(tab, true)
+  tab.reload()
+  expect_switch(tab, true)
+  expect_switch(open_tab(copied_address(tab), browser: "friend"), true)
+  tab.click("Reset walls, costs and grades")
+  expect_switch(tab, false)
+}
+
+test "a save or a link from before the switch opens as it was, with the switch off" {
+  rows = List.filled(5, `"64_"`) + [`"x30.b31.x"`] + List.filled(24, `"x62.x"`)
+  terms = [
+    `"mining":2.75,"hauling":0.20,"processing":11.00,"recovery":83,"rise":13`,
+    `"low":0.30,"medium":0.65,"high":1.10,"bonanza":2.40`,
+    `"rock_a_year":0.33,"ore_a_year":0.12,"discount":7`,
+  ]
+
+  document = "\{\"rows\":[{rows.join(",")}],\"terms\":\{{terms.join(",")}}}"
+  tab = open_tab("/")
+  tab.click(keep_digging)
+  if each("save", "link") == "save" {
+    tab.store(:unsent, "ore-pit.mine", document)
+    tab.store(:local, "ore-pit.price", "12345")
+    tab.store(:local, "ore-pit.hold", "5000")
+    tab.reload()
+  } else {
+    tab.visit("/#{codec.base64_url("\{\"document\":{document},\"price\":12345,\"held\":5000}")}")
+    tab.click("Open")
+  }
+
+  expect places_of(tab, "bonanza") == [(31, 5)] and tab.value("Digging") == "2.75"
+  expect schedule_terms(tab) == ["0.33", "0.12", "7"] and not tab.is_checked(keep_digging)
+  expect tab.texts(css(".results h2")) == ["Pit 1 is held, at $12,345 a tonne"]
 }

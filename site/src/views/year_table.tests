@@ -1,6 +1,7 @@
 import test_tabs { BrowserTab, css, open_tab }
 import ../helpers {
-  drawn_blocks, enter, open_deposit, open_one_bonanza, pit_value, point_at_block, table_row,
+  drawn_blocks, enter, keep_digging, open_deposit, open_one_bonanza, open_strip, pit_value,
+  point_at_block, table_row,
 }
 
 with test_tabs
@@ -64,4 +65,60 @@ test "the picture follows a stroke, and the tables catch up when it ends" {
   if is_kept { tab.pointer_up() } else { tab.press("escape") }
   expect total_cash(tab) == pit_value(tab)
   expect (table_row(tab, ".pits", 1) != before) == is_kept
+}
+
+fn expect_plan(tab: BrowserTab, years: Int, present_value: Str) {
+  expect tab.has_text(
+    css(".years"),
+    "takes {years} years, and has a present value of {present_value}.",
+  )
+}
+
+test "digging on when the mill is full saves the strip a year" {
+  tab = open_strip()
+  expect_plan(tab, 3, "$11,661,344.85")
+  tab.click(keep_digging)
+  expect_plan(tab, 2, "$11,729,256.20")
+  expect pit_value(tab) == "$13,275,000"
+  expect [1, 2, 3].map(year => table_row(tab, ".years", year)) == [
+    "1 | 0.15 Mt | 0.10 Mt | $9,174,000 | $9,174,000 | $8,340,000",
+    "2 | 0.06 Mt | 0.14 Mt | $4,101,000 | $13,275,000 | $3,389,256.20",
+    "All years | 0.21 Mt | 0.24 Mt | $13,275,000 |  | $11,729,256.20",
+  ]
+}
+
+test "digging on lowers the present value when it only brings the costs forward" {
+  tab = open_strip()
+  enter(tab, "Rock dug a year", "0.50")
+  enter(tab, "Ore milled a year", "0.10")
+  expect_plan(tab, 3, "$11,387,603.30")
+  tab.click(keep_digging)
+  expect_plan(tab, 3, "$11,316,033.06")
+  expect table_row(tab, ".years", 1).starts_with("1 | 0.10 Mt | 0.24 Mt | $5,484,000 |")
+  expect table_row(tab, ".years", 2).starts_with("2 | 0.10 Mt | 0.00 Mt | $6,350,000 |")
+  expect table_row(tab, ".years", 3).starts_with("3 | 0.01 Mt | 0.00 Mt | $1,441,000 |")
+}
+
+test "ore that isn't milled at the present price is dug as waste when the mill is full" {
+  tab = open_strip(cover: :low)
+  enter(tab, "Copper price", "6000")
+  tab.click(keep_digging)
+  expect table_row(tab, ".years", 1).starts_with("1 | 0.15 Mt | 0.10 Mt | $5,124,000 |")
+  expect_plan(tab, 2, "$6,485,454.55")
+  expect tab.has_text(css(".pits"), "pit 1 has the highest present value, $6,485,537.19.")
+  tab.click("By year")
+  expect drawn_blocks(tab, "[data-year='1']").any(block => block.column == 45 and block.row == 5)
+}
+
+test "digging on saves Copper Ridge a year, unless its mill is never full" {
+  tab = open_tab("/")
+  tab.click(keep_digging)
+  expect_plan(tab, 9, "$10,877,734.19")
+  expect pit_value(tab) == "$17,611,000"
+  expect table_row(tab, ".years", 1).starts_with("1 | 0.15 Mt | 0.35 Mt | $4,009,500 |")
+  expect table_row(tab, ".years", 9).starts_with("9 | 0.09 Mt | 0.00 Mt | $1,600,000 |")
+  enter(tab, "Ore milled a year", "20")
+  expect_plan(tab, 8, "$11,419,313.90")
+  tab.click(keep_digging)
+  expect_plan(tab, 8, "$11,419,313.90")
 }
