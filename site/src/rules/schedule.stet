@@ -1,36 +1,18 @@
 // The year in which each block of a pit is dug, and the money that each year brings.
 import ./discount { Factor }
 import ./ground { Block }
-import ./mine { Mine, Pit, requires }
+import ./mine { Mine, Pit }
 import ./nest { Nest }
 import ./pushbacks { pit_prices, pushback }
 import ./schedule_proofs {
-  next_pit_is_ordered, price_before, same_pit_since, starts_empty, years_add_up,
+  next_pit_is_ordered, none_later, price_before, same_pit_since, starts_empty, years_add_up,
 }
 import ./schedule_spec {
-  adds_up_to, are_closed, are_planned, are_tallied, are_totals, blocks_of, dug_by, is_first_chance,
-  is_order, is_outline, is_schedule,
+  adds_up_to, are_planned, are_tallied, are_totals, blocks_of, dug_by, is_order, is_outline,
+  is_schedule,
 }
-import ./terms { Cents, Price, Terms }
-
-// A block, and the year that digs it, counting from 1.
-pub data Dig { block: Block, year: Int }
-
-// `so_far` is a year's cash and all the earlier years'.
-pub data Year {
-  blocks: List<Block> = [],
-  ore_blocks: Int = 0,
-  cash: Cents = 0,
-  so_far: Cents = 0,
-  discounted: Cents = 0,
-}
-
-pub fn Year.waste_blocks(self) -> Int { @blocks.size - @ore_blocks }
-
-// A block weighs a hundredth of a megatonne, so a limit's units are blocks.
-fn Year.has_room(self, terms: Terms, is_milled: Bool) -> Bool {
-  @blocks.size < terms.rock_a_year.units and (not is_milled or @ore_blocks < terms.ore_a_year.units)
-}
+import ./terms { Cents, Price }
+import ./years { Dig, Year, are_factors, close_years, place, were_discounted }
 
 pub data Totals {
   ore_blocks: Int,
@@ -53,11 +35,6 @@ pub type Schedule {
   claim every dig in @digs { @mine.ground.has(dig.block) }
   claim is_schedule(@mine, @price, @digs, @years)
   claim are_factors(@mine.terms, @factors, @years.size)
-
-spec fn are_factors(terms: Terms, factors: [Factor], years: Int) -> Bool {
-  factors.size == years + 1
-    and every year, factor in factors { factor.rate == terms.discount and factor.year == year }
-}
 
 pub fn Schedule.new(take mine: Mine, price: Price) -> Schedule {
   claim identical(result.mine, mine) and result.price == price and result.digs.is_empty()
@@ -95,54 +72,27 @@ pub spec fn Schedule.is_of(self, nest: Nest, pit_price: Price, price: Price) -> 
     and adds_up_to(nest.mine, blocks_of(@digs), nest.pit_at(pit_price))
 }
 
-// Digs some more blocks, each in the first year that can take it. That depends only on the blocks
-// before it in the order, so none of those has to move.
+// Digs some more blocks. A block's year depends only on those before it in the order, so none of
+// them has to move.
 pub fn Schedule.dig(edit self, blocks: [Block]) {
   proved require every block in blocks { @mine.ground.has(block) }
   claim identical(@mine, old @mine) and @price == old @price
   claim blocks_of(@digs) == blocks_of(old @digs) + blocks
 
   cash_before = @years.map(year => year.cash)
-  for block in blocks {
-    is_milled = @mine.terms.is_milled(@mine.ground.at(block), @price)
-    at = first_chance(@mine.terms, @years, block, is_milled)
-    if at == @years.size {
-      @years.push(Year {})
-      @factors.push(@factors[at].next())
-    }
+  for at, block in blocks {
+    invariant identical(@mine, old @mine) and @price == old @price
+    invariant blocks_of(@digs) == blocks_of(old @digs) + blocks[..at]
+    invariant every dig in @digs { @mine.ground.has(dig.block) }
+    invariant are_planned(@mine, @price, @digs) and are_tallied(@mine, @price, @digs, @years)
+    invariant are_factors(@mine.terms, @factors, @years.size)
+    invariant were_discounted(@mine.terms, @years, cash_before)
 
-    @digs.push(Dig { block, year: at + 1 })
-    edit year = @years[at]
-    year.blocks.push(block)
-    year.ore_blocks += Int(is_milled)
-    year.cash += @mine.block_value(block, @price)
+    place(@mine, @price, edit @digs, edit @years, block)
+    if @factors.size == @years.size { @factors.push(@factors[@years.size - 1].next()) }
   }
 
-  var so_far = 0
-  for at, edit year in @years {
-    so_far += year.cash
-    year.so_far = so_far
-
-    // Discounting is slow, and a pushback leaves most years as they were.
-    if cash_before.get(at) != year.cash { year.discounted = @factors[at + 1].discount(year.cash) }
-  }
-}
-
-// The position of the first year that can take the next block, which may be a new year. It looks
-// back from the last year, as far as one that the block has to wait for.
-fn first_chance(terms: Terms, years: [Year], block: Block, is_milled: Bool) -> Size {
-  var first = years.size
-  for at, year in reverse years {
-    if year.has_room(terms, is_milled) { first = at }
-    if year.holds_up(terms, block) { break }
-  }
-
-  first
-}
-
-// Whether a block that's later in the order can't be dug in any year before this one.
-fn Year.holds_up(self, terms: Terms, block: Block) -> Bool {
-  not terms.keeps_digging or @blocks.any(other => requires(block, other, terms.rise))
+  close_years(@mine, @price, @digs, edit @years, @factors, cash_before)
 }
 
 pub fn Schedule.totals(self) -> Totals {

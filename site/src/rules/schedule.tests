@@ -1,6 +1,6 @@
 import ./helpers { mine_of, random_mine }
 import ./models
-import ./terms { Discount, Hundredths, Rise }
+import ./terms { Discount, Hundredths, Rise, Terms }
 
 // Few enough blocks that a small pit takes several years.
 type Pace = Int where 10 <= it <= 25

@@ -6,10 +6,14 @@ import ./mine { Mine }
 import ./nest { Nest, pits_nest }
 import ./pushbacks { pit_prices, pushback }
 import ./schedule { Schedule }
-import ./schedule_proofs { years_add_up }
-import ./schedule_spec { blocks_of, cash_of, dug_by, goes_first, is_rock, keeps_limits, sum_of }
+import ./schedule_proofs { one_more, splits, years_add_up }
+import ./schedule_spec {
+  blocks_of, cash_of, can_take, dug_by, dug_in, goes_first, is_first_chance, is_rock, keeps_limits,
+  sum_of,
+}
 import ./spec
 import ./terms { Price, Terms }
+import ./years { Dig }
 
 // At every year's end, what has been dug keeps the slope rule and spares protected ground.
 pub proof fn never_undercuts(
@@ -92,7 +96,24 @@ proof fn years_cover(schedule: Schedule, block: Block, count: Int) {
     == dug_by(schedule.digs, count).count(dug => dug == block)
   decreases count
 
-  if count > 0 { years_cover(schedule, block, count - 1) }
+  if count > 0 {
+    years_cover(schedule, block, count - 1)
+    counts_add_on(schedule.digs, block, count)
+  }
+}
+
+proof fn counts_add_on(digs: [Dig], block: Block, year: Int) {
+  claim dug_by(digs, year).count(dug => dug == block)
+    == dug_by(digs, year - 1).count(dug => dug == block)
+      + dug_in(digs, year).count(dug => dug == block)
+
+  if digs.last() is some(last) {
+    before = digs[..digs.size - 1]
+    counts_add_on(before, block, year)
+    prove digs == before + [last]
+    one_more(before, last, year)
+    one_more(before, last, year - 1)
+  }
 }
 
 proof fn listed_once(blocks: [Block], block: Block) {
@@ -119,6 +140,23 @@ pub proof fn never_ends_a_year_early(schedule: Schedule, at: Int) {
       schedule.price,
       schedule.years[last.year - 1].blocks + [next.block],
     )
+  }
+
+  (mine, digs) = (schedule.mine, schedule.digs)
+  if next.year > last.year {
+    prove is_first_chance(mine, schedule.price, digs[..at - 1], last)
+    prove every dig in digs[..at] { dig.year <= last.year }
+    prove not can_take(mine, schedule.price, digs[..at], next.block, last.year)
+    prove dug_in(digs[..at], last.year + 1) + [next.block] == [next.block]
+    prove can_take(mine, schedule.price, digs[..at], next.block, last.year + 1)
+    prove every later in at..digs.size { digs[later].year > last.year } by {
+      prove is_first_chance(mine, schedule.price, digs[..later], digs[later])
+      prove later == at or digs[..later][at] == next
+    }
+
+    prove dug_in(digs[at..], last.year) == []
+    splits(digs, at, last.year)
+    prove schedule.years[last.year - 1].blocks == dug_in(digs[..at], last.year)
   }
 }
 

@@ -1,14 +1,17 @@
 // Why pushbacks make up a pit, and why its years add up.
+import ./discount { rounds_one_way }
 import ./ground { Block }
 import ./mine { Mine }
 import ./nest { Nest }
 import ./promises { never_digs_for_nothing }
 import ./pushbacks { pit_prices, pushback }
-import ./schedule { Dig, Schedule, Year }
+import ./schedule { Schedule }
 import ./schedule_spec {
-  adds_up_to, are_tallied, blocks_of, cash_of, dug_by, goes_first, is_order, sum_of,
+  adds_up_to, are_planned, are_tallied, blocks_of, cash_of, dug_by, dug_in, goes_first, is_order,
+  sum_of,
 }
 import ./terms { Price }
+import ./years { Dig, Year }
 
 // The price of the pit before the one at this position, which for the first is the empty pit's.
 pub spec fn price_before(prices: [Price], at: Int) -> Price {
@@ -44,6 +47,45 @@ pub proof fn next_pit_is_ordered(nest: Nest, at: Int, blocks: [Block]) {
   same_pit_since(nest, at, price - 1)
 }
 
+pub proof fn one_more(digs: [Dig], dig: Dig, year: Int) {
+  claim dug_in(digs + [dig], year)
+    == if year == dig.year { dug_in(digs, year) + [dig.block] } else { dug_in(digs, year) }
+  claim dug_by(digs + [dig], year)
+    == if dig.year <= year { dug_by(digs, year) + [dig.block] } else { dug_by(digs, year) }
+}
+
+pub proof fn none_later(digs: [Dig], year: Int) {
+  require every dig in digs { dig.year < year }
+  claim dug_in(digs, year) == [] and dug_by(digs, year - 1) == blocks_of(digs)
+}
+
+pub proof fn splits(digs: [Dig], at: Int, year: Int) {
+  require 0 <= at <= digs.size
+  claim dug_in(digs, year) == dug_in(digs[..at], year) + dug_in(digs[at..], year)
+
+  prove digs == digs[..at] + digs[at..]
+
+  filter_join(digs[..at], digs[at..], dig => dig.year == year)
+}
+
+// What's dug by a year's end is that year's blocks and the earlier years'.
+proof fn year_adds_on(mine: Mine, price: Price, digs: [Dig], year: Int) {
+  require every dig in digs { mine.ground.has(dig.block) }
+  claim cash_of(mine, price, dug_by(digs, year))
+    == cash_of(mine, price, dug_by(digs, year - 1)) + cash_of(mine, price, dug_in(digs, year))
+  claim sum_of(mine, price, dug_by(digs, year), :ore_blocks)
+    == sum_of(mine, price, dug_by(digs, year - 1), :ore_blocks)
+      + sum_of(mine, price, dug_in(digs, year), :ore_blocks)
+
+  if digs.last() is some(last) {
+    before = digs[..digs.size - 1]
+    year_adds_on(mine, price, before, year)
+    prove digs == before + [last]
+    one_more(before, last, year)
+    one_more(before, last, year - 1)
+  }
+}
+
 pub proof fn years_add_up(mine: Mine, price: Price, digs: [Dig], years: [Year], count: Int) {
   require are_tallied(mine, price, digs, years), 0 <= count <= years.size
   require every dig in digs { mine.ground.has(dig.block) }
@@ -54,7 +96,10 @@ pub proof fn years_add_up(mine: Mine, price: Price, digs: [Dig], years: [Year], 
 
   decreases count
 
-  if count > 0 { years_add_up(mine, price, digs, years, count - 1) }
+  if count > 0 {
+    years_add_up(mine, price, digs, years, count - 1)
+    year_adds_on(mine, price, digs, count)
+  }
 }
 
 // The rules leave no choice, so a pit has the same schedule however it's reached.
@@ -69,4 +114,34 @@ pub proof fn only_one_schedule(
   claim a.digs == b.digs and a.years == b.years
 
   same_members_sorted(blocks_of(a.digs), blocks_of(b.digs), (x, y) => goes_first(nest, x, y))
+  digs_agree(nest.mine, price, a.digs, b.digs, a.digs.size)
+  prove a.digs == b.digs
+  prove a.years.size == b.years.size by {
+    none_later(a.digs, a.years.size + 1)
+    none_later(b.digs, b.years.size + 1)
+  }
+
+  prove every at, year in a.years { year == b.years[at] } by {
+    rounds_one_way(
+      year.discounted,
+      b.years[at].discounted,
+      year.cash,
+      nest.mine.terms.discount,
+      at + 1,
+    )
+  }
+}
+
+proof fn digs_agree(mine: Mine, price: Price, a: [Dig], b: [Dig], count: Int) {
+  require every dig in a { mine.ground.has(dig.block) }
+  require blocks_of(a) == blocks_of(b), 0 <= count <= a.size
+  require are_planned(mine, price, a), are_planned(mine, price, b)
+  claim a[..count] == b[..count]
+  decreases count
+
+  if count > 0 {
+    digs_agree(mine, price, a, b, count - 1)
+    prove a[count - 1].block == b[count - 1].block
+    prove a[count - 1] == b[count - 1]
+  }
 }

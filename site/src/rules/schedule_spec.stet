@@ -4,9 +4,10 @@ import ./ground { Block }
 import ./ledger_spec { Line, entry, total }
 import ./mine { Mine, Pit }
 import ./nest { Nest }
-import ./schedule { Dig, Totals, Year }
+import ./schedule { Totals }
 import ./spec
 import ./terms { Price }
+import ./years { Dig, Year }
 
 pub spec fn is_rock(mine: Mine, block: Block) -> Bool {
   mine.ground.has(block) and mine.ground.at(block) != :air

@@ -2,7 +2,6 @@
 import ../picture
 import ../project
 import ../rules/ground { Block }
-import ../rules/schedule { Year }
 import ../shapes
 
 live count = project.schedule.years.size
