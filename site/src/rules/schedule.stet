@@ -80,12 +80,12 @@ pub fn Schedule.dig(edit self, blocks: [Block]) {
   claim blocks_of(@digs) == blocks_of(old @digs) + blocks
 
   cash_before = @years.map(year => year.cash)
-  for at, block in blocks {
+  for block in blocks {
     invariant identical(@mine, old @mine) and @price == old @price
-    invariant blocks_of(@digs) == blocks_of(old @digs) + blocks[..at]
-    invariant every dig in @digs { @mine.ground.has(dig.block) }
+
+    // The years' blocks and cash stay right throughout, but the money that follows from them is
+    // stale until they're closed.
     invariant are_planned(@mine, @price, @digs) and are_tallied(@mine, @price, @digs, @years)
-    invariant are_factors(@mine.terms, @factors, @years.size)
     invariant were_discounted(@mine.terms, @years, cash_before)
 
     place(@mine, @price, edit @digs, edit @years, block)

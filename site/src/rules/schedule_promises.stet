@@ -144,19 +144,16 @@ pub proof fn never_ends_a_year_early(schedule: Schedule, at: Int) {
 
   (mine, digs) = (schedule.mine, schedule.digs)
   if next.year > last.year {
+    // The last block's year had no room for this one, and the year after it was still empty.
     prove is_first_chance(mine, schedule.price, digs[..at - 1], last)
-    prove every dig in digs[..at] { dig.year <= last.year }
     prove not can_take(mine, schedule.price, digs[..at], next.block, last.year)
     prove dug_in(digs[..at], last.year + 1) + [next.block] == [next.block]
     prove can_take(mine, schedule.price, digs[..at], next.block, last.year + 1)
-    prove every later in at..digs.size { digs[later].year > last.year } by {
-      prove is_first_chance(mine, schedule.price, digs[..later], digs[later])
-      prove later == at or digs[..later][at] == next
-    }
 
+    // All the rest wait for this block, so that year took nothing more.
+    prove every later in at..digs.size { digs[later].year > last.year }
     prove dug_in(digs[at..], last.year) == []
     splits(digs, at, last.year)
-    prove schedule.years[last.year - 1].blocks == dug_in(digs[..at], last.year)
   }
 }
 

@@ -62,10 +62,6 @@ pub proof fn none_later(digs: [Dig], year: Int) {
 pub proof fn splits(digs: [Dig], at: Int, year: Int) {
   require 0 <= at <= digs.size
   claim dug_in(digs, year) == dug_in(digs[..at], year) + dug_in(digs[at..], year)
-
-  prove digs == digs[..at] + digs[at..]
-
-  filter_join(digs[..at], digs[at..], dig => dig.year == year)
 }
 
 // What's dug by a year's end is that year's blocks and the earlier years'.
@@ -139,9 +135,5 @@ proof fn digs_agree(mine: Mine, price: Price, a: [Dig], b: [Dig], count: Int) {
   claim a[..count] == b[..count]
   decreases count
 
-  if count > 0 {
-    digs_agree(mine, price, a, b, count - 1)
-    prove a[count - 1].block == b[count - 1].block
-    prove a[count - 1] == b[count - 1]
-  }
+  if count > 0 { digs_agree(mine, price, a, b, count - 1) }
 }

@@ -42,7 +42,6 @@ pub proof fn never_delays_a_block(
 
   same_order(off, on, pit_price, blocks_of(before.digs), blocks_of(after.digs))
   none_is_later(off.mine, on.mine, price, before.digs, after.digs, before.digs.size)
-  same_sums(off.mine, on.mine, price, blocks_of(before.digs))
 }
 
 proof fn same_order(off: Nest, on: Nest, pit_price: Price, a: [Block], b: [Block]) {
@@ -66,14 +65,6 @@ proof fn same_join_price(off: Nest, on: Nest, block: Block) {
   if on.join_price(block) is some(from) { pace_never_moves_a_pit(off, on, from) }
 }
 
-proof fn same_sums(off: Mine, on: Mine, price: Price, blocks: [Block]) {
-  require is_switched(off, on), every block in blocks { off.ground.has(block) }
-  claim sum_of(off, price, blocks, :ore_blocks) == sum_of(on, price, blocks, :ore_blocks)
-  claim cash_of(off, price, blocks) == cash_of(on, price, blocks)
-
-  if blocks.size > 0 { same_sums(off, on, price, blocks[..blocks.size - 1]) }
-}
-
 // If none before it is later, the year that took a block with the switch off can still take it.
 proof fn none_is_later(off: Mine, on: Mine, price: Price, a: [Dig], b: [Dig], count: Int) {
   require is_switched(off, on), every dig in a { off.ground.has(dig.block) }
@@ -85,9 +76,6 @@ proof fn none_is_later(off: Mine, on: Mine, price: Price, a: [Dig], b: [Dig], co
   if count > 0 {
     last = count - 1
     none_is_later(off, on, price, a, b, last)
-    prove every at in 0..a.size { a[at].block == b[at].block }
-    prove is_first_chance(off, price, a[..last], a[last])
-      and is_first_chance(on, price, b[..last], b[last])
     can_still_take(off, on, price, a[..last], b[..last], a[last].block, a[last].year)
   }
 }
@@ -108,8 +96,6 @@ proof fn can_still_take(
   claim can_take(on, price, b, block, year)
 
   no_fuller(off, on, price, a, b, year)
-  prove sum_of(on, price, dug_in(b, year) + [block], :ore_blocks)
-    <= sum_of(off, price, dug_in(a, year) + [block], :ore_blocks)
 }
 
 // That year has only lost blocks, to earlier years.
@@ -147,7 +133,6 @@ pub proof fn never_stands_idle(schedule: Schedule, year: Int, at: Int) {
 
   (digs, price) = (schedule.digs, schedule.price)
   prove not can_take(mine, price, digs[..at], left.block, year)
-  splits(digs, at, year)
   fewer_keep_limits(mine, price, dug_in(digs[..at], year), dug_in(digs[at..], year), left.block)
 }
 
@@ -158,6 +143,4 @@ proof fn fewer_keep_limits(mine: Mine, price: Price, first: [Block], rest: [Bloc
   claim if keeps_limits(mine, price, first + rest + [block]) {
     keeps_limits(mine, price, first + [block])
   }
-
-  prove sum_of(mine, price, rest, :ore_blocks) >= 0
 }

@@ -71,17 +71,13 @@ fn first_chance(mine: Mine, years: [Year], block: Block, is_milled: Bool) -> Siz
   terms = mine.terms
   var first = years.size
   for at, year in reverse years {
-    invariant at <= first <= years.size
     invariant every later in at..years.size { not holds_up(mine, years[later].blocks, block) }
-    invariant first == years.size or years[first].has_room(terms, is_milled)
+
+    // Of the years that it has looked at, `first` is the earliest that has room.
     invariant every sooner in at..first { not years[sooner].has_room(terms, is_milled) }
 
     if year.has_room(terms, is_milled) { first = at }
     if not terms.keeps_digging or year.blocks.any(other => requires(block, other, terms.rise)) {
-      prove any other in year.blocks { waits_for(mine, block, other) } by {
-        prove year.blocks.has(year.blocks[0])
-      }
-
       break
     }
   }
@@ -106,6 +102,7 @@ pub spec fn were_discounted(terms: Terms, years: [Year], cash_before: [Cents]) -
   }
 }
 
+// Brings each year's cash so far and its discounted cash up to date.
 pub fn close_years(
   mine: Mine,
   price: Price,
@@ -124,7 +121,6 @@ pub fn close_years(
   var so_far = 0
   for at in 0..years.size {
     invariant years.size == old years.size and so_far == (old years)[..at].sum(year => year.cash)
-    invariant every later in at..years.size { years[later] == (old years)[later] }
     invariant every done in 0..at {
       years[done] == Year {
         ..(old years)[done],
@@ -150,6 +146,7 @@ pub spec fn are_factors(terms: Terms, factors: [Factor], years: Int) -> Bool {
     and every year, factor in factors { factor.rate == terms.discount and factor.year == year }
 }
 
+// Looking back through the years finds the one that the rules give.
 proof fn is_first(mine: Mine, price: Price, digs: [Dig], years: [Year], block: Block, first: Int) {
   require mine.ground.has(block), every dig in digs { mine.ground.has(dig.block) }
   require are_tallied(mine, price, digs, years), 0 <= first <= years.size
@@ -161,19 +158,11 @@ proof fn is_first(mine: Mine, price: Price, digs: [Dig], years: [Year], block: B
 
   claim is_first_chance(mine, price, digs, Dig { block, year: first + 1 })
 
-  none_later(digs, years.size + 1)
   prove every year in 1..=first { not can_take(mine, price, digs, block, year) } by {
     open_can_take(mine, price, digs, years, block, year - 1)
   }
 
-  if first < years.size {
-    open_can_take(mine, price, digs, years, block, first)
-  } else {
-    prove dug_in(digs, first + 1) + [block] == [block]
-    prove keeps_limits(mine, price, [block])
-  }
-
-  prove can_take(mine, price, digs, block, first + 1)
+  if first < years.size { open_can_take(mine, price, digs, years, block, first) }
 }
 
 proof fn open_can_take(
@@ -190,8 +179,6 @@ proof fn open_can_take(
   spec is_milled = mine.terms.is_milled(mine.ground.at(block), price)
   claim can_take(mine, price, digs, block, at + 1) == is_open(mine, years, block, is_milled, at)
 
-  prove keeps_limits(mine, price, dug_in(digs, at + 1) + [block])
-    == years[at].has_room(mine.terms, is_milled)
   if can_take(mine, price, digs, block, at + 1) {
     prove every later in at + 1..years.size { not holds_up(mine, years[later].blocks, block) } by {
       holds_up_its_digs(mine, digs, later + 1, block)
@@ -201,8 +188,6 @@ proof fn open_can_take(
   if is_open(mine, years, block, is_milled, at) {
     prove every dig in digs { dig.year <= at + 1 or not waits_for(mine, block, dig.block) } by {
       prove years[dig.year - 1].blocks == dug_in(digs, dig.year)
-      prove dig.year <= at + 1 or not holds_up(mine, years[dig.year - 1].blocks, block)
-      prove dug_in(digs, dig.year).has(dig.block)
     }
   }
 }
@@ -210,7 +195,4 @@ proof fn open_can_take(
 proof fn holds_up_its_digs(mine: Mine, digs: [Dig], year: Int, block: Block) {
   claim holds_up(mine, dug_in(digs, year), block)
     == any dig in digs { dig.year == year and waits_for(mine, block, dig.block) }
-
-  prove every other in dug_in(digs, year) { digs.has(Dig { block: other, year }) }
-  prove every dig in digs { dig.year != year or dug_in(digs, year).has(dig.block) }
 }
