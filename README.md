@@ -21,6 +21,7 @@ this one has only been tried in Chromium.
 - **Watch it rise** runs through the prices, and **Nested pits** colors the rock by price.
 - **Pit by pit** compares the pits by present value. **Hold** one to see it at other prices.
 - **Year by year** says when the money comes, and **By year** colors the pit to match.
+- **Keep digging when the mill is full** has each year strip waste with the time that's left.
 - Your work is kept in the browser. You can undo, copy a link, or download the blocks as CSV.
   Press `?` for the keys.
 
@@ -75,9 +76,9 @@ The brief leaves these open, so they were decided here, or by the owner since.
   second. Any other ore is waste here.
 - "Keep digging when the mill is full" is a term too. It's off at first, and in a save or a link
   that lacks it. While it's off, a year ends when the next block would break either limit.
-- While it's on, a year passes over ore that the mill has no room for, and goes on with the pit's
-  waste, in the same order. Rule 5 still holds, so it also passes over waste that has undug rock in
-  its wedge. It ends at the digging limit, or when it has nothing more to take.
+- While that switch is on, a year passes over ore that the mill has no room for, and goes on with
+  the pit's waste, in the same order. Rule 5 still holds, so it also passes over waste that has
+  undug rock in its wedge. It ends at the digging limit, or when it has nothing more to take.
 - Blocks that are passed over keep their places in the order, for the next year. There's no
   stockpile: ore is milled in the year that it's dug.
 - A year's cash is the sum of its blocks at the present price. Year n's is discounted by (1 + rate)
@@ -128,15 +129,21 @@ any slice of up to 1,000 blocks each way.
 - A block is in the pit at its join price and above, and at no other price.
 - The nested pits are the best pits at their prices, largest first. There's one for each multiple
   of $2,000 whose pit differs from the one before, and no others.
-- The yearly limits and the discount rate never change it.
+- The yearly limits, the discount rate and "Keep digging when the mill is full" never change it.
 
-**Years,** for the best pit at any price, valued at that price or any other
+**Years,** for the best pit at any price, valued at that price or any other, with the switch on or off
 
 - At every year's end, each block that's dug has had all the rock in its wedge dug too, and none is
   protected. That year's outline takes in just the rock that's dug by then.
-- Each block of the pit is dug in exactly one year, and no other block is dug. They go in order of
-  join price, then row, then column. The year that's looked up for a block is the one that digs it.
-- No year is empty or breaks a limit, and each but the last ends only because its next block would.
+- Each block of the pit is dug in exactly one year, and no other block is dug. The year that's
+  looked up for a block is the one that digs it. No year is empty or breaks a limit.
+- Each year goes through what's left in order of join price, then row, then column, and takes just
+  the blocks that it can.
+- With the switch off, none is passed over, and each year but the last ends only because its next
+  block would break a limit.
+- With it on, a year leaves a block only if taking it too would break a limit, or if rock in its
+  wedge is left as well.
+- Turning it on never puts a block in a later year, or changes the totals of ore, waste and cash.
 - A year's ore, cash and cash so far are the sums over its blocks, or all the blocks so far. The
   years' cash adds up to the pit's value, and the totals of ore and waste are the ledger's.
 - Discounted cash is right to the nearest cent, with halves away from zero, however late the year.
@@ -200,7 +207,8 @@ any slice of up to 1,000 blocks each way.
 - That the definitions say what the brief means. Tests compare the code with figures worked by
   hand, and with separate models. One tries every allowed set of blocks in small slices, one finds
   a minimum cut in large ones, one finds pockets by spreading numbers through the ore, and one plans
-  each pit's years by itself.
+  each pit's years by itself, a whole year at a time.
+- That the switch is undone, reset, saved and linked, and that each view of the years follows it.
 - Holding: what follows the held pit and what doesn't, what lets go, and that it's saved and linked.
 - That the tables catch up with a stroke. That painting is as quick as before was timed by hand.
 - That grouping ore into pockets ends, since it uses a library's search.
@@ -220,9 +228,11 @@ any slice of up to 1,000 blocks each way.
 meters for each column, which turns the wedges into a rule about neighbors. `search.stet` finds the
 best floor by dynamic programming, and `nest.stet` halves the range of prices until it has found
 every price at which the pit changes. `pushbacks.stet` lists the rock that joins at each of those,
-`schedule.stet` deals it into years, and `candidates.stet` grows one schedule through all the pits.
-The page's state is in `project.stet`, `market.stet`, `painter.stet` and `picture.stet`, and its
-views are in [site/src/views](site/src/views).
+and `schedule.stet` plans it, by having `years.stet` put each block in the first year that can take
+it. A block's year depends only on those before it in the order, even when some are passed over, so
+`candidates.stet` can grow one schedule through all the pits. The page's state is in `project.stet`,
+`market.stet`, `painter.stet` and `picture.stet`, and its views are in
+[site/src/views](site/src/views).
 
 It uses Stet's look, icons, data table, undo, dialog, menus, toasts, tooltips and shortcuts. These
 parts were left out:
