@@ -131,7 +131,8 @@ any slice of up to 1,000 blocks each way.
   of $2,000 whose pit differs from the one before, and no others.
 - The yearly limits, the discount rate and "Keep digging when the mill is full" never change it.
 
-**Years,** for the best pit at any price, valued at that price or any other, with the switch on or off
+**Years,** for the best pit at any price, valued at that price or any other, with the switch on or
+off
 
 - At every year's end, each block that's dug has had all the rock in its wedge dug too, and none is
   protected. That year's outline takes in just the rock that's dug by then.
