@@ -105,12 +105,17 @@ The brief leaves these open, so they were decided here, or by the owner since.
 
 ## What's proved
 
-The claims are held to definitions that never run, and are written apart from the code:
+What's proved is the working out: given a slice, its terms and a price, the answers below are right.
+That holds for any terms and price that the fields allow, and any slice of up to 1,000 blocks each
+way. It's only tested that the page works from the slice, terms, price and hold that are on show,
+and that it draws, lists and downloads the answers faithfully. [REVIEWS.md](REVIEWS.md) says where a
+review found that it didn't.
+
+"Right" is spelled out in definitions that never run, and are written apart from the code:
 [spec.stet](site/src/rules/spec.stet) for pits, [economics.stet](site/src/rules/economics.stet) for
 a block's worth, [ledger_spec.stet](site/src/rules/ledger_spec.stet),
 [pocket_spec.stet](site/src/rules/pocket_spec.stet) and
-[schedule_spec.stet](site/src/rules/schedule_spec.stet). These hold for any terms, any price, and
-any slice of up to 1,000 blocks each way.
+[schedule_spec.stet](site/src/rules/schedule_spec.stet).
 
 **Blocks and money**
 
@@ -122,7 +127,8 @@ any slice of up to 1,000 blocks each way.
 
 **The best pit**
 
-- It keeps rules 1 and 2. Nothing under protected ground is dug either.
+- It digs a block only with all the rock in its wedge, and digs nothing that's protected or under
+  protected ground. Those are rules 1 and 2.
 - No pit that keeps those rules is worth more, and any that's worth as much contains this one.
 - It makes money and has ore in it, or else it's empty. At $0 it's empty.
 - The pit at a higher price contains the pit at a lower one.
@@ -131,24 +137,24 @@ any slice of up to 1,000 blocks each way.
   of $2,000 whose pit differs from the one before, and no others.
 - The yearly limits, the discount rate and "Keep digging when the mill is full" never change it.
 
-**Years,** for the best pit at any price, valued at that price or any other, with the switch on or
-off
+**Years,** for the best pit or a held one, with "Keep digging when the mill is full" on or off
 
 - At every year's end, each block that's dug has had all the rock in its wedge dug too, and none is
-  protected. That year's outline takes in just the rock that's dug by then.
-- Each block of the pit is dug in exactly one year, and no other block is dug. The year that's
-  looked up for a block is the one that digs it. No year is empty or breaks a limit.
-- Each year goes through what's left in order of join price, then row, then column, and takes just
-  the blocks that it can.
-- With the switch off, none is passed over, and each year but the last ends only because its next
-  block would break a limit.
+  protected. The shape that's outlined for that year has just the rock that's dug by then.
+- Each block of the pit is dug in exactly one year, which is the year that's given for it, and no
+  other block is dug. No year is empty or breaks a limit.
+- Each year goes through the blocks that are left in order of join price, then from the top row
+  down, then from the left.
+- With the switch off, no block is passed over, and each year but the last ends only because its
+  next block would break a limit.
 - With it on, a year leaves a block only if taking it too would break a limit, or if rock in its
   wedge is left as well.
 - Turning it on never puts a block in a later year, or changes the totals of ore, waste and cash.
-- A year's ore, cash and cash so far are the sums over its blocks, or all the blocks so far. The
-  years' cash adds up to the pit's value, and the totals of ore and waste are the ledger's.
+- A year's ore and cash are the sums over its blocks, and "So far" adds the earlier years' cash. All
+  the years' cash adds up to the pit's value, and the totals of ore and waste are the ledger's.
 - Discounted cash is right to the nearest cent, with halves away from zero, however late the year.
-  It's never further from $0 than the cash, or on the other side. The present value is its sum.
+  Discounting never makes a gain or a loss larger, or turns one into the other. The present value is
+  the sum of the years' discounted cash.
 
 **Pit by pit**
 
@@ -157,18 +163,21 @@ off
 - A row's figures are the totals of that pit's own schedule.
 - The marked row has the highest present value, and is the first of any that tie. None is marked
   exactly when none is above $0.
-- The number that's given to a held pit is that of its row, or 0 if it comes before them all.
+- A held pit is given the number of its row, unless it's empty and so has none.
 
 **Wedges**
 
 - A block's wedge is just the rock that the slope rule requires of it, with no block twice. No pit
   digs the block and leaves any of that, and a wedge with no protected ground is a pit by itself.
 - A block is called locked exactly when its wedge has protected ground in it.
+- A wedge counts only rock that's in the slice. That a pit can't run off the slice is proved only so
+  far as it never digs an end column. Where Surface has cut one down, a wedge can run out over it.
 
 **Pockets**
 
 - Each block of ore is in just one pocket, and no other block is in any. A pocket hangs together,
-  and has all the ore that touches it. They're listed from the left, and no two have the same name.
+  and has all the ore that touches it. They're lettered from the left, and no two are lettered
+  alike.
 - A pocket joins at the lowest price that digs any of its own blocks, and is half dug at the lowest
   that digs at least half of them.
 - It's called locked exactly when no pit that keeps the rules could dig any of it. So "Not by
@@ -179,21 +188,22 @@ off
 **The ground**
 
 - In every slice, rock never hangs in the air, and any rock in the two end columns is protected.
-- Painting a block changes it, and the air or rock that has to follow in its column, and no more.
-- No stroke changes the slice's size. Paint only turns rock into the rock that's in hand, and
-  inspecting changes nothing. Surface takes rock away, and any that it leaves is the rock that the
-  stroke found there, or else waste in what was sky. At the ends that new rock is protected.
-- Every slice of 64 by 30 can be written as a document, which gives back that slice and its terms.
+- No stroke changes the slice's size, and inspecting changes nothing. Paint only turns rock into the
+  rock that's in hand.
+- Surface only takes rock away, puts back what the same stroke took, or fills sky with waste. In the
+  end columns it fills with protected ground.
+- That says what a stroke may turn a block into. Which blocks it changes is only tested.
+- Every slice of 64 by 30 can be packed for a save or a link, and unpacks to the same slice and
+  terms. Storing it or sending it is only tested.
 
 **Where the proofs stop**
 
-- The search always ends. It never overflows or panics, and nor does finding a pit, a join price,
-  the nested pits, the pockets or the ledger's lines. That supposes that memory and the stack don't
-  run out. The other claims are about calls that return.
+- The search for the best pits always ends. It never overflows or panics, and nor does finding a
+  pit, a join price, the nested pits, the pockets or the ledger's lines. That supposes that memory
+  and the stack don't run out. The other answers above, such as the years and "Pit by pit", are
+  proved right whenever they're given. That the page always gets to one is only tested.
 - The claims share a few one-line definitions with the code, such as `Ground.at`, `Ground.has` and
   `Pit.has`, and the ranges of the terms. Read those as part of the claims.
-- They end at the values that the views are given. None says what's drawn, or that the page passes
-  the present slice, price and hold.
 
 ## What's checked as it runs
 
@@ -215,9 +225,10 @@ off
 - That grouping ore into pockets ends, since it uses a library's search.
 - Which blocks a stroke covers, that it paints them, and that the surface follows the pointer.
 - That the page tells a stroke the ground that it began on.
-- A document's way through JSON, the browser's storage and a link. Undo, redo and reloads are
-  compared with a plain list, two tabs are used at once, and one link is written out in full. That
-  work outlasts a killed browser was tried by hand, and a test only checks where it's stored.
+- A slice's way through JSON, the browser's storage and a link. Undo, redo and reloads are compared
+  with a plain list, two tabs are used at once, and one link is written out in full. That the slice
+  and its terms outlast a killed browser was tried by hand, and a test only checks where they're
+  stored. The latest price and hold may not outlast it.
 - The sums that views make: a wedge's total, a pocket's top and tonnes, the count behind its percent
   dug, the strip ratio, a year's waste, and blocks as tonnes.
 - All that the page draws, including the paths, the charts and the tags, and the CSV. Tests read
