@@ -54,3 +54,56 @@ README.md names or allows each of these, but they could hurt.
 - **"Undo brings that back, until you leave the page" isn't always so.** Paint in one tab, open a
   link in a second and agree, and then change a cost in the first. The second tab's Undo is cleared,
   and the painted slice can't be got back.
+
+## 2027-01-09, of 7fd9c0e
+
+A second look, where the review above didn't go. The code is the same, so that review's bugs still
+stand. The release build was driven in Chromium, and the touches were made in its phone emulation.
+
+**Tried, and right.** On 60 random slices with hills and cliffs, the drawn rocks, pit, nested pits,
+years and outlines, both charts, the pocket table and the readout with its wedge all agreed with
+separate sums made from the CSV. Through about 1,000 random clicks, keys, strokes and links, the
+years added up to the ledger, and a reload after each 50 brought back what was on show. That left
+out the start of bug 1 above. Also tried: Back with and without the browser's page cache, a slow
+load, blocked storage, keys in dialogs and during drags, a link pasted over an open question, tables
+that shrink while on a late page, slices of all ore, all air and all protected ground, and "Watch it
+rise" over 145 pits, which took 12 s on a processor slowed six times.
+
+### Bugs, worst first
+
+Both are small, and need a touch screen. Neither loses any paint.
+
+**1. A typed price undoes a later drag of the price's slider.**
+
+- Input: on the first screen, tap Copper price and type 5000, without Enter. Drag the slider under
+  it to $15,000 with a finger. Then tap "By year".
+- Right: the price is $15,000, which she chose last, and the pit is worth $49,387,000. That's what
+  happens if Enter is pressed first, or if the drag is along the charts. "By year" changes no price.
+- Seen, three times of three: after the drag, the field still says 5000, while the slider and the
+  ledger say $15,000. The tap then sends the price to $5,000 and the pit to $2,078,000, and a reload
+  keeps that.
+
+**2. A scroll that starts on the charts or the price's slider throws away a typed price, or stops
+"Watch it rise".**
+
+- Input: tap Copper price and type 5000, without Enter. Scroll the page with a finger that starts on
+  the charts or the slider, which are just under the field. Then tap "By year".
+- Right: the price is $5,000, as it is if the scroll starts on the next panel. README.md says that a
+  touch that turns into a scroll changes nothing.
+- Seen, six times of six: the 5000 is gone, with no message, and the price stays at $9,000.
+- Or tap "Watch it rise", and scroll in the same way a second later. It should go on rising, as it
+  does if the scroll starts on the next panel. It stops, and jumps from about $2,900 to $9,000.
+
+### For the owner to decide
+
+- **A thin vein gives a deep pocket a shallow one's price.** On Copper Ridge, join pockets B and C
+  with a line of low grade from the small brush, six blocks from x 250, depth 130 to x 280, depth
+  180. The deep ore now joins at $12,796, but no tag or pocket row says so. The tag beside it reads
+  "B $4,816", filled in as if reached, and the table says half dug at $9,056. README.md makes all
+  ore that touches one pocket, but SPEC.md asks for the price at which each deep pocket joins.
+- **A pinch on the slice paints.** On a phone a block is 5 pixels wide, so she may well try to zoom.
+  Nothing zooms, and the first finger paints high grade, which is saved. One pinch took Copper Ridge
+  from $17,611,000 to $43,490,500. Undo takes it back.
+- **High-contrast mode hides the controls' colors.** With forced colors, the unchosen swatches and
+  brush sizes are blank, the chosen tool's name is white on pale pink, the nested pits' key is all
+  black, and no pocket's letter is filled in.
