@@ -96,3 +96,14 @@ pub const keep_digging = "Keep digging when the mill is full"
 pub fn table_row(tab: BrowserTab, panel: Str, number: Int) -> Text {
   tab.texts(css("{panel} tbody tr:nth-child({number}) > *")).join(" | ")
 }
+
+// What the ledger says, and then the years' cash and present value.
+pub fn totals(tab: BrowserTab) -> List<Text> {
+  [pit_value(tab)] + tab.texts(css(".years .total > :is(:nth-child(4), :nth-child(6))"))
+}
+
+// How many pixels along a slider its thumb is at a value. The thumb is 16 pixels wide.
+pub fn thumb_at(tab: BrowserTab, slider: Str, value: Int) -> F64 {
+  (low, high) = if slider == "Steepest wall" { (4, 28) } else { (0, 20_000) }
+  8.0 + (tab.bounding_box(slider).width - 16.0) * F64(value - low) / F64(high - low)
+}

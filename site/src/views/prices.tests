@@ -1,5 +1,5 @@
 import test_tabs { BrowserTab, css, open_tab, wait }
-import ../helpers { drawn_blocks, enter, numbers_in, open_on_phone, pit_value }
+import ../helpers { drawn_blocks, enter, numbers_in, open_on_phone, pit_value, thumb_at }
 
 with test_tabs
 
@@ -96,4 +96,17 @@ test "a finger on the charts sets the price, unless it's scrolling the page" {
   tab.finger_move(charts, width / 4.0, 60)
   tab.finger_up()
   expect shown_price(tab) == 5000
+}
+
+test "a price that was typed doesn't override a later drag of the slider by finger" {
+  (tab, slider) = (open_on_phone(), "Price slider")
+  tab.type("Copper price", "5000")
+  tab.finger_down(slider, thumb_at(tab, slider, 9000), 8)
+  tab.finger_move(slider, thumb_at(tab, slider, 15_000), 8)
+  tab.finger_up()
+  expect tab.value("Copper price") == "15,000" and pit_value(tab) == "$49,387,000"
+  tab.tap("By year")
+  expect tab.value("Copper price") == "15,000" and pit_value(tab) == "$49,387,000"
+  tab.reload()
+  expect tab.value("Copper price") == "15,000" and pit_value(tab) == "$49,387,000"
 }

@@ -2,7 +2,8 @@ import codec
 import test_tabs { BrowserTab, css, open_tab }
 import ../deposits { Deposit }
 import ../helpers {
-  copied_address, drawn_blocks, enter, keep_digging, open_on_phone, pit_value, places_of,
+  copied_address, drawn_blocks, enter, keep_digging, open_on_phone, pit_value, places_of, thumb_at,
+  totals,
 }
 import ../rules/models
 
@@ -195,4 +196,39 @@ test "a save or a link from before the switch opens as it was, with the switch o
   expect places_of(tab, "bonanza") == [(31, 5)] and tab.value("Digging") == "2.75"
   expect schedule_terms(tab) == ["0.33", "0.12", "7"] and not tab.is_checked(keep_digging)
   expect tab.texts(css(".results h2")) == ["Pit 1 is held, at $12,345 a tonne"]
+}
+
+// Types a cost without Enter, presses on the wall's slider at 66°, and lets go at `rise`.
+fn type_and_drag(rise: Int) -> BrowserTab {
+  tab = open_tab("/")
+  tab.type("Digging", "5")
+  tab.point_at("Steepest wall", thumb_at(tab, "Steepest wall", 22), 8)
+  tab.pointer_down()
+  tab.point_at("Steepest wall", thumb_at(tab, "Steepest wall", rise), 8)
+  tab.pointer_up()
+  tab
+}
+
+fn wall_and_digging(tab: BrowserTab) -> List<Text> {
+  tab.texts(css(".walls output")) + [tab.value("Steepest wall"), tab.value("Digging")]
+}
+
+test "after a typed cost, a drag of the wall that ends where it began leaves the page at 45°" {
+  tab = type_and_drag(10)
+  expect totals(tab) == ["$12,377,000", "$12,377,000", "$7,628,390.36"]
+  tab.reload()
+  expect totals(tab) == ["$12,377,000", "$12,377,000", "$7,628,390.36"]
+  expect wall_and_digging(tab) == ["45°", "10", "5.00"]
+}
+
+test "a typed cost is one step to undo, and the drag of the wall that follows is another" {
+  (rise, value, present_value) =
+    each((18, "$16,415,500", "$10,986,533.53"), (22, "$17,710,000", "$12,125,791.36"))
+  tab = type_and_drag(rise)
+  expect totals(tab) == [value, value, present_value]
+  tab.click("Undo")
+  expect wall_and_digging(tab) == ["45°", "10", "5.00"] and pit_value(tab) == "$12,377,000"
+  tab.click("Undo")
+  expect wall_and_digging(tab) == ["45°", "10", "3.50"] and pit_value(tab) == "$17,611,000"
+  expect tab.is_disabled("Undo")
 }
