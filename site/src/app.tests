@@ -1,10 +1,11 @@
-import test_tabs { css, open_tab }
+import csv
+import test_tabs { BrowserTab, css, open_tab, wait }
 import ./deposits { Deposit }
-import ./helpers { drawn_blocks, open_on_phone, pit_value }
+import ./helpers { drawn_blocks, open_on_phone, pit_value, thumb_at, totals }
 import ./rules/ground { Rock }
 import ./rules/mine { Mine }
 import ./rules/models
-import ./rules/terms { Terms }
+import ./rules/terms { Hundredths, Terms }
 
 with test_tabs
 
@@ -98,4 +99,57 @@ test "a touch that's interrupted, or that turns into a scroll, changes nothing" 
   expect tab.value("Price slider") == "9000" and tab.value("Steepest wall") == "10"
   tab.reload()
   expect pit_value(tab) == before
+}
+
+data CsvRow { value_usd: Hundredths, in_pit: Bool }
+CsvRow is csv.Csv
+
+// The years and the CSV add up to the ledger, and a tab that opens the save shows just the same.
+fn expect_all_agree(tab: BrowserTab) {
+  expect totals(tab)[1] == pit_value(tab)
+  saved = open_tab("/")
+  expect saved.texts(css(".summary, .walls, table")) == tab.texts(css(".summary, .walls, table"))
+  expect saved.value("Steepest wall") == tab.value("Steepest wall")
+
+  tab.click("Download the blocks as CSV")
+  [file] = tab.downloads() else panic("there should be one file")
+  cents = csv.decode<CsvRow>(file.text(), ',')
+    .sum(row => if row.in_pit { row.value_usd.units } else { 0 })
+  expect pit_value(tab) == "${(cents / 100).with_commas()}"
+}
+
+type Meanwhile = nothing | undo | redo | focus_leaves | other_tab
+
+test "once a drag has ended, the figures, the CSV and the save agree, whatever came during it" {
+  set_time_limit(2m)
+
+  (tab, wall) = (open_tab("/"), "Steepest wall")
+  (control, start, middle, end) =
+    each((wall, 22, 22, 10), (wall, 10, 22, 18), (css(".picture > svg"), 305, 335, 365))
+
+  (xs, y) = if control == wall {
+    ([start, middle, end].map(rise => thumb_at(tab, wall, rise)), 8.0)
+  } else {
+    ([start, middle, end].map(x => F64(x)), 75.0)
+  }
+
+  tab.point_at(control, xs[0], y)
+  tab.pointer_down()
+  tab.point_at(control, xs[1], y)
+  match each(Meanwhile.all) {
+    :nothing => {}
+    :undo => tab.press("ctrl+z")
+    :redo => tab.press("ctrl+shift+z")
+    :focus_leaves => tab.press("tab")
+    :other_tab => {
+      other = open_tab("/")
+      other.type(wall, "14")
+      other.press("tab")
+      wait(1s)
+    }
+  }
+
+  tab.point_at(control, xs[2], y)
+  tab.pointer_up()
+  expect_all_agree(tab)
 }

@@ -52,8 +52,8 @@ pub fn open_deposit(tab: BrowserTab, name: Str) {
   tab.click(name)
 }
 
-pub fn open_on_phone() -> BrowserTab {
-  tab = open_blank_tab()
+pub fn open_on_phone(browser: Str = "tab") -> BrowserTab {
+  tab = open_blank_tab(browser: browser)
   tab.add_touch_screen()
   tab.resize(390, 800)
   tab.visit("/")
