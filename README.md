@@ -65,6 +65,8 @@ The brief leaves these open, so they were decided here, or by the owner since.
 - Within one stroke, Surface puts back the rock that it cut away. A later stroke fills with waste.
 - A touch that's interrupted, or that turns into a scroll, changes nothing.
 - A number may be typed with its own $, % or Mt at one end. Any other sign is refused.
+- A typed number counts at Enter, when the focus leaves, or just before a press anywhere else, by
+  mouse or by finger. That press takes the focus from the field, even if it goes on to scroll.
 
 ### Years
 

@@ -1,9 +1,11 @@
+import browser
 import site
 import widgets/dialog
 import widgets/toasts
 import widgets/tooltips
 import ./keys
 import ./views/actions { Actions }
+import ./views/field
 import ./views/help { Help }
 import ./views/inspector { Readout }
 import ./views/key { Key }
@@ -20,7 +22,11 @@ import ./views/year_table { YearTable }
 const config = site.Config { base: "./" }
 
 view Page() {
-  <div class="page" on.keydown={keys.press(event)}>
+  <div
+    class="page"
+    on.mount={field.enter_before_each_press(element)}
+    on.keydown={keys.press(event)}
+  >
     <header>
       <hgroup>
         <h1>"Ore Pit Outline"</h1>

@@ -1,5 +1,5 @@
 import test_tabs { BrowserTab, css, open_tab }
-import ../helpers { open_on_phone, thumb_at, totals }
+import ../helpers { enter, open_on_phone, thumb_at, totals }
 
 with test_tabs
 
@@ -38,8 +38,8 @@ fn outcome(tab: BrowserTab, is_finger: Bool, next: Next) -> List<List<Text>> {
     :stroke => drag(tab, is_finger, css(".picture > svg"), [305.0, 355.0], 75)
     :undo => drag(tab, is_finger, "Undo", [15.0], 15)
     :scroll => {
-      tab.finger_down(css(".charts"), 100, 60)
-      tab.finger_move(css(".charts"), 100, -90)
+      tab.finger_down(css(".charts"), 100, 90)
+      tab.finger_move(css(".charts"), 100, 0)
       tab.finger_up()
     }
   }
@@ -62,6 +62,7 @@ test "a typed number counts before whatever comes next, as if Enter had been pre
   (is_finger, next) = (each(true, false), each(Next.all))
   outcomes = ["entered", "only typed"].map(browser => {
     tab = if is_finger { open_on_phone(browser: browser) } else { open_tab("/", browser: browser) }
+    if next == :undo { enter(tab, "Milling", "12") }
     tab.type(field, text)
     if browser == "entered" { tab.press("enter") }
     outcome(tab, is_finger, next)
