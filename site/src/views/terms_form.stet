@@ -60,6 +60,8 @@ pub view TermsForm() {
   <small>"That resets the schedule's terms too."</small>
 }
 
+// A drag that ends where it began sends no `change`, though the wall may have been saved at another
+// angle meanwhile, by Redo's keys or by another tab.
 view Walls() {
   <h2 class="walls">"Steepest wall " <output>{figures.angle(@current.rise)}</output></h2>
   <input
@@ -71,6 +73,7 @@ view Walls() {
     value={@current.rise}
     on.input={project.preview(Mine { ..project.mine, terms: Terms { ..@current, rise: value } })}
     on.change={project.commit()}
+    on.pointerup={project.commit()}
     on.pointercancel={project.discard()}
   />
   <small>"{@current.rise} m down for every {block_size} m across"</small>
