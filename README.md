@@ -36,6 +36,10 @@ this one has only been tried in Chromium.
    adds up exactly to the pit's value.
 7. Turning on "Keep digging when the mill is full" never puts a block in a later year, and never
    changes a pit's ore, waste or value.
+8. Once a stroke or a drag has ended, every figure, the CSV and the save are of the ground, terms
+   and price that were last chosen.
+9. A held pit keeps exactly the blocks that were chosen whenever "Pit by pit" has a row with just
+   those blocks.
 
 The brief leaves these open, so they were decided here, or by the owner since.
 
@@ -100,8 +104,16 @@ The brief leaves these open, so they were decided here, or by the owner since.
 - A held pit stays on show while the price moves. The drawing, the ledger, "Dug now", the schedule
   and the CSV are of that pit, at the present price. So are the pockets' filled letters, except on
   the charts, which a hold doesn't change.
-- What's held is the row's price. After a change to the ground or the terms, the held pit is the
-  best at that price, so it may have another number, or be empty.
+- After any change to the ground or the terms, the held pit is the row of "Pit by pit" that differs
+  least from the pit that was chosen. That counts the blocks of rock that are in one and not in the
+  other, and the smaller pit wins a tie. If there's no row, the held pit is empty.
+- It's always compared with the pit as it was chosen, so going back brings that back.
+- A reload, a link or another tab shows the pit that's on show here, which from then on counts there
+  as the chosen one. So when another tab changes the ground, the terms or the hold, this one takes
+  the pit that it's then shown as chosen.
+- A save or a link has a price at which the held pit is best, so an old one opens with the pit that
+  it always did. That may be empty though there are rows. The next change then holds pit 1, and
+  going back empties it again.
 - A hold is saved and linked, and isn't undone. Opening an example lets go, as does a link without
   a hold, or choosing a price in the pocket table. The key's prices under the slice don't.
 
