@@ -1,5 +1,6 @@
 import codec
 import json
+import random
 import test_tabs { BrowserTab, css, open_tab, wait }
 import ./deposits { Deposit }
 import ./document { Document }
@@ -7,6 +8,8 @@ import ./helpers {
   click_block, copied_address, drawn_blocks, enter, open_deposit, pit_value, table_row, totals,
 }
 import ./rules/mine { Mine }
+import ./rules/models
+import ./rules/nest { Nest }
 import ./rules/terms { Terms }
 
 with test_tabs
@@ -113,4 +116,66 @@ test "painting holds the nearest row, the smaller of two that tie, or nothing if
   for _ in 0..5 { tab.click("Undo") }
   expect_held(tab, 1, "$2,890,000")
   expect drawn_blocks(tab, ".dug") == chosen
+}
+
+test "one cent swaps none of Copper Ridge's pits" {
+  set_time_limit(2m)
+
+  tab = open_tab("/")
+  for number in 1..=15 {
+    tab.click("Hold pit {number}")
+    chosen = drawn_blocks(tab, ".dug")
+    enter(tab, "Digging", "3.51")
+    expect drawn_blocks(tab, ".dug") == chosen
+    tab.click("Undo")
+  }
+}
+
+fn saved_mine(tab: BrowserTab) -> Mine {
+  text = tab.stored(:unsent, "ore-pit.mine")
+    else return Mine { ground: Deposit.ridge.ground(), terms: Terms {} }
+
+  json.decode<Document>(text).mine()
+}
+
+test "whatever is done in either of two tabs, both show the row that's nearest to the choice" {
+  set_time_limit(2m)
+
+  var rng = random.new(each(1, 2, 3, 4, 5, 6))
+  tabs = [open_holding(3 + rng.below(8)), open_tab("/")]
+  var shown = drawn_blocks(tabs[0], ".dug")
+  var chosen = [shown, shown]
+  for _ in 0..12 {
+    (acting, before) = (rng.below(2), saved_mine(tabs[0]))
+    tab = tabs[acting]
+    match rng.below(8) {
+      0 | 1 => set_wall(tab, 6 + rng.below(20))
+      2 => enter(tab, "Digging", "{2 + rng.below(3)}.{rng.below(10)}")
+      3 | 4 => {
+        tab.click(["Bonanza", "Protected", "Surface"][rng.below(3)])
+        tab.focus(css(".picture > svg"))
+        for key in List.filled(1 + rng.below(12), "up") + ["space"] { tab.press(key) }
+      }
+      5 => if tab.is_enabled("Undo") { tab.click("Undo") }
+      6 => {
+        tab.reload()
+        chosen[acting] = copy shown
+      }
+      else => if tab.is_visible("Hold pit 2") {
+        tab.click("Hold pit 2")
+        shown = copy models.pit_rows(Nest(before))[1]
+        chosen = [shown, shown]
+      }
+    }
+
+    wait(1s)
+    if saved_mine(tab) != before {
+      shown = models.nearest_row(Nest(saved_mine(tab)), chosen[acting])
+      chosen[1 - acting] = copy shown
+    }
+
+    for either in tabs {
+      expect drawn_blocks(either, ".dug") == shown and totals(either)[1] == pit_value(either)
+    }
+  }
 }

@@ -1,5 +1,6 @@
 // Two slow ways to find the best pit, written from the brief. They know nothing of floors, and they
-// share no code with the search. There's a slow way to schedule a pit too, written from its ticket.
+// share no code with the search. There are slow ways to schedule a pit and to find the held one
+// too, written from their tickets.
 import big
 import graph
 import ./ground { Block, Rock }
@@ -81,6 +82,24 @@ pub fn best_by_cutting(mine: Mine, price: Int) -> List<Block> {
   }
 
   pit
+}
+
+// The rock of each different pit that's best at some price, from the smallest, but not the empty
+// one.
+pub fn pit_rows(nest: Nest) -> List<List<Block>> {
+  rock = rock_blocks(nest.mine)
+  prices = Set.of(rock.filter_map(block => nest.join_price(block))).keys().sorted()
+  prices.map(price => nest.pit_at(price)).map(pit => rock.filter(block => pit.has(block)))
+}
+
+// The row with the fewest blocks that are in it or in `chosen` but not in both, and then the
+// smallest.
+pub fn nearest_row(nest: Nest, chosen: [Block]) -> List<Block> {
+  wanted = Set.of(chosen)
+  pit_rows(nest).min_by(row => {
+    shared = row.count(block => wanted.has(block))
+    (row.size + chosen.size - 2 * shared, row.size)
+  }) else []
 }
 
 // Milling is worth it when it leaves a block worth more than its digging costs.
