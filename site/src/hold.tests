@@ -5,7 +5,8 @@ import test_tabs { BrowserTab, css, open_tab, wait }
 import ./deposits { Deposit }
 import ./document { Document }
 import ./helpers {
-  click_block, copied_address, drawn_blocks, enter, open_deposit, pit_value, table_row, totals,
+  click_block, copied_address, drawn_blocks, enter, open_deposit, pit_value, table_row, thumb_at,
+  totals,
 }
 import ./rules/mine { Mine }
 import ./rules/models
@@ -72,6 +73,51 @@ test "an old save or link opens with the pit that it always did, which is then t
   blocks = drawn_blocks(tab, ".dug")
   enter(tab, "Digging", "3.50")
   expect drawn_blocks(tab, ".dug") == blocks
+}
+
+test "an old hold may be empty though there are rows, until the next change" {
+  tab = open_old(each(true, false), Terms { processing: 15 }, 3271)
+  expect heading(tab) == "An empty pit is held" and pit_value(tab) == "$0"
+  expect tab.has_text(
+    css(".results .beside"),
+    "The held pit is empty, since nothing is worth digging at $3,271. At this price, the best pit is",
+  )
+  expect tab.count(css(".years tr, .pits button.primary")) == 0
+  enter(tab, "Milling", "16")
+  expect heading(tab) == "Pit 1 is held"
+  tab.click("Undo")
+  expect heading(tab) == "An empty pit is held"
+}
+
+test "a tab that missed another's hold takes it up, and doesn't write over it" {
+  tab = open_holding(9)
+  tab.store(:local, "ore-pit.hold", "4816", is_heard: false)
+  enter(tab, "Digging", "3.51")
+  expect_held(tab, 3, "$15,467,200")
+  tab.reload()
+  expect_held(tab, 3, "$15,467,200")
+}
+
+test "a hold lasts through changes that the browser can't save" {
+  tab = open_tab("/")
+  tab.set_storage_full(true)
+  tab.click("Hold pit 3")
+  enter(tab, "Digging", "3.51")
+  expect_held(tab, 3, "$15,467,200")
+  tab.set_storage_full(false)
+  enter(tab, "Digging", "5")
+  tab.reload()
+  expect_held(tab, 3, "$11,995,500")
+}
+
+test "during a drag of the wall, the ledger has the nearest pit, and the tables keep theirs" {
+  tab = open_holding(3)
+  tab.point_at("Steepest wall", thumb_at(tab, "Steepest wall", 22), 8)
+  tab.pointer_down()
+  expect heading(tab) == "Pit 11 is held" and totals(tab)[..2] == ["$17,374,000", "$15,490,500"]
+  expect tab.is_visible("Let go of pit 3")
+  tab.pointer_up()
+  expect_held(tab, 11, "$17,374,000")
 }
 
 test "another wall holds the nearest pit, and going back brings back the one that was chosen" {

@@ -1,12 +1,10 @@
-// The price of copper, which the person chooses or watches as it rises, and the pit that she holds.
+// The price of copper, which the person chooses or watches as it rises.
 import storage
 import ./rules/terms { Price, max_price }
 
 const sweep_seconds = 10.0
 
 live chosen = storage.slot("ore-pit.price", Price(9000))
-
-live hold = storage.slot<Price?>("ore-pit.hold", none)
 
 // The price that a sweep has reached. When one runs to its end, the chosen price comes back.
 var swept: Price = 0
@@ -16,16 +14,6 @@ var before_drag: Price = 0
 
 pub live is_sweeping = sweep.running
 pub live price = if @is_sweeping { @swept } else { @chosen.value }
-
-// A pit is held by a price at which it's best, so a hold outlasts any change to the ground.
-pub live held = @hold.value
-
-// The pit on show is the best at this price.
-pub live pit_price = @held else @price
-
-pub fn set_held(best_at: Price?) { @hold.set(best_at) }
-
-pub fn let_go() { set_held(none) }
 
 pub fn set_price(new_price: Price) {
   sweep.stop()

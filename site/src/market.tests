@@ -124,13 +124,13 @@ test "the held pit follows the ground, and Undo keeps the hold" {
 test "a held pit may be empty, and can still be let go" {
   tab = open_tab("/")
   tab.click("Hold pit 1")
-  enter(tab, "Milling", "15")
+  enter(tab, "Recovered by the mill", "0")
   expect heading(tab) == "An empty pit is held, at $9,000 a tonne" and pit_value(tab) == "$0"
-  expect beside(tab).starts_with(
-    "The held pit is empty, since nothing is worth digging at $3,271. At this price, the best pit is"
-  )
+  expect beside(tab)
+    == "The held pit is empty, since nothing is worth digging at $20,000. At this price, digging nothing wins."
   expect outline(tab) == "" and tab.count(css(".years tr, .pits button.primary")) == 0
   tab.click("Let go")
+  tab.click("Undo")
   expect heading(tab) == "The best pit at $9,000 a tonne" and outline(tab) != ""
 }
 

@@ -4,6 +4,7 @@ import extra/undo
 import widgets/toasts
 import ./deposits { Deposit }
 import ./document { Document }
+import ./hold { held_pit }
 import ./market
 import ./rules/ledger { Ledger }
 import ./rules/mine { Mine }
@@ -34,9 +35,6 @@ var nest_before_draft: Nest? = none
 
 pub live mine = @draft else @kept
 pub live nest = Nest(@mine)
-pub live pit = @nest.pit_at(market.pit_price)
-pub live ledger = Ledger.of_pit(@mine, @pit, market.price)
-pub live schedule = Schedule.of_pit(@nest, market.pit_price, market.price)
 pub live pockets = find_pockets(@nest)
 
 // Redrawing the long tables at each dab would slow a stroke by a third, so they wait for its end.
@@ -45,6 +43,14 @@ pub live settled_nest = if @draft is not none and @nest_before_draft is some(bef
 } else {
   @nest
 }
+
+pub live hold = held_pit(@nest, @settled_nest)
+
+// The pit on show is the best at this price.
+pub live pit_price = @hold.best_at else market.price
+pub live pit = @nest.pit_at(@pit_price)
+pub live ledger = Ledger.of_pit(@mine, @pit, market.price)
+pub live schedule = Schedule.of_pit(@nest, @pit_price, market.price)
 
 pub live has_own_work = @saved.value != first_document()
 pub live can_undo = @history.can_undo()
@@ -96,6 +102,7 @@ pub fn step_forward() {
 
 // A tab that was frozen may have missed another's saves, and mustn't write over them.
 fn keep(changed: Mine) {
+  @hold.catch_up()
   (known, next) = (copy @saved.value, Document.from_mine(changed))
   is_kept = @saved.change(newest => {
     if newest != known { return false }
@@ -106,6 +113,8 @@ fn keep(changed: Mine) {
   if not is_kept {
     forget_steps()
     toasts.show("Another tab had saved newer work, so that's shown in place of your last change.")
+  } else if not @saved.has_failed {
+    @hold.save()
   }
 }
 
@@ -113,6 +122,7 @@ fn keep(changed: Mine) {
 fn forget_steps() {
   @history.clear()
   discard()
+  @hold.choose_saved()
 }
 
 fn first_document() -> Document {

@@ -35,7 +35,7 @@ action open_ground(ground: Ground) {
   }
 
   @example = ground
-  market.let_go()
+  project.hold.let_go()
   project.change(Mine { ground, terms: project.mine.terms })
 }
 
@@ -46,7 +46,7 @@ fn is_painted(ground: Ground) -> Bool {
 pub action copy_link() {
   skip if running
 
-  link = Link { document: Document.from_mine(project.mine), price: market.price, held: market.held }
+  link = Link { document: Document.from_mine(project.mine), price: market.price, held: project.hold.best_at }
   (page, _) = window.location.href.cut('#')
   if await Clipboard.write("{page}#{link.fragment()}") {
     toasts.show("Copied a link to this slice, with its costs and price.", kind: :success)
@@ -56,7 +56,7 @@ pub action copy_link() {
 }
 
 pub fn download_blocks() {
-  table = block_model.to_csv(project.nest, market.pit_price, market.price)
+  table = block_model.to_csv(project.nest, project.pit_price, market.price)
   Files.download(File([table], "blocks-at-{market.price}.csv"))
 }
 
@@ -84,7 +84,7 @@ pub fn accept_link() {
   link = @offered.take() else return
   project.change(link.document.mine())
   market.set_price(link.price)
-  market.set_held(link.held)
+  project.hold.choose(link.held)
 }
 
 pub fn decline_link() { @offered = none }

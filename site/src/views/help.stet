@@ -49,7 +49,7 @@ pub view Help(commands: [Command<Order>]) {
     <p>
       <strong>"You can hold a pit. "</strong>
       "It then stays on show, valued at whatever price you set, even if it loses money. "
-      "If you change the ground or the terms, it becomes the pit that the same row's price now gives."
+      "If you change the ground or the terms, it becomes the row of “Pit by pit” that differs least from the pit that you chose."
     </p>
     <p class="muted">
       "This is a sketch in two dimensions. A real pit has walls on every side and ramps for its trucks, so it moves more waste."

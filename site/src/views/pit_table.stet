@@ -34,7 +34,7 @@ live columns = [
 
 live pits = compare_pits(project.settled_nest, market.price)
 live marked = most_valuable(@pits)
-live held_number = market.held.map(price => pit_number(project.settled_nest, price))
+live held_number = project.hold.settled_best_at.map(price => pit_number(project.settled_nest, price))
 
 pub view PitTable() {
   <h2>"Pit by pit"</h2>
@@ -104,7 +104,7 @@ view HoldButton(row: Row) {
     class="small"
     class.primary={@is_held}
     aria-label={if @is_held { "Let go of pit {row.number}" } else { "Hold pit {row.number}" }}
-    on.click={if @is_held { market.let_go() } else { market.set_held(row.best_from) }}
+    on.click={if @is_held { project.hold.let_go() } else { project.hold.choose(row.best_from) }}
   >
     if @is_held { "Let go" } else { "Hold" }
   </button>

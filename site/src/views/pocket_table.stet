@@ -52,7 +52,7 @@ view Cell(row: Row, field: Str) {
   pocket = project.pockets.get(row.position) else return
 
   match field {
-    "position" => <Letter pocket={pocket} pit_price={market.pit_price}/>
+    "position" => <Letter pocket={pocket} pit_price={project.pit_price}/>
     "joins_at" => match pocket.outlook {
       :joins(price) => <PriceButton price={price} label="{pocket.name} joins at"/>
       :too_costly => <span class="muted">"Not by {figures.dollars(max_price)}"</span>
@@ -75,7 +75,7 @@ view PriceButton(price: Price, label: Str) {
     class="link"
     aria-label="{label} {figures.dollars(price)}"
     on.click={
-      market.let_go()
+      project.hold.let_go()
       market.set_price(price)
     }
   >

@@ -1,7 +1,6 @@
 // The tags on the slice that say when each pocket joins the pit.
 import ../deposits { slice_height, slice_width }
 import ../figures
-import ../market
 import ../project
 import ../rules/pockets { Outlook, Pocket }
 import ../rules/terms { Price, max_price }
@@ -14,7 +13,7 @@ pub view SliceTags() {
       style.left="{(F64(place.column) + 0.5) * 100.0 / F64(slice_width)}%"
       style.top="{F64(place.row) * 100.0 / F64(slice_height)}%"
     >
-      <Letter pocket={pocket} pit_price={market.pit_price}/>" "{summary(pocket.outlook)}
+      <Letter pocket={pocket} pit_price={project.pit_price}/>" "{summary(pocket.outlook)}
     </div>
   }
 }

@@ -9,13 +9,13 @@ pub view Results() {
   live ledger = project.ledger
 
   <section class="results" aria-label="The pit" tabindex="-1">
-    if market.held is none {
+    if project.hold.best_at is none {
       <h2>"The best pit at {figures.dollars(market.price)} a tonne"</h2>
     } else {
       <HeldHeading/>
     }
     <p class="value">{figures.money(@ledger.value())}</p>
-    if market.held is some(held) {
+    if project.hold.best_at is some(held) {
       <p class="beside">
         if @ledger.blocks() == 0 {
           "The held pit is empty, since nothing is worth digging at {figures.dollars(held)}. "
@@ -43,12 +43,12 @@ pub view Results() {
 }
 
 view HeldHeading() {
-  live number = pit_number(project.nest, market.pit_price)
+  live number = pit_number(project.nest, project.pit_price)
   live name = if @number > 0 { "Pit {@number}" } else { "An empty pit" }
 
   <header>
     <h2><strong>"{@name} is held"</strong>", at {figures.dollars(market.price)} a tonne"</h2>
-    <button class="small" on.click={market.let_go()}>"Let go"</button>
+    <button class="small" on.click={project.hold.let_go()}>"Let go"</button>
   </header>
 }
 

@@ -23,11 +23,11 @@ live columns = [
   data_table.column("discounted", "Discounted", sortable: false),
 ]
 
-live schedule = Schedule.of_pit(project.settled_nest, market.pit_price, market.price)
+live schedule = Schedule.of_pit(project.settled_nest, project.hold.settled_best_at else market.price, market.price)
 live totals = @schedule.totals()
 
 pub view YearTable() {
-  live name = if market.held is none { "the best pit" } else { "the held pit" }
+  live name = if project.hold.best_at is none { "the best pit" } else { "the held pit" }
 
   <h2>"Year by year"</h2>
   if @totals.years == 0 {
