@@ -1,6 +1,8 @@
 import json
 import test_tabs { BrowserTab, TabStorageArea, css, open_blank_tab, open_tab, wait }
-import ./helpers { enter, pit_value, places_of, point_at_block }
+import ./helpers {
+  click_block, copied_address, enter, open_deposit, pit_value, places_of, point_at_block,
+}
 
 with test_tabs
 
@@ -50,6 +52,34 @@ test "two tabs build on each other's work, and neither can undo the other's" {
   wait(1s)
   expect places_of(second, "bonanza").has((32, 15))
   expect first.value("Milling") == "20.00" and first.is_disabled("Undo")
+}
+
+test "Undo brings back a slice that a link replaced, after a change in another tab" {
+  set_time_limit(2m)
+
+  sender = open_tab("/", browser: "sender")
+  open_deposit(sender, "The Village")
+  first = open_tab("/")
+  first.click("Bonanza")
+  first.click("Small brush")
+  click_block(first, 33, 5)
+  expect pit_value(first) == "$19,091,000"
+  second = open_tab(copied_address(sender))
+  second.click("Open")
+  expect_both_show(first, second, "$5,747,000")
+  enter(first, "Digging", "4")
+  expect_both_show(first, second, "$5,202,000")
+  for (button, value) in [
+    ("Undo", "$5,747,000"), ("Undo", "$19,091,000"), ("Redo", "$5,747,000"), ("Redo", "$5,202,000"),
+  ] {
+    second.click(button)
+    expect_both_show(first, second, value)
+  }
+}
+
+fn expect_both_show(first: BrowserTab, second: BrowserTab, value: Str) {
+  wait(1s)
+  expect pit_value(first) == value and pit_value(second) == value
 }
 
 test "a stroke that's under way doesn't wipe out what another tab saves meanwhile" {

@@ -46,7 +46,12 @@ fn is_painted(ground: Ground) -> Bool {
 pub action copy_link() {
   skip if running
 
-  link = Link { document: Document.from_mine(project.mine), price: market.price, held: project.hold.best_at }
+  link = Link {
+    document: Document.from_mine(project.mine),
+    price: market.price,
+    held: project.hold.best_at,
+  }
+
   (page, _) = window.location.href.cut('#')
   if await Clipboard.write("{page}#{link.fragment()}") {
     toasts.show("Copied a link to this slice, with its costs and price.", kind: :success)

@@ -34,7 +34,9 @@ live columns = [
 
 live pits = compare_pits(project.settled_nest, market.price)
 live marked = most_valuable(@pits)
-live held_number = project.hold.settled_best_at.map(price => pit_number(project.settled_nest, price))
+
+live held_number =
+  project.hold.settled_best_at.map(price => pit_number(project.settled_nest, price))
 
 pub view PitTable() {
   <h2>"Pit by pit"</h2>

@@ -23,7 +23,12 @@ live columns = [
   data_table.column("discounted", "Discounted", sortable: false),
 ]
 
-live schedule = Schedule.of_pit(project.settled_nest, project.hold.settled_best_at else market.price, market.price)
+live schedule = Schedule.of_pit(
+  project.settled_nest,
+  project.hold.settled_best_at else market.price,
+  market.price,
+)
+
 live totals = @schedule.totals()
 
 pub view YearTable() {
