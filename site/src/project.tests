@@ -1,4 +1,5 @@
 import json
+import random
 import test_tabs { BrowserTab, TabStorageArea, css, open_blank_tab, open_tab, wait }
 import ./helpers {
   click_block, copied_address, enter, open_deposit, pit_value, places_of, point_at_block,
@@ -44,14 +45,16 @@ test "work that an earlier version saved still opens, and can be built on" {
   expect shows_twins(tab) and tab.value("Milling") == "12.25"
 }
 
-test "two tabs build on each other's work, and neither can undo the other's" {
+test "two tabs build on each other's work, and Undo takes back the other's change alone" {
   (first, second) = (open_tab("/"), open_tab("/"))
   paint_middle(first, "Bonanza")
   wait(1s)
   enter(second, "Milling", "20")
   wait(1s)
   expect places_of(second, "bonanza").has((32, 15))
-  expect first.value("Milling") == "20.00" and first.is_disabled("Undo")
+  expect first.value("Milling") == "20.00"
+  first.click("Undo")
+  expect first.value("Milling") == "14.00" and places_of(first, "bonanza").has((32, 15))
 }
 
 test "Undo brings back a slice that a link replaced, after a change in another tab" {
@@ -131,10 +134,19 @@ test "whatever a tab that's behind does, it takes up the newer work, and says so
   }
 
   expect shows_twins(tab) and tab.is_disabled("Reset walls, costs and grades")
-  expect tab.is_disabled("Undo") and tab.is_disabled("Redo")
+  expect tab.is_disabled("Redo")
   expect tab.is_visible(
     "Another tab had saved newer work, so that's shown in place of your last change."
   )
+
+  // The newer work is one more step, after those that this tab had.
+  for cost in ["11.00", "14.00"] {
+    tab.click("Undo")
+    expect not shows_twins(tab) and tab.value("Milling") == cost
+  }
+
+  expect tab.is_disabled("Undo")
+  for _ in 0..2 { tab.click("Redo") }
   enter(tab, "Milling", "20")
   tab.reload()
   expect shows_twins(tab) and tab.value("Milling") == "20.00"
@@ -253,4 +265,57 @@ test "what's undone or redone is saved, and a new change leaves nothing to redo"
     :mill(true), :paint(true), :undo, :reload, :paint(true), :mill(false), :undo, :undo, :redo,
     :paint(false), :undo, :redo, :reload,
   ])
+}
+
+// All that one tab can undo and redo, as costs of milling, and which of them is on show.
+data Trail { costs: List<Int>, at: Int = 0 }
+
+fn Trail.add(edit self, cost: Int) {
+  @costs.truncate(@at + 1)
+  @costs.push(cost)
+  @at += 1
+}
+
+test "each change in either of two tabs is one step in both, and only a reload clears any" {
+  set_time_limit(2m)
+
+  var rng = random.new(each(1, 2, 3, 4, 5, 6))
+  tabs = [open_tab("/"), open_tab("/")]
+  var trails = [Trail { costs: [14] }, Trail { costs: [14] }], shown = 14
+  for fresh_cost in 15..35 {
+    acting = rng.below(2)
+    tab = tabs[acting]
+    edit trail = trails[acting]
+    match rng.below(10) {
+      0..=2 => {
+        enter(tab, "Milling", "{fresh_cost}")
+        trail.add(fresh_cost)
+      }
+      3..=5 if trail.at > 0 => {
+        tab.click("Undo")
+        trail.at -= 1
+      }
+      6..=8 if trail.at + 1 < trail.costs.size => {
+        tab.click("Redo")
+        trail.at += 1
+      }
+      9 => {
+        tab.reload()
+        trail = Trail { costs: [shown] }
+      }
+      else => enter(tab, "Copper price", "{fresh_cost}00")
+    }
+
+    if trail.costs[trail.at] != shown {
+      shown = trail.costs[trail.at]
+      trails[1 - acting].add(shown)
+    }
+
+    wait(1s)
+    for at, either in tabs {
+      expect either.value("Milling") == "{shown}.00"
+      expect either.is_enabled("Undo") == (trails[at].at > 0)
+      expect either.is_enabled("Redo") == (trails[at].at + 1 < trails[at].costs.size)
+    }
+  }
 }
