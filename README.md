@@ -61,8 +61,9 @@ The brief leaves these open, so they were decided here, or by the owner since.
   overlap, only the larger pocket gets one. The table lists them all.
 - The nested pits are outlined at steps of $2,000, whatever the deposit.
 - The value chart is worked out at each $250, and drawn straight in between.
-- Undo covers the last 200 changes to the ground and the terms, but not the price. A reload or
-  another tab's change clears it.
+- Undo covers the last 200 changes to the ground and the terms, but not the price. Another tab's
+  change is one more step, even if it's that tab's Undo, and like any new step it leaves nothing to
+  redo. Changes that a tab missed while it was frozen are one step together. A reload clears Undo.
 - The browser keeps one slice, which all its tabs share. So an example or a link asks before it
   replaces painted ground. A tab that has missed another's save shows that, in place of its own
   change, and says so. It also says when a save can't be read.

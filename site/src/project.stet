@@ -21,13 +21,17 @@ live saved = storage.slot(
   "ore-pit.mine",
   @saved_earlier.value,
   area: :unsent,
-  on.outside_change: forget_steps(),
+  on.outside_change: take_up_outside_change(),
 )
 
 // The mine as it was last saved.
 pub live kept = @saved.value.mine()
 
 var history = undo.History<Mine>.new(max_steps: 200)
+
+// The mine that the history leads up to. It's only behind the saved one as another tab's change
+// comes in.
+var last_step = @kept
 
 // The mine as it stands partway through a stroke, or a slider's drag.
 var draft: Mine? = none
@@ -75,8 +79,8 @@ pub fn preview(take changed: Mine) {
 
 pub fn commit() {
   changed = @draft.take() else return
-  @history.record(@kept)
-  keep(changed)
+  before = copy @kept
+  if keep(changed) { @history.record(before) }
 }
 
 pub fn change(take changed: Mine) {
@@ -90,18 +94,19 @@ pub fn discard() { @draft = none }
 
 pub fn step_back() {
   commit()
-  var restored = copy @kept
-  if @history.undo(edit restored) { keep(restored) }
+  var restored = copy @kept, steps = copy @history
+  if steps.undo(edit restored) and keep(restored) { @history = steps }
 }
 
 pub fn step_forward() {
   commit()
-  var restored = copy @kept
-  if @history.redo(edit restored) { keep(restored) }
+  var restored = copy @kept, steps = copy @history
+  if steps.redo(edit restored) and keep(restored) { @history = steps }
 }
 
-// A tab that was frozen may have missed another's saves, and mustn't write over them.
-fn keep(changed: Mine) {
+// A tab that was frozen may have missed another's saves, and mustn't write over them. It then takes
+// them up in place of `changed`, and this returns false.
+fn keep(changed: Mine) -> Bool {
   @hold.catch_up()
   (known, next) = (copy @saved.value, Document.from_mine(changed))
   is_kept = @saved.change(newest => {
@@ -110,17 +115,21 @@ fn keep(changed: Mine) {
     true
   })
 
-  if not is_kept {
-    forget_steps()
+  if is_kept {
+    @last_step = changed
+    if not @saved.has_failed { @hold.save() }
+  } else {
+    take_up_outside_change()
     toasts.show("Another tab had saved newer work, so that's shown in place of your last change.")
-  } else if not @saved.has_failed {
-    @hold.save()
   }
+
+  is_kept
 }
 
-// Another tab has changed the mine, and these would put back one that doesn't have its work.
-fn forget_steps() {
-  @history.clear()
+// Another tab's change is one more step to undo. A draft would put back a mine without it.
+fn take_up_outside_change() {
+  if @kept == @last_step { return }
+  @history.record(replace(edit @last_step, @kept))
   discard()
   @hold.choose_saved()
 }
