@@ -1,5 +1,5 @@
 import test_tabs { BrowserTab, css, open_blank_tab, open_tab }
-import ./helpers { click_block, drawn_blocks, pit_value, places_of, point_at_block }
+import ./helpers { click_block, drawn_blocks, open_on_phone, pit_value, places_of, point_at_block }
 
 with test_tabs
 
@@ -75,18 +75,33 @@ test "a stroke that's let go outside the slice is kept" {
   expect marks(tab) == [1, 2] and tab.is_enabled("Undo")
 }
 
-test "a second finger neither paints nor ends the first one's stroke" {
-  tab = open_blank_tab()
-  tab.add_touch_screen()
-  tab.visit("/")
-  pick_marker(tab)
-  slice = css(".picture > svg")
-  tab.finger_down(slice, 35, 295)
-  tab.finger_down(slice, 405, 295, finger: 2)
-  tab.finger_move(slice, 425, 295, finger: 2)
-  tab.finger_up(finger: 2)
-  tab.finger_move(slice, 55, 295)
+test "a pinch paints nothing and leaves nothing to undo, and one finger still paints afterward" {
+  (tab, slice) = (open_on_phone(), css(".picture > svg"))
+  tab.tap(each("High grade", "Surface"))
+  tab.finger_down(slice, 285, 105)
+  tab.finger_down(slice, 385, 105, finger: 2)
+  tab.finger_move(slice, 185, 105)
+  tab.finger_move(slice, 485, 105, finger: 2)
+  for finger in each([1, 2], [2, 1]) { tab.finger_up(finger: finger) }
+  expect pit_value(tab) == "$17,611,000" and tab.is_disabled("Undo")
+  expect tab.stored(:unsent, "ore-pit.mine") is none
+
+  tab.tap("Bonanza")
+  tab.tap("Small brush")
+  tab.finger_down(slice, 335, 55)
   tab.finger_up()
+  expect pit_value(tab) == "$19,091,000"
+}
+
+test "a finger neither paints nor ends a stroke that the mouse is making" {
+  (tab, slice) = (open_tab("/"), css(".picture > svg"))
+  pick_marker(tab)
+  begin_stroke(tab, 3, 4)
+  tab.finger_down(slice, 405, 295)
+  tab.finger_move(slice, 425, 295)
+  tab.finger_up()
+  point_at_block(tab, 5, 29)
+  tab.pointer_up()
   expect marks(tab) == [3, 4, 5]
 }
 
