@@ -68,7 +68,11 @@ The brief leaves these open, so they were decided here, or by the owner since.
   replaces painted ground. A tab that has missed another's save shows that, in place of its own
   change, and says so. It also says when a save can't be read.
 - Within one stroke, Surface puts back the rock that it cut away. A later stroke fills with waste.
-- A touch that's interrupted, or that turns into a scroll, changes nothing.
+- A touch that's interrupted, that turns into a scroll, or that a second finger joins, changes no
+  ground, terms or price, wherever on the page the fingers are. One that began on the charts or the
+  price's slider does stop "Watch it rise".
+- A pinch zooms the page, unless a finger is on a slider. On the slice one finger paints, zoomed or
+  not, so it takes two to move the page from there.
 - A number may be typed with its own $, % or Mt at one end. Any other sign is refused.
 - A typed number counts at Enter, when the focus leaves, or just before a press anywhere else, by
   mouse or by finger. That press takes the focus from the field, even if it goes on to scroll.

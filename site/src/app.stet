@@ -4,6 +4,7 @@ import widgets/dialog
 import widgets/toasts
 import widgets/tooltips
 import ./keys
+import ./pinch
 import ./views/actions { Actions }
 import ./views/field
 import ./views/help { Help }
@@ -24,7 +25,10 @@ const config = site.Config { base: "./" }
 view Page() {
   <div
     class="page"
-    on.mount={field.enter_before_each_press(element)}
+    on.mount={
+      field.enter_before_each_press(element)
+      pinch.watch(element)
+    }
     on.keydown={keys.press(event)}
   >
     <header>

@@ -9,8 +9,8 @@ live chosen = storage.slot("ore-pit.price", Price(9000))
 // The price that a sweep has reached. When one runs to its end, the chosen price comes back.
 var swept: Price = 0
 
-// The price that was chosen when the latest drag began.
-var before_drag: Price = 0
+// The price that was chosen when the latest press began a drag, if it did.
+var before_drag: Price? = none
 
 pub live is_sweeping = sweep.running
 pub live price = if @is_sweeping { @swept } else { @chosen.value }
@@ -22,8 +22,12 @@ pub fn set_price(new_price: Price) {
 
 pub fn begin_drag() { @before_drag = @chosen.value }
 
-// The browser has taken the pointer over, most often to scroll the page.
-pub fn cancel_drag() { set_price(@before_drag) }
+pub fn end_drag() { @before_drag = none }
+
+// A second finger has come, or the browser has taken the pointer over, most often to scroll.
+pub fn cancel_drag() {
+  if @before_drag.take() is some(before) { set_price(before) }
+}
 
 pub fn toggle_sweep() {
   if @is_sweeping { set_price(@swept) } else { sweep() }

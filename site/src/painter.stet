@@ -3,8 +3,8 @@ import ./brush { Brush, Tip, Tool }
 import ./project
 import ./rules/ground { Block }
 
-// Only the pointer that began a stroke can go on with it, so a second finger does nothing.
-data Stroke { pointer: Int, last: Block }
+// Only the pointer that began a stroke can go on with it.
+data Stroke { pointer: Int, last: Block, cursor_before: Block? }
 
 var stroke: Stroke? = none
 
@@ -21,7 +21,7 @@ pub fn pick_tip(tip: Tip) { @held.tip = tip }
 
 pub fn press(pointer: Int, block: Block) {
   if @stroke is some(begun) and begun.pointer != pointer { return }
-  @stroke = Stroke { pointer, last: block }
+  @stroke = Stroke { pointer, last: block, cursor_before: @cursor }
   move(pointer, block)
 }
 
@@ -29,7 +29,7 @@ pub fn move(pointer: Int, block: Block) {
   if @stroke is some(begun) {
     if begun.pointer != pointer { return }
     paint(begun.last, block)
-    @stroke = Stroke { pointer, last: block }
+    @stroke = Stroke { ..begun, last: block }
   }
 
   @cursor = if project.mine.ground.has(block) { block } else { none }
@@ -47,6 +47,12 @@ pub fn finish() {
 // Takes back a stroke that's still being made.
 pub fn abandon() {
   if @stroke.take() is not none { project.discard() }
+}
+
+// The stroke was the start of a pinch, so even the block that's being inspected stays the same.
+pub fn take_back_touch() {
+  if @stroke is some(begun) { @cursor = begun.cursor_before }
+  abandon()
 }
 
 // The browser has taken a pointer over.

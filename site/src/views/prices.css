@@ -4,7 +4,7 @@ h2 { margin: 0; font-size: 1.05rem; }
 .scale { margin-left: var(--gutter); }
 @media (width < 40rem) { .scale { margin-right: 8px; } }
 
-.charts { position: relative; display: grid; gap: 0.5rem; cursor: ew-resize; touch-action: pan-y; user-select: none; }
+.charts { position: relative; display: grid; gap: 0.5rem; cursor: ew-resize; touch-action: pan-y pinch-zoom; user-select: none; }
 
 figure {
   position: relative;

@@ -5,6 +5,7 @@ import ../curves { chart_height, size_curve, value_curve }
 import ../entries
 import ../figures
 import ../market
+import ../pinch
 import ../project
 import ../rules/terms { Price, block_tonnes, max_price }
 import ../tags
@@ -40,7 +41,7 @@ pub view Prices() {
       max={max_price}
       step={slider_step}
       value={market.price}
-      on.input={market.set_price(value)}
+      on.input={if not pinch.is_on { market.set_price(value) }}
       on.pointerdown={market.begin_drag()}
       on.pointercancel={market.cancel_drag()}
     />

@@ -21,7 +21,10 @@
   background: linear-gradient(var(--sky), var(--horizon) 22%);
 }
 
-svg { display: block; width: 100%; border-radius: inherit; cursor: crosshair; touch-action: none; user-select: none; }
+svg { display: block; width: 100%; border-radius: inherit; cursor: crosshair; touch-action: pinch-zoom; user-select: none; }
+
+/* A touch that began on a shape would be lost to the page if that shape were taken away. */
+svg > * { pointer-events: none; }
 svg:focus-visible { outline-offset: -2px; }
 
 .shallow { stop-color: var(--waste); }

@@ -1,6 +1,7 @@
 // The fields for the walls, the costs, the grades and the schedule.
 import ../entries
 import ../figures
+import ../pinch
 import ../project
 import ../rules/ground { Rock, block_size }
 import ../rules/mine { Mine }
@@ -71,7 +72,10 @@ view Walls() {
     min={min_rise}
     max={max_rise}
     value={@current.rise}
-    on.input={project.preview(Mine { ..project.mine, terms: Terms { ..@current, rise: value } })}
+    on.input={
+      if pinch.is_on { return }
+      project.preview(Mine { ..project.mine, terms: Terms { ..@current, rise: value } })
+    }
     on.change={project.commit()}
     on.pointerup={project.commit()}
     on.pointercancel={project.discard()}
