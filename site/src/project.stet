@@ -78,7 +78,7 @@ pub fn preview(take changed: Mine) {
 }
 
 pub fn commit() {
-  changed = @draft.take() else return
+  changed = copy @draft else return
   before = copy @kept
   if keep(changed) { @history.record(before) }
 }
@@ -115,6 +115,8 @@ fn keep(changed: Mine) -> Bool {
     true
   })
 
+  // If the draft went any sooner, the pits of the mine before it would be worked out again.
+  discard()
   if is_kept {
     @last_step = changed
     if not @saved.has_failed { @hold.save() }
