@@ -17,6 +17,7 @@ this one has only been tried in Chromium.
 
 - **Paint** with a rock from the toolbar, or draw hills with Surface. Deposits has examples.
 - **Set** the price, the wall angle, the costs and the grades. The pit follows at once.
+- **Pinch** to zoom in on a phone. One finger paints, and two change nothing.
 - **Point** at a block to see its value, its wedge and the price that brings it in.
 - **Watch it rise** runs through the prices, and **Nested pits** colors the rock by price.
 - **Pit by pit** compares the pits by present value. **Hold** one to see it at other prices.
@@ -127,14 +128,15 @@ The brief leaves these open, so they were decided here, or by the owner since.
 What's proved is the working out: given a slice, its terms and a price, the answers below are right.
 That holds for any terms and price that the fields allow, and any slice of up to 1,000 blocks each
 way. It's only tested that the page works from the slice, terms, price and hold that are on show,
-and that it draws, lists and downloads the answers faithfully. [REVIEWS.md](REVIEWS.md) says where a
-review found that it didn't.
+and that it draws, lists and downloads the answers faithfully. [REVIEWS.md](REVIEWS.md) has what
+reviews found in earlier versions.
 
 "Right" is spelled out in definitions that never run, and are written apart from the code:
 [spec.stet](site/src/rules/spec.stet) for pits, [economics.stet](site/src/rules/economics.stet) for
 a block's worth, [ledger_spec.stet](site/src/rules/ledger_spec.stet),
-[pocket_spec.stet](site/src/rules/pocket_spec.stet) and
-[schedule_spec.stet](site/src/rules/schedule_spec.stet).
+[pocket_spec.stet](site/src/rules/pocket_spec.stet),
+[schedule_spec.stet](site/src/rules/schedule_spec.stet), and `blocks_apart` in
+[choice.stet](site/src/rules/choice.stet).
 
 **Blocks and money**
 
@@ -183,6 +185,10 @@ a block's worth, [ledger_spec.stet](site/src/rules/ledger_spec.stet),
 - The marked row has the highest present value, and is the first of any that tie. None is marked
   exactly when none is above $0.
 - A held pit is given the number of its row, unless it's empty and so has none.
+- The row that's found for a chosen pit differs from it by no more blocks of rock than any other
+  row, and is the smallest of any that tie. A row is found whenever there is one.
+- If any row has just the chosen blocks, so does the one that's found. That's rule 9. That the page
+  remembers which pit was chosen, and shows the row that's found, is only tested.
 
 **Wedges**
 
@@ -240,14 +246,21 @@ a block's worth, [ledger_spec.stet](site/src/rules/ledger_spec.stet),
   each pit's years by itself, a whole year at a time.
 - That the switch is undone, reset, saved and linked, and that each view of the years follows it.
 - Holding: what follows the held pit and what doesn't, what lets go, and that it's saved and linked.
-- That the tables catch up with a stroke. That painting is as quick as before was timed by hand.
+  Random changes in two tabs are compared with a model that counts each row's blocks.
+- Rule 8, for drags and strokes that keys or another tab interrupt. That painting is as quick as
+  before, with a pit held or not, was timed by hand.
+- That a typed number counts first. Gestures by mouse and by finger are made with and without Enter.
+- That two fingers change nothing, on any pair of the slice, the charts, the sliders and the ledger.
+  [A script](test/pinch_zooms) checks the zoom on the built site. All touches were emulated, and no
+  real phone has been tried.
 - That grouping ore into pockets ends, since it uses a library's search.
 - Which blocks a stroke covers, that it paints them, and that the surface follows the pointer.
 - That the page tells a stroke the ground that it began on.
 - A slice's way through JSON, the browser's storage and a link. Undo, redo and reloads are compared
-  with a plain list, two tabs are used at once, and one link is written out in full. That the slice
-  and its terms outlast a killed browser was tried by hand, and a test only checks where they're
-  stored. The latest price and hold may not outlast it.
+  with a plain list, in one tab and in two, and one link is written out in full. That the slice and
+  its terms outlast a killed browser was tried by hand, and a test only checks where they're stored.
+  The latest price and hold may not outlast it, so another pit may then be held. Work that's
+  recovered comes in as another tab's would, as a step to undo.
 - The sums that views make: a wedge's total, a pocket's top and tonnes, the count behind its percent
   dug, the strip ratio, a year's waste, and blocks as tonnes.
 - All that the page draws, including the paths, the charts and the tags, and the CSV. Tests read
@@ -261,8 +274,9 @@ best floor by dynamic programming, and `nest.stet` halves the range of prices un
 every price at which the pit changes. `pushbacks.stet` lists the rock that joins at each of those,
 and `schedule.stet` plans it, by having `years.stet` put each block in the first year that can take
 it. A block's year depends only on those before it in the order, even when some are passed over, so
-`candidates.stet` can grow one schedule through all the pits. The page's state is in `project.stet`,
-`market.stet`, `painter.stet` and `picture.stet`, and its views are in
+`candidates.stet` can grow one schedule through all the pits. `choice.stet` finds the one that's
+nearest to a chosen pit. The page's state is in `project.stet`, `hold.stet`, `market.stet`,
+`painter.stet`, `pinch.stet` and `picture.stet`, and its views are in
 [site/src/views](site/src/views).
 
 It uses Stet's look, icons, data table, undo, dialog, menus, toasts, tooltips and shortcuts. These
