@@ -1,15 +1,11 @@
-import csv
 import test_tabs { BrowserTab, css, open_tab, wait }
-import ./deposits { Deposit }
-import ./helpers { drawn_blocks, open_on_phone, pit_value, thumb_at, totals }
+import ./helpers {
+  download, drawn_blocks, open_on_phone, pit_value, ridge, set_wall, thumb_at, totals,
+}
 import ./rules/ground { Rock }
-import ./rules/mine { Mine }
 import ./rules/models
-import ./rules/terms { Hundredths, Terms }
 
 with test_tabs
-
-fn ridge() -> Mine { Mine { ground: Deposit.ridge.ground(), terms: Terms {} } }
 
 test "the first screen draws each rock where it lies" {
   (tab, ground) = (open_tab("/"), ridge().ground)
@@ -101,9 +97,6 @@ test "a touch that's interrupted, or that turns into a scroll, changes nothing" 
   expect pit_value(tab) == before
 }
 
-data CsvRow { value_usd: Hundredths, in_pit: Bool }
-CsvRow is csv.Csv
-
 // The years and the CSV add up to the ledger, and a tab that opens the save shows just the same.
 fn expect_all_agree(tab: BrowserTab) {
   expect totals(tab)[1] == pit_value(tab)
@@ -111,10 +104,7 @@ fn expect_all_agree(tab: BrowserTab) {
   expect saved.texts(css(".summary, .walls, table")) == tab.texts(css(".summary, .walls, table"))
   expect saved.value("Steepest wall") == tab.value("Steepest wall")
 
-  tab.click("Download the blocks as CSV")
-  [file] = tab.downloads() else panic("there should be one file")
-  cents = csv.decode<CsvRow>(file.text(), ',')
-    .sum(row => if row.in_pit { row.value_usd.units } else { 0 })
+  cents = download(tab).sum(row => if row.in_pit { row.value_usd.units } else { 0 })
   expect pit_value(tab) == "${(cents / 100).with_commas()}"
 }
 
@@ -142,9 +132,7 @@ test "once a drag has ended, the figures, the CSV and the save agree, whatever c
     :redo => tab.press("ctrl+shift+z")
     :focus_leaves => tab.press("tab")
     :other_tab => {
-      other = open_tab("/")
-      other.type(wall, "14")
-      other.press("tab")
+      set_wall(open_tab("/"), 14)
       wait(1s)
     }
   }

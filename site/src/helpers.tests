@@ -1,11 +1,15 @@
-// Ways for page tests to read back what the page shows.
+// Ways for page tests to open the page, use it, and read back what it shows.
+import csv
 import json
 import test_tabs { BrowserTab, css, open_blank_tab, open_tab }
 import ./deposits { Deposit }
 import ./document { Document }
 import ./rules/ground { Block, Rock }
 import ./rules/mine { Mine }
-import ./rules/terms { Terms }
+import ./rules/terms { Hundredths, Terms }
+
+// Copper Ridge, which the page first opens with.
+pub fn ridge(terms: Terms = Terms {}) -> Mine { Mine { ground: Deposit.ridge.ground(), terms } }
 
 // The whole numbers in a text, in order.
 pub fn numbers_in(text: Str) -> List<Int> {
@@ -37,6 +41,14 @@ pub fn click_block(tab: BrowserTab, column: Int, row: Int) {
   tab.pointer_up()
 }
 
+// Paints a patch in the middle of the slice, which Copper Ridge has as waste.
+pub fn paint_middle(tab: BrowserTab, rock: Str) {
+  tab.click(rock)
+  tab.focus(css(".picture > svg"))
+  tab.press("down")
+  tab.press("space")
+}
+
 // Where a rock is drawn, as (column, row).
 pub fn places_of(tab: BrowserTab, rock: Str) -> List<(Int, Int)> {
   drawn_blocks(tab, "path[data-rock={rock}]").map(block => (block.column, block.row))
@@ -47,10 +59,17 @@ pub fn enter(tab: BrowserTab, field: Str, text: Str) {
   tab.press("enter")
 }
 
+pub fn set_wall(tab: BrowserTab, rise: Int) {
+  tab.type("Steepest wall", "{rise}")
+  tab.press("tab")
+}
+
 pub fn open_deposit(tab: BrowserTab, name: Str) {
   tab.click("Deposits")
   tab.click(name)
 }
+
+pub fn shows_twins(tab: BrowserTab) -> Bool { tab.count(css(".tag")) == 2 }
 
 pub fn open_on_phone(browser: Str = "tab") -> BrowserTab {
   tab = open_blank_tab(browser: browser)
@@ -88,6 +107,26 @@ pub fn copied_address(tab: BrowserTab) -> Text {
   tab.click("Copy a link to this slice")
   (_, code) = (tab.copied() else "").cut('#')
   "/#{code else panic("the link has a fragment")}"
+}
+
+pub data CsvRow {
+  x_m: Int,
+  depth_m: Int,
+  rock: Text,
+  value_usd: Hundredths,
+  in_pit: Bool,
+  joins_at_usd: Int?,
+  year: Int?,
+}
+
+CsvRow is csv.Csv
+
+// Presses the button, which has to give just one file, and reads that.
+pub fn download(tab: BrowserTab) -> List<CsvRow> {
+  before = tab.downloads().size
+  tab.click("Download the blocks as CSV")
+  [file] = tab.downloads()[before..] else panic("there should be one file")
+  csv.decode<CsvRow>(file.text(), ',')
 }
 
 pub const keep_digging = "Keep digging when the mill is full"

@@ -2,11 +2,10 @@ import codec
 import json
 import random
 import test_tabs { BrowserTab, css, open_tab, wait }
-import ./deposits { Deposit }
 import ./document { Document }
 import ./helpers {
-  click_block, copied_address, drawn_blocks, enter, open_deposit, pit_value, table_row, thumb_at,
-  totals,
+  click_block, copied_address, drawn_blocks, enter, open_deposit, pit_value, ridge, set_wall,
+  table_row, thumb_at, totals,
 }
 import ./rules/mine { Mine }
 import ./rules/models
@@ -19,11 +18,6 @@ fn open_holding(number: Int) -> BrowserTab {
   tab = open_tab("/")
   tab.click("Hold pit {number}")
   tab
-}
-
-fn set_wall(tab: BrowserTab, rise: Int) {
-  tab.type("Steepest wall", "{rise}")
-  tab.press("tab")
 }
 
 fn heading(tab: BrowserTab) -> Text { tab.texts(css(".results h2 strong")).join("") }
@@ -53,7 +47,7 @@ test "a change of cost keeps the held pit, and so do a reload and a link" {
 
 // Opens Copper Ridge as an earlier version saved or linked it, with the price of a held row.
 fn open_old(is_link: Bool, terms: Terms, held: Int) -> BrowserTab {
-  document = json.encode(Document.from_mine(Mine { ground: Deposit.ridge.ground(), terms }))
+  document = json.encode(Document.from_mine(ridge(terms: terms)))
   if is_link {
     return open_tab(
       "/#{codec.base64_url("\{\"document\":{document},\"price\":9000,\"held\":{held}}")}"
@@ -178,8 +172,7 @@ test "one cent swaps none of Copper Ridge's pits" {
 }
 
 fn saved_mine(tab: BrowserTab) -> Mine {
-  text = tab.stored(:unsent, "ore-pit.mine")
-    else return Mine { ground: Deposit.ridge.ground(), terms: Terms {} }
+  text = tab.stored(:unsent, "ore-pit.mine") else return ridge()
 
   json.decode<Document>(text).mine()
 }

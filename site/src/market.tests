@@ -1,9 +1,7 @@
-import csv
 import test_tabs { BrowserTab, css, open_tab, wait }
 import ./helpers {
-  copied_address, drawn_blocks, enter, open_deposit, pit_value, places_of, table_row,
+  copied_address, download, drawn_blocks, enter, open_deposit, pit_value, places_of, table_row,
 }
-import ./rules/terms { Hundredths }
 
 with test_tabs
 
@@ -92,14 +90,8 @@ test "a hold changes what's dug now, but not the charts, the nested pits or the 
   expect unheld_parts(tab) == before
 }
 
-data CsvRow { value_usd: Hundredths, in_pit: Bool, year: Int? }
-CsvRow is csv.Csv
-
 test "the download is of the held pit, at the present price" {
-  tab = open_held()
-  tab.click("Download the blocks as CSV")
-  [file] = tab.downloads() else panic("there should be one file")
-  dug = csv.decode<CsvRow>(file.text(), ',').filter(row => row.in_pit)
+  dug = download(open_held()).filter(row => row.in_pit)
   expect dug.size == 396 and dug.sum(row => row.value_usd.units) == 3_286_000_00
   expect dug.all(row => row.year is some(1..=9)) and dug.any(row => row.year == 9)
 }

@@ -1,19 +1,12 @@
 import json
 import random
-import test_tabs { BrowserTab, TabStorageArea, css, open_blank_tab, open_tab, wait }
+import test_tabs { BrowserTab, TabStorageArea, open_blank_tab, open_tab, wait }
 import ./helpers {
-  click_block, copied_address, enter, open_deposit, pit_value, places_of, point_at_block,
+  click_block, copied_address, enter, open_deposit, paint_middle, pit_value, places_of,
+  point_at_block, set_wall, shows_twins,
 }
 
 with test_tabs
-
-// Paints a patch in the middle of the slice, which Copper Ridge has as waste.
-fn paint_middle(tab: BrowserTab, rock: Str) {
-  tab.click(rock)
-  tab.focus(css(".picture > svg"))
-  tab.press("down")
-  tab.press("space")
-}
 
 test "the slice, the terms and the price are still there after a reload" {
   tab = open_tab("/")
@@ -102,8 +95,6 @@ fn save_twins_unheard(tab: BrowserTab) {
   tab.store(:unsent, "ore-pit.mine", json.encode(twins), is_heard: false)
 }
 
-fn shows_twins(tab: BrowserTab) -> Bool { tab.count(css(".tag")) == 2 }
-
 test "a tab that missed another's save doesn't put its old slice back over it" {
   tab = open_tab("/")
   save_twins_unheard(tab)
@@ -124,10 +115,7 @@ test "whatever a tab that's behind does, it takes up the newer work, and says so
   match each(Change.all) {
     :paint => paint_middle(tab, "Bonanza")
     :cost => enter(tab, "Digging", "4")
-    :slope => {
-      tab.type("Steepest wall", "20")
-      tab.press("tab")
-    }
+    :slope => set_wall(tab, 20)
     :reset => tab.click("Reset walls, costs and grades")
     :undo => tab.click("Undo")
     :redo => tab.click("Redo")

@@ -1,24 +1,19 @@
-import csv
-import test_tabs { BrowserTab, css, open_tab, wait }
+import test_tabs { BrowserTab, css, open_tab }
 import ./helpers {
-  drawn_blocks, enter, keep_digging, open_one_bonanza, open_strip, pit_value, places_of,
+  copied_address, download, drawn_blocks, enter, keep_digging, open_one_bonanza, open_strip,
+  paint_middle, pit_value, places_of, shows_twins,
 }
-import ./rules/terms { Hundredths }
 
 with test_tabs
 
-// The address of the twins at $12,000, with cheap milling.
-fn shared_address() -> Text {
+// A link to the twins at $12,000, with cheap milling.
+fn twins_address() -> Text {
   tab = open_tab("/", browser: "sender")
   helpers.open_deposit(tab, "The Twins")
   enter(tab, "Milling", "10")
   enter(tab, "Copper price", "12000")
-  tab.click("Copy a link to this slice")
-  (_, code) = (tab.copied() else "").cut('#')
-  "/#{code else panic("the link has a fragment")}"
+  copied_address(tab)
 }
-
-fn shows_twins(tab: BrowserTab) -> Bool { tab.count(css(".tag")) == 2 }
 
 test "opening a deposit keeps the terms, and can be undone" {
   tab = open_tab("/")
@@ -31,19 +26,11 @@ test "opening a deposit keeps the terms, and can be undone" {
   expect pit_value(tab) == before
 }
 
-// Paints a patch in the middle of the slice.
-fn paint_middle(tab: BrowserTab) {
-  tab.click("Protected")
-  tab.focus(css(".picture > svg"))
-  tab.press("down")
-  tab.press("space")
-}
-
 fn shows_painting(tab: BrowserTab) -> Bool { places_of(tab, "protected").has((32, 15)) }
 
 test "one look at an example doesn't cost someone the ground that she painted" {
   tab = open_tab("/")
-  paint_middle(tab)
+  paint_middle(tab, "Protected")
   helpers.open_deposit(tab, "The Twins")
   tab.reload()
   expect shows_painting(tab)
@@ -54,10 +41,10 @@ fn is_asking(tab: BrowserTab) -> Bool { tab.is_visible("Keep mine") }
 test "nothing replaces painted ground until she agrees, and Undo then brings it back" {
   set_time_limit(2m)
 
-  source = each(Deposit.all.map(deposit => Text(deposit.label)) + ["Surprise me", shared_address()])
+  source = each(Deposit.all.map(deposit => Text(deposit.label)) + ["Surprise me", twins_address()])
   tab = open_tab("/")
   helpers.open_deposit(tab, "Surprise me")
-  paint_middle(tab)
+  paint_middle(tab, "Protected")
   for answer in ["Keep mine", "Open"] {
     if source.starts_with("/#") { tab.visit(source) } else { helpers.open_deposit(tab, source) }
     expect is_asking(tab) and shows_painting(tab)
@@ -90,7 +77,7 @@ test "each surprise is different" {
 }
 
 test "a link opens for a friend, and a reload doesn't undo what they do next" {
-  tab = open_tab(shared_address())
+  tab = open_tab(twins_address())
   expect shows_twins(tab)
     and tab.value("Milling") == "10.00"
     and tab.value("Copper price") == "12,000"
@@ -101,7 +88,7 @@ test "a link opens for a friend, and a reload doesn't undo what they do next" {
 }
 
 test "a link asks before it replaces someone's own work" {
-  address = shared_address()
+  address = twins_address()
   tab = open_tab("/")
   enter(tab, "Milling", "20")
   tab.visit(address)
@@ -117,7 +104,7 @@ test "a link asks before it replaces someone's own work" {
 }
 
 test "a link to the slice that's already open only sets the price" {
-  address = shared_address()
+  address = twins_address()
   tab = open_tab(address)
   enter(tab, "Copper price", "5000")
   tab.visit(address)
@@ -132,43 +119,24 @@ test "opening a deposit keeps the price" {
 }
 
 test "a damaged link says so, and changes nothing" {
-  tab = open_tab(shared_address().first_bytes(90))
+  tab = open_tab(twins_address().first_bytes(90))
   expect tab.is_visible("That link is damaged or cut short, so it couldn't be opened.")
   expect tab.count(css(".tag")) == 5
 }
 
-data CsvRow {
-  x_m: Int,
-  depth_m: Int,
-  rock: Text,
-  value_usd: Hundredths,
-  in_pit: Bool,
-  joins_at_usd: Int?,
-  year: Int?,
-}
-
-CsvRow is csv.Csv
-
 test "the download's blocks are the ones that are drawn, and add up to the pit's value" {
   tab = open_tab("/")
   enter(tab, "Copper price", "9001")
-  tab.click("Download the blocks as CSV")
-  [file] = tab.downloads() else panic("there should be one file")
-  rows = csv.decode<CsvRow>(file.text(), ',')
+  rows = download(tab)
   expect rows.all(row => row.in_pit == (row.year is not none))
   dug = rows.filter(row => row.in_pit)
-  expect file.name == "blocks-at-9001.csv"
+  expect tab.downloads().map(file => file.name) == ["blocks-at-9001.csv"]
   expect dug.map(row => (row.x_m / 10, row.depth_m / 10 + 5))
     == drawn_blocks(tab, ".dug").map(it => (it.column, it.row))
   expect rows.all(row => row.in_pit == (row.joins_at_usd is some(from) and from <= 9001))
 
   // $43,335,000 of sales at $9,000 is 4,815 t of copper, so each dollar more adds $4,815.
   expect dug.sum(row => row.value_usd.units) == 17_615_815_00 and pit_value(tab) == "$17,615,815"
-}
-
-fn download(tab: BrowserTab) -> List<CsvRow> {
-  tab.click("Download the blocks as CSV")
-  csv.decode<CsvRow>(tab.downloads().last()?.text() else panic("there should be a file"), ',')
 }
 
 test "the download has each block's year" {

@@ -1,17 +1,16 @@
 import test_tabs { BrowserTab, css, open_tab }
-import ../deposits { Deposit }
-import ../helpers { drawn_blocks, enter, keep_digging, open_on_phone, open_one_bonanza, open_strip }
-import ../rules/mine { Mine }
+import ../helpers {
+  drawn_blocks, enter, keep_digging, open_on_phone, open_one_bonanza, open_strip, ridge,
+}
 import ../rules/models
 import ../rules/nest { Nest }
-import ../rules/terms { Terms }
 
 with test_tabs
 
 test "each year's blocks are drawn in a color of their own" {
   tab = open_tab("/")
   tab.click("By year")
-  nest = Nest(Mine { ground: Deposit.ridge.ground(), terms: Terms {} })
+  nest = Nest(ridge())
   years = models.years_by_trying(nest, 9000, 9000)
   for at, blocks in years {
     expect drawn_blocks(tab, "[data-year='{at + 1}']")

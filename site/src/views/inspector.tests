@@ -1,8 +1,6 @@
-import json
 import test_tabs { BrowserTab, css, open_tab }
 import ../deposits { Deposit }
-import ../document { Document }
-import ../helpers { drawn_blocks, point_at_block }
+import ../helpers { drawn_blocks, open_with, point_at_block }
 import ../rules/mine { Mine }
 import ../rules/terms { Terms }
 
@@ -40,9 +38,7 @@ test "the sky has no wedge" {
 }
 
 test "a wedge's total counts the ore in it at the present price" {
-  tab = open_tab("/")
-  tab.store(:unsent, "ore-pit.mine", json.encode(Document.from_mine(two_blocks_of_ore())))
-  tab.reload()
+  tab = open_with(two_blocks_of_ore())
 
   // Digging is $320,000, and each of the two earns $810,000 less $140,000 of milling.
   expect readout_at(tab, 10, 7).contains("With the 8 blocks in its wedge, $1,020,000.")

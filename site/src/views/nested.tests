@@ -1,9 +1,6 @@
 import test_tabs { css, open_tab }
-import ../deposits { Deposit }
-import ../helpers { drawn_blocks }
-import ../rules/mine { Mine }
+import ../helpers { drawn_blocks, ridge }
 import ../rules/models
-import ../rules/terms { Terms }
 
 with test_tabs
 
@@ -14,8 +11,7 @@ test "each nested pit is the best pit at its price" {
   tab.click("Nested pits")
   expect tab.count(css(".dug")) == 0 and tab.count(css(".fill[data-band='2000']")) == 0
   for price in [4000, 6000, 8000, 18_000] {
-    expect drawn_blocks(tab, ".fill[data-band='{price}']")
-      == models.best_by_cutting(Mine { ground: Deposit.ridge.ground(), terms: Terms {} }, price)
+    expect drawn_blocks(tab, ".fill[data-band='{price}']") == models.best_by_cutting(ridge(), price)
   }
 
   // A larger pit mustn't be drawn over a smaller one.

@@ -1,8 +1,6 @@
-import json
 import test_tabs { BrowserTab, css, open_tab }
 import ../deposits { Deposit }
-import ../document { Document }
-import ../helpers { drawn_blocks, enter }
+import ../helpers { drawn_blocks, enter, open_with, ridge }
 import ../rules/ground { Block }
 import ../rules/mine { Mine }
 import ../rules/models
@@ -13,8 +11,6 @@ with test_tabs
 fn column(tab: BrowserTab, number: Int) -> List<Text> {
   tab.texts(css(".pockets tbody tr > :is(td, th):nth-child({number})"))
 }
-
-fn ridge() -> Mine { Mine { ground: Deposit.ridge.ground(), terms: Terms {} } }
 
 // The deepest pocket of Copper Ridge is its only ore below this row.
 fn is_deep_ore(block: Block) -> Bool { block.row > 20 and ridge().ground.at(block).is_ore() }
@@ -52,13 +48,7 @@ test "a pocket's row has its depth, its size, its grade and how much of it is du
   var ground = Deposit.blank.ground()
   ground.paint(Block { column: 10, row: 6 }, :bonanza)
   for row in 7..=8 { ground.paint(Block { column: 10, row }, :medium) }
-  tab = open_tab("/")
-  tab.store(:unsent, "ore-pit.mine", json.encode(Document.from_mine(Mine {
-    ground,
-    terms: Terms {},
-  })))
-
-  tab.reload()
+  tab = open_with(Mine { ground, terms: Terms {} })
   enter(tab, "Copper price", "8000")
 
   // The first block needs $141,000 of digging and $140,000 of milling, for 180 t of copper. The
@@ -73,13 +63,7 @@ test "a slice that's peppered with ore lists its pockets a page at a time" {
     ground.paint(block, :medium)
   }
 
-  tab = open_tab("/")
-  tab.store(:unsent, "ore-pit.mine", json.encode(Document.from_mine(Mine {
-    ground,
-    terms: Terms {},
-  })))
-
-  tab.reload()
+  tab = open_with(Mine { ground, terms: Terms {} })
 
   // There are 31 columns of 15.
   expect tab.has_text(css(".pockets"), "of 465") and column(tab, 1).size == 25

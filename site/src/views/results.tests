@@ -1,8 +1,6 @@
-import json
-import test_tabs { css, open_tab }
+import test_tabs { css }
 import ../deposits { Deposit }
-import ../document { Document }
-import ../helpers { enter, pit_value }
+import ../helpers { enter, open_with, pit_value }
 import ../rules/ground { Block }
 import ../rules/mine { Mine }
 import ../rules/terms { Terms }
@@ -10,17 +8,15 @@ import ../rules/terms { Terms }
 with test_tabs
 
 // Level ground, with a bonanza block 20 m down, and low grade ore on the surface above it.
-fn small_find() -> Text {
+fn small_find() -> Mine {
   var ground = Deposit.blank.ground()
   ground.paint(Block { column: 10, row: 7 }, :bonanza)
   ground.paint(Block { column: 10, row: 5 }, :low)
-  json.encode(Document.from_mine(Mine { ground, terms: Terms {} }))
+  Mine { ground, terms: Terms {} }
 }
 
 test "the figures are those of the pit, worked out by hand" {
-  tab = open_tab("/")
-  tab.store(:unsent, "ore-pit.mine", small_find())
-  tab.reload()
+  tab = open_with(small_find())
 
   // Nine blocks are dug, five at $35,000, three at $36,000 and one at $37,000. The two of ore give
   // 180 t and 22.5 t of copper.
@@ -39,9 +35,7 @@ test "the largest figures that the fields allow are still exact" {
   var ground = Deposit.blank.ground()
   for block in ground.blocks() { ground.paint(block, :bonanza) }
   terms = Terms { mining: 0.01, hauling: 0, processing: 0, recovery: 100, rise: 20, bonanza: 20 }
-  tab = open_tab("/")
-  tab.store(:unsent, "ore-pit.mine", json.encode(Document.from_mine(Mine { ground, terms })))
-  tab.reload()
+  tab = open_with(Mine { ground, terms })
   enter(tab, "Copper price", "20000")
 
   // The top two rows have 62 blocks, the next two 60, and so on down to 34. That's 1,440 blocks,

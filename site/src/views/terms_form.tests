@@ -1,16 +1,15 @@
 import codec
 import test_tabs { BrowserTab, css, open_tab }
-import ../deposits { Deposit }
 import ../helpers {
-  copied_address, drawn_blocks, enter, keep_digging, open_on_phone, pit_value, places_of, thumb_at,
-  totals,
+  copied_address, drawn_blocks, enter, keep_digging, open_on_phone, pit_value, places_of, ridge,
+  thumb_at, totals,
 }
 import ../rules/models
 
 with test_tabs
 
 fn expect_pit_for(tab: BrowserTab, terms: Terms) {
-  mine = Mine { ground: Deposit.ridge.ground(), terms }
+  mine = ridge(terms: terms)
   blocks = models.best_by_cutting(mine, 9000)
   expect drawn_blocks(tab, ".dug") == blocks
   cents = blocks.sum(block => models.value_in_cents(mine, block, 9000))
