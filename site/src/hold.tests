@@ -4,8 +4,8 @@ import random
 import test_tabs { BrowserTab, css, open_tab, wait }
 import ./document { Document }
 import ./helpers {
-  click_block, copied_address, download, drawn_blocks, enter, open_deposit, pit_value, places_of,
-  ridge, set_wall, table_row, thumb_at, totals,
+  click_block, copied_address, download, drawn_blocks, enter, keep_digging, open_deposit, pit_value,
+  places_of, ridge, set_wall, table_row, thumb_at, totals,
 }
 import ./rules/mine { Mine }
 import ./rules/models
@@ -285,6 +285,33 @@ test "another wall holds the nearest pit, and going back brings back the one tha
   }
 
   expect_held(tab, 3, "$15,490,500")
+}
+
+test "the ledger, the years, the picture and the CSV agree on a held pit, after other changes" {
+  tab = open_holding(9)
+  set_wall(tab, 22)
+  tab.click(keep_digging)
+  enter(tab, "Copper price", "6000")
+  expect heading(tab) == "Pit 34 is held, at $6,000 a tonne"
+  expect totals(tab) == ["$5,848,000", "$5,848,000", "$4,904,215.04"]
+  tab.click("By year")
+  expect tab.count(css(".years tbody tr:not(.total)")) == 7 and tab.count(css("[data-year]")) == 7
+  dug = download(tab).filter(row => row.in_pit)
+  expect dug.size == 342 and dug.sum(row => row.value_usd.units) == 5_848_000_00
+  expect dug.filter_map(row => row.year).max() == 7
+}
+
+test "a hold that has become empty comes back in its own tab, but a link to it has an empty pit" {
+  tab = open_holding(3)
+  enter(tab, "Recovered by the mill", "0")
+  friend = open_tab(copied_address(tab), browser: "friend")
+  for shown in [tab, friend] {
+    expect heading(shown) == "An empty pit is held, at $9,000 a tonne"
+    enter(shown, "Recovered by the mill", "90")
+  }
+
+  expect_held(tab, 3, "$15,490,500")
+  expect_held(friend, 1, "$5,726,500")
 }
 
 fn paint_top(tab: BrowserTab, rock: Str, columns: [Int]) {

@@ -198,6 +198,19 @@ test "a stroke that ends by putting the ground back leaves nothing to undo" {
   expect places_of(tab, "protected") == before and tab.is_disabled("Undo")
 }
 
+test "Undo goes back 200 changes, and no further" {
+  set_time_limit(10m)
+
+  tab = open_tab("/")
+  for cents in 351..=551 {
+    enter(tab, "Digging", "{cents / 100}.{(cents % 100).zero_pad(2)}")
+  }
+
+  for _ in 0..200 { tab.click("Undo") }
+  expect tab.is_disabled("Undo")
+  expect tab.value("Digging") == "3.51" and pit_value(tab) == "$17,571,400"
+}
+
 type Step = mill(is_cheap: Bool) | paint(is_rich: Bool) | undo | redo | reload
 type Steps = List<Step> where it.size <= 8
 data Shown { is_cheap: Bool, is_rich: Bool }

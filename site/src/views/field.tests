@@ -1,5 +1,5 @@
 import test_tabs { BrowserTab, css, open_tab }
-import ../helpers { enter, open_on_phone, thumb_at, totals }
+import ../helpers { enter, open_on_phone, pit_value, thumb_at, totals }
 
 with test_tabs
 
@@ -76,4 +76,16 @@ test "a press in the field that's being typed in doesn't enter half of a number"
   tab.type("Copper price", "12")
   if each(true, false) { tab.tap("Copper price") } else { tab.click("Copper price") }
   expect tab.value("Copper price") == "12" and tab.value("Price slider") == "9000"
+}
+
+test "a typed number that's refused says so, and the click on the wall that follows is one step" {
+  (field, text, before, most) =
+    each(("Digging", "500.01", "3.50", 500), ("Copper in Bonanza", "0.125", "2.00", 20))
+  tab = open_tab("/")
+  tab.type(field, text)
+  slide(tab, false, "Steepest wall", [22])
+  expect tab.is_visible("{field} takes a number from 0 to {most}, with up to two decimals.")
+  expect tab.value(field) == before and pit_value(tab) == "$22,016,000"
+  tab.click("Undo")
+  expect pit_value(tab) == "$17,611,000" and tab.is_disabled("Undo")
 }

@@ -1,6 +1,8 @@
 import test_tabs { BrowserTab, css, open_tab }
 import ../deposits { Deposit }
-import ../helpers { drawn_blocks, enter, open_with, ridge }
+import ../helpers {
+  click_block, drawn_blocks, enter, open_deposit, open_with, point_at_block, ridge, totals,
+}
 import ../rules/ground { Block }
 import ../rules/mine { Mine }
 import ../rules/models
@@ -67,4 +69,38 @@ test "a slice that's peppered with ore lists its pockets a page at a time" {
 
   // There are 31 columns of 15.
   expect tab.has_text(css(".pockets"), "of 465") and column(tab, 1).size == 25
+}
+
+// Opens Barren ground, and paints single blocks of bonanza at each (column, row).
+fn open_painted(places: [(Int, Int)]) -> BrowserTab {
+  tab = open_tab("/")
+  open_deposit(tab, "Barren ground")
+  tab.click("Bonanza")
+  tab.click("Small brush")
+  for (across, down) in places { click_block(tab, across, down) }
+  tab
+}
+
+test "an end column locks the ore beside it, until Surface cuts that column down" {
+  set_time_limit(2m)
+
+  tab = open_painted([(2, 15)])
+  expect column(tab, 2) == ["Locked by protected ground"]
+  tab.click("Surface")
+  click_block(tab, 0, 29)
+  expect column(tab, 2) == ["$17,028"]
+  enter(tab, "Copper price", "18000")
+  expect totals(tab) == ["$175,000", "$175,000", "−$7,438.01"]
+}
+
+test "a thin vein gives deep ore a shallow pocket's price, but pointing at it gives its own" {
+  set_time_limit(2m)
+
+  tab = open_painted([(30, 5), (30, 15)])
+  expect column(tab, 2) == ["$973", "Not by $20,000"]
+  tab.click("Low grade")
+  for row in 6..15 { click_block(tab, 30, row) }
+  expect column(tab, 2) == ["$973"] and column(tab, 3) == ["$16,060"]
+  point_at_block(tab, 30, 15)
+  expect tab.has_text(css(".readout"), "Joins the pit at $16,060.")
 }

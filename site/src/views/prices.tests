@@ -98,6 +98,19 @@ test "a finger on the charts sets the price, unless it's scrolling the page" {
   expect shown_price(tab) == 5000
 }
 
+test "a scroll that starts on the charts stops a sweep, and brings back the chosen price" {
+  (tab, charts) = (open_on_phone(), css(".charts"))
+  tab.set_frame_rate(4)
+  tab.tap("Watch it rise")
+  wait(1s)
+  expect tab.is_visible("Stop here") and shown_price(tab) < 9000
+  tab.finger_down(charts, 30, 60)
+  tab.finger_move(charts, 30, -140)
+  tab.finger_up()
+  expect tab.is_visible("Watch it rise")
+  expect shown_price(tab) == 9000 and pit_value(tab) == "$17,611,000"
+}
+
 test "a price that was typed doesn't override a later drag of the slider by finger" {
   (tab, slider) = (open_on_phone(), "Price slider")
   tab.type("Copper price", "5000")
