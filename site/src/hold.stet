@@ -4,17 +4,21 @@ import ./rules/choice { Choice }
 import ./rules/nest { Nest }
 import ./rules/terms { Price }
 
-// `shown` has the pits of the mine that's on show, and `settled` those of the one that's saved.
-pub helper held_pit(shown: Nest, settled: Nest) {
+// `settled` has the pits of the mine that's saved.
+pub helper held_pit(settled: Nest) {
   // A price at which the held pit is best, in the mine that's saved.
   live saved = storage.slot<Price?>("ore-pit.hold", none, on.outside_change: choose_saved())
 
   // Each tab has its own, which a change that's made in that tab leaves alone.
   var chosen: Choice? = @saved.value.map(price => Choice(settled, price))
 
-  // A price at which the held pit is best, in each of the two mines.
-  pub live best_at = @chosen.map(choice => price_in(shown, choice))
-  pub live settled_best_at = @chosen.map(choice => price_in(settled, choice))
+  // A price at which the held pit is best in a nest, or none if nothing is held.
+  pub fn best_at_in(nest: Nest) -> Price? {
+    choice = try @chosen
+
+    // An old save may hold an empty pit though there are rows, and does so until the mine changes.
+    if nest.mine == choice.mine { choice.best_at } else { choice.nearest_in(nest) }
+  }
 
   pub fn choose(best_at: Price?) {
     @chosen = best_at.map(price => Choice(settled, price))
@@ -25,7 +29,8 @@ pub helper held_pit(shown: Nest, settled: Nest) {
 
   // The mine has been saved, and the held pit may be best at another price in it.
   pub fn save() {
-    if @settled_best_at != @saved.value { @saved.set(@settled_best_at) }
+    best_at = best_at_in(settled)
+    if best_at != @saved.value { @saved.set(best_at) }
   }
 
   // The pit that another tab has left on show counts here as the chosen one.
@@ -37,9 +42,4 @@ pub helper held_pit(shown: Nest, settled: Nest) {
     @saved.read_again()
     if @saved.value != known { choose_saved() }
   }
-}
-
-// An old save may hold an empty pit though there are rows, and does so until the mine changes.
-fn price_in(nest: Nest, choice: Choice) -> Price {
-  if nest.mine == choice.mine { choice.best_at } else { choice.nearest_in(nest) }
 }

@@ -1,5 +1,5 @@
 // How the slice is colored, and the year that's outlined on it.
-import ./project
+import ./on_show
 
 pub table Picture | label: Str {
   this_pit        | "This pit"
@@ -12,7 +12,7 @@ pub var shown = Picture.this_pit
 var chosen_year: Int? = none
 
 // It counts from 1. A change of price or of ground may leave the pit without the chosen year.
-pub live year = if @chosen_year is some(number) and 1 <= number <= project.schedule.years.size {
+pub live year = if @chosen_year is some(number) and 1 <= number <= on_show.now.schedule.years.size {
   number
 } else {
   none

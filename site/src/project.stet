@@ -5,12 +5,8 @@ import widgets/toasts
 import ./deposits { Deposit }
 import ./document { Document }
 import ./hold { held_pit }
-import ./market
-import ./rules/ledger { Ledger }
 import ./rules/mine { Mine }
 import ./rules/nest { Nest }
-import ./rules/pockets { find_pockets }
-import ./rules/schedule { Schedule }
 import ./rules/terms { Terms }
 
 // Earlier versions of the page saved here, where a crash can take the last minute's work. It's only
@@ -39,22 +35,15 @@ var nest_before_draft: Nest? = none
 
 pub live mine = @draft else @kept
 pub live nest = Nest(@mine)
-pub live pockets = find_pockets(@nest)
 
-// Redrawing the long tables at each dab would slow a stroke by a third, so they wait for its end.
+// The pits of the mine as it was last saved.
 pub live settled_nest = if @draft is not none and @nest_before_draft is some(before) {
   before
 } else {
   @nest
 }
 
-pub live hold = held_pit(@nest, @settled_nest)
-
-// The pit on show is the best at this price.
-pub live pit_price = @hold.best_at else market.price
-pub live pit = @nest.pit_at(@pit_price)
-pub live ledger = Ledger.of_pit(@mine, @pit, market.price)
-pub live schedule = Schedule.of_pit(@nest, @pit_price, market.price)
+pub live hold = held_pit(@settled_nest)
 
 pub live has_own_work = @saved.value != first_document()
 pub live can_undo = @history.can_undo()

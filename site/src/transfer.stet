@@ -3,10 +3,10 @@ import browser
 import router
 import widgets/dialog
 import widgets/toasts
-import ./block_model
 import ./deposits { Deposit, random_deposit }
 import ./document { Document, Link }
 import ./market
+import ./on_show
 import ./project
 import ./rules/ground { Ground }
 import ./rules/mine { Mine }
@@ -49,7 +49,7 @@ pub action copy_link() {
   link = Link {
     document: Document.from_mine(project.mine),
     price: market.price,
-    held: project.hold.best_at,
+    held: on_show.now.held?.best_at,
   }
 
   (page, _) = window.location.href.cut('#')
@@ -61,8 +61,7 @@ pub action copy_link() {
 }
 
 pub fn download_blocks() {
-  table = block_model.to_csv(project.nest, project.pit_price, market.price)
-  Files.download(File([table], "blocks-at-{market.price}.csv"))
+  Files.download(File([on_show.now.to_csv()], "blocks-at-{market.price}.csv"))
 }
 
 live fragment = router.fragment()

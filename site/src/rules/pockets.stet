@@ -15,6 +15,8 @@ import ./terms { Hundredths, Price }
 // Ore blocks that touch, at an edge or a corner.
 pub data Pocket { key name: Text, blocks: List<Block>, outlook: Outlook, half_in_at: Price? }
 
+pub fn Pocket.joins_by(self, price: Price) -> Bool { @outlook is :joins(from) and from <= price }
+
 // To the nearest hundredth of a percent.
 pub fn Pocket.mean_grade(self, mine: Mine) -> Hundredths {
   require @blocks.size > 0 and @blocks.all(block => mine.ground.has(block))

@@ -1,18 +1,19 @@
 // The pit colored by the year in which each block is dug, and the key to that.
+import ../on_show
 import ../picture
 import ../project
 import ../rules/ground { Block }
 import ../shapes
 
-live count = project.schedule.years.size
+live count = on_show.now.schedule.years.size
 
 // The colors cover the ore, so it's marked with specks.
 pub view Fills() {
-  live ore = project.schedule.digs
+  live ore = on_show.now.schedule.digs
     .map(dig => dig.block)
     .filter(block => project.mine.ground.at(block).is_ore())
 
-  for at, year in project.schedule.years key at {
+  for at, year in on_show.now.schedule.years key at {
     <path
       class="year"
       data-year={at + 1}
@@ -27,7 +28,7 @@ pub view Fills() {
 // What has been dug by the end of the chosen year.
 pub view Outline() {
   number = picture.year else return
-  path = shapes.pit_outline(project.mine.ground, project.schedule.pit_after(number))
+  path = shapes.pit_outline(project.mine.ground, on_show.now.schedule.pit_after(number))
 
   <path class="halo" d={path}/>
   <path class="year-end" d={path}/>

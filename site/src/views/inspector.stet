@@ -1,6 +1,7 @@
 // What the block under the cursor is worth, and all that has to come off to reach it.
 import ../figures
 import ../market
+import ../on_show
 import ../painter
 import ../picture
 import ../project
@@ -24,7 +25,7 @@ live wedge = if @inspected is some(block) and not painter.is_painting {
 
 live obstacles = @wedge.filter(block => project.mine.ground.at(block) == :protected)
 
-live years = project.schedule.years_by_block()
+live years = on_show.now.schedule.years_by_block()
 
 pub view Wedge() {
   <g class.strong={painter.held.tool == :inspect}>

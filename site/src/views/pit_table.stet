@@ -4,8 +4,9 @@ import icons { Icon }
 import extra/data_table
 import ../figures
 import ../market
+import ../on_show
 import ../project
-import ../rules/candidates { compare_pits, most_valuable, pit_number }
+import ../rules/candidates { most_valuable }
 import ../rules/terms { Cents, Price, max_price }
 
 // `ore` and `waste` are in blocks.
@@ -32,11 +33,8 @@ live columns = [
   data_table.column("present_value", "Present value"),
 ]
 
-live pits = compare_pits(project.settled_nest, market.price)
+live pits = on_show.settled.candidates
 live marked = most_valuable(@pits)
-
-live held_number =
-  project.hold.settled_best_at.map(price => pit_number(project.settled_nest, price))
 
 pub view PitTable() {
   <h2>"Pit by pit"</h2>
@@ -100,7 +98,7 @@ view Number(number: Int) {
 }
 
 view HoldButton(row: Row) {
-  live is_held = @held_number == row.number
+  live is_held = on_show.settled.held?.number == row.number
 
   <button
     class="small"

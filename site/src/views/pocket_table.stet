@@ -3,6 +3,7 @@ import fields
 import extra/data_table
 import ../figures
 import ../market
+import ../on_show
 import ../project
 import ../rules/pockets { Outlook, Pocket }
 import ../rules/terms { Hundredths, Price, block_tonnes, max_price }
@@ -32,7 +33,7 @@ live columns = [
 ]
 
 pub view PocketTable() {
-  live rows = List.filled_by(project.pockets.size, row_of)
+  live rows = List.filled_by(on_show.now.pockets.size, row_of)
   live table = data_table.table(@rows, row => "{row.position}", @columns, default_sort: "joins_at")
 
   <h2>"When each pocket joins the pit"</h2>
@@ -49,10 +50,10 @@ pub view PocketTable() {
 }
 
 view Cell(row: Row, field: Str) {
-  pocket = project.pockets.get(row.position) else return
+  pocket = on_show.now.pockets.get(row.position) else return
 
   match field {
-    "position" => <Letter pocket={pocket} pit_price={project.pit_price}/>
+    "position" => <Letter pocket={pocket} is_joined={on_show.now.has_reached(pocket)}/>
     "joins_at" => match pocket.outlook {
       :joins(price) => <PriceButton price={price} label="{pocket.name} joins at"/>
       :too_costly => <span class="muted">"Not by {figures.dollars(max_price)}"</span>
@@ -84,7 +85,7 @@ view PriceButton(price: Price, label: Str) {
 }
 
 fn row_of(position: Int) -> Row {
-  pocket = project.pockets[position]
+  pocket = on_show.now.pockets[position]
   count = pocket.blocks.size
   top = pocket.blocks.map(block => block.row).min() else panic("a pocket has some ore")
   Row {
@@ -94,6 +95,6 @@ fn row_of(position: Int) -> Row {
     grade: pocket.mean_grade(project.mine),
     joins_at: pocket.outlook.price(),
     half_in_at: pocket.half_in_at,
-    percent_dug: figures.percent(pocket.blocks.count(block => project.pit.has(block)), count),
+    percent_dug: figures.percent(pocket.blocks.count(block => on_show.now.pit.has(block)), count),
   }
 }

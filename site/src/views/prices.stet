@@ -5,6 +5,7 @@ import ../curves { chart_height, size_curve, value_curve }
 import ../entries
 import ../figures
 import ../market
+import ../on_show
 import ../pinch
 import ../project
 import ../rules/terms { Price, block_tonnes, max_price }
@@ -82,9 +83,9 @@ view Charts() {
     </Chart>
     <div class="now" style.left="{across(market.price)}%"></div>
     <div class="joins" aria-hidden="true">
-      for (price, pocket) in tags.along_prices(project.pockets) key pocket.name {
+      for (price, pocket) in tags.along_prices(on_show.now.pockets) key pocket.name {
         <span style.left="{across(price)}%">
-          <Letter pocket={pocket} pit_price={market.price}/>
+          <Letter pocket={pocket} is_joined={pocket.joins_by(market.price)}/>
         </span>
       }
     </div>

@@ -1,24 +1,24 @@
 // What the pit earns and costs at the present price.
 import ../figures
 import ../market
+import ../on_show
 import ../project
-import ../rules/candidates { pit_number }
 import ../rules/ledger { Ledger }
 
 pub view Results() {
-  live ledger = project.ledger
+  live ledger = on_show.now.ledger
 
   <section class="results" aria-label="The pit" tabindex="-1">
-    if project.hold.best_at is none {
-      <h2>"The best pit at {figures.dollars(market.price)} a tonne"</h2>
+    if on_show.now.held is some(held) {
+      <HeldHeading number={held.number}/>
     } else {
-      <HeldHeading/>
+      <h2>"The best pit at {figures.dollars(market.price)} a tonne"</h2>
     }
     <p class="value">{figures.money(@ledger.value())}</p>
-    if project.hold.best_at is some(held) {
+    if on_show.now.held is some(held) {
       <p class="beside">
         if @ledger.blocks() == 0 {
-          "The held pit is empty, since nothing is worth digging at {figures.dollars(held)}. "
+          "The held pit is empty, since nothing is worth digging at {figures.dollars(held.best_at)}. "
         }
         {describe_best()}
       </p>
@@ -42,9 +42,8 @@ pub view Results() {
   </section>
 }
 
-view HeldHeading() {
-  live number = pit_number(project.nest, project.pit_price)
-  live name = if @number > 0 { "Pit {@number}" } else { "An empty pit" }
+view HeldHeading(number: Int) {
+  live name = if number > 0 { "Pit {number}" } else { "An empty pit" }
 
   <header>
     <h2><strong>"{@name} is held"</strong>", at {figures.dollars(market.price)} a tonne"</h2>
@@ -53,7 +52,7 @@ view HeldHeading() {
 }
 
 fn describe_best() -> Text {
-  best = Ledger.of_pit(project.mine, project.nest.pit_at(market.price), market.price)
+  best = on_show.now.best_ledger
   if best.blocks() == 0 { return "At this price, digging nothing wins." }
   "At this price, the best pit is worth {figures.money(best.value())}."
 }

@@ -1,6 +1,7 @@
 // The picture of the slice and its pit.
 import ../deposits { slice_height, slice_width }
 import ../figures
+import ../on_show
 import ../painter
 import ../picture
 import ../project
@@ -40,13 +41,13 @@ pub view Slice() {
         <Patterns/>
         <Rocks ground={@ground}/>
         if picture.shown == :this_pit {
-          <path class="dug" d={shapes.pit_area(@ground, project.pit)}/>
+          <path class="dug" d={shapes.pit_area(@ground, on_show.now.pit)}/>
         }
         if picture.shown != :by_year { <nested.Outlines/> }
-        <path class="outline" d={shapes.pit_outline(@ground, project.pit)}/>
+        <path class="outline" d={shapes.pit_outline(@ground, on_show.now.pit)}/>
         <by_year.Outline/>
         <Scenery ground={@ground}/>
-        if picture.shown == :this_pit { <Truck ground={@ground} pit={project.pit}/> }
+        if picture.shown == :this_pit { <Truck ground={@ground} pit={on_show.now.pit}/> }
         <Wedge/>
         if painter.cursor is some(block) {
           <path class="brush" d={shapes.area(painter.held.footprint(@ground, block))}/>

@@ -3,9 +3,8 @@ import fields
 import extra/data_table
 import ../figures
 import ../market
+import ../on_show
 import ../picture
-import ../project
-import ../rules/schedule { Schedule }
 import ../rules/terms { Cents }
 
 // `ore` and `waste` are in blocks.
@@ -23,16 +22,11 @@ live columns = [
   data_table.column("discounted", "Discounted", sortable: false),
 ]
 
-live schedule = Schedule.of_pit(
-  project.settled_nest,
-  project.hold.settled_best_at else market.price,
-  market.price,
-)
-
+live schedule = on_show.settled.schedule
 live totals = @schedule.totals()
 
 pub view YearTable() {
-  live name = if project.hold.best_at is none { "the best pit" } else { "the held pit" }
+  live name = if on_show.settled.held is none { "the best pit" } else { "the held pit" }
 
   <h2>"Year by year"</h2>
   if @totals.years == 0 {
