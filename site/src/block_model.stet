@@ -7,10 +7,10 @@ import ./rules/schedule { Schedule }
 import ./rules/terms { Hundredths, Price }
 
 // A block's place is that of its top left corner, and its value is at `price`. The pit is the one
-// that's best at `pit_price`.
-pub fn to_csv(nest: Nest, pit_price: Price, price: Price) -> Text {
-  (mine, pit) = (nest.mine, nest.pit_at(pit_price))
-  years = Schedule.of_pit(nest, pit_price, price).years_by_block()
+// that's best at `best_at`.
+pub fn to_csv(nest: Nest, best_at: Price, price: Price) -> Text {
+  (mine, pit) = (nest.mine, nest.pit_at(best_at))
+  years = Schedule.of_pit(nest, best_at, price).years_by_block()
   var out = csv.Writer.for_programs(',')
   out.write_row([
     "x_m", "depth_m", "rock", "copper_percent", "value_usd", "in_pit", "joins_at_usd", "year",

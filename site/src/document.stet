@@ -29,9 +29,10 @@ pub fn Document.mine(self) -> Mine {
   Mine { ground: read_ground(@rows) else panic("a document's rows can be read"), terms: @terms }
 }
 
-pub data Link { document: Document, price: Price, held: Price? = none }
+// `best_at` names the held pit, if there is one.
+pub data Link { document: Document, price: Price, best_at: Price? = none }
 
-Link is Json
+Link is Json { best_at as "held" }
 
 // The part of an address that follows its #.
 pub fn Link.fragment(self) -> Text { codec.base64_url(json.encode(self)) }

@@ -6,12 +6,12 @@ test "a link gives back the slice, the terms, the price and the hold" (
   seed: u64,
   terms: Terms,
   price: Price,
-  held: Price?,
+  best_at: Price?,
 ) {
   mine = Mine { ground: random_deposit(seed), terms }
-  fragment = Link { document: Document.from_mine(mine), price, held }.fragment()
+  fragment = Link { document: Document.from_mine(mine), price, best_at }.fragment()
   link = Link.from_fragment(fragment) else panic("it should read back")
-  expect link.document.mine() == mine and link.price == price and link.held == held
+  expect link.document.mine() == mine and link.price == price and link.best_at == best_at
 }
 
 // A stroke may begin or end outside the slice.
@@ -75,7 +75,7 @@ const sent_link = [
 test "a link that has already been sent still means the same" {
   link = Link.from_fragment(sent_link) else panic("it should be read")
   (ground, terms) = (link.document.mine().ground, link.document.mine().terms)
-  expect link.price == 12_345 and link.held is none
+  expect link.price == 12_345 and link.best_at is none
   expect terms == Terms {
     mining: 2.75,
     hauling: 0.20,

@@ -201,17 +201,17 @@ test "a change of cost keeps the held pit, and so do a reload and a link" {
 }
 
 // Opens Copper Ridge as an earlier version saved or linked it, with the price of a held row.
-fn open_old(is_link: Bool, terms: Terms, held: Int) -> BrowserTab {
+fn open_old(is_link: Bool, terms: Terms, best_at: Int) -> BrowserTab {
   document = json.encode(Document.from_mine(ridge(terms: terms)))
   if is_link {
     return open_tab(
-      "/#{codec.base64_url("\{\"document\":{document},\"price\":9000,\"held\":{held}}")}"
+      "/#{codec.base64_url("\{\"document\":{document},\"price\":9000,\"held\":{best_at}}")}"
     )
   }
 
   tab = open_tab("/")
   tab.store(:unsent, "ore-pit.mine", document, is_heard: false)
-  tab.store(:local, "ore-pit.hold", "{held}", is_heard: false)
+  tab.store(:local, "ore-pit.hold", "{best_at}", is_heard: false)
   tab.reload()
   tab
 }

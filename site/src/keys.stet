@@ -35,7 +35,7 @@ pub fn press(event: KeyEvent) {
   if order is :undo | :redo { painter.finish() }
   match order {
     :pick(tool) => painter.pick_tool(tool)
-    :next_tip => painter.pick_tip(Tip.all[(Int(painter.held.tip) + 1) % Tip.all.size])
+    :next_tip => painter.pick_tip(Tip.all[(Int(painter.brush.tip) + 1) % Tip.all.size])
     :undo => project.step_back()
     :redo => project.step_forward()
     :toggle(choice) => picture.toggle(choice)

@@ -8,16 +8,16 @@ data Stroke { pointer: Int, last: Block, cursor_before: Block? }
 
 var stroke: Stroke? = none
 
-pub var held = Brush { tool: :paint(:high), tip: :medium }
+pub var brush = Brush { tool: :paint(:high), tip: :medium }
 
 // The block that the pointer is over, or that the arrow keys have moved to.
 pub var cursor: Block? = none
 
-pub live is_painting = @stroke is not none and @held.tool != :inspect
+pub live is_painting = @stroke is not none and @brush.tool != :inspect
 
-pub fn pick_tool(tool: Tool) { @held.tool = tool }
+pub fn pick_tool(tool: Tool) { @brush.tool = tool }
 
-pub fn pick_tip(tip: Tip) { @held.tip = tip }
+pub fn pick_tip(tip: Tip) { @brush.tip = tip }
 
 pub fn press(pointer: Int, block: Block) {
   if @stroke is some(begun) and begun.pointer != pointer { return }
@@ -89,6 +89,6 @@ pub fn dab_at_cursor() {
 
 fn paint(from: Block, to: Block) {
   var mine = project.mine
-  @held.drag(edit mine.ground, project.kept.ground, from, to)
+  @brush.drag(edit mine.ground, project.kept.ground, from, to)
   project.preview(mine)
 }

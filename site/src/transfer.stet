@@ -49,7 +49,7 @@ pub action copy_link() {
   link = Link {
     document: Document.from_mine(project.mine),
     price: market.price,
-    held: on_show.now.held?.best_at,
+    best_at: on_show.now.held?.best_at,
   }
 
   (page, _) = window.location.href.cut('#')
@@ -88,7 +88,7 @@ pub fn accept_link() {
   link = @offered.take() else return
   project.change(link.document.mine())
   market.set_price(link.price)
-  project.hold.choose(link.held)
+  project.hold.choose(link.best_at)
 }
 
 pub fn decline_link() { @offered = none }

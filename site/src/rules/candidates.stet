@@ -8,33 +8,28 @@ import ./schedule_proofs {
 import ./schedule_spec { blocks_of }
 import ./terms { Price }
 
-pub data Candidate { best_from: Price, totals: Totals }
+// `best_at` is the lowest price at which the pit is best.
+pub data Candidate { best_at: Price, totals: Totals }
 
 // Every different pit but the empty one, from the smallest. Each is the one before and one more
 // pushback, so a single schedule grows through them all.
 pub fn compare_pits(nest: Nest, price: Price) -> List<Candidate> {
-  claim result.map(pit => pit.best_from) == pit_prices(nest)
+  claim result.map(pit => pit.best_at) == pit_prices(nest)
   claim every pit in result {
-    pit.totals == Schedule.of_pit(nest, pit.best_from, price).totals()
+    pit.totals == Schedule.of_pit(nest, pit.best_at, price).totals()
   }
 
   var found = List<Candidate>(), schedule = Schedule(nest.mine, price)
   prices = pit_prices(nest)
   proof starts_empty(nest)
-  for at, best_from in prices {
+  for at, best_at in prices {
     // So far it's the schedule of the pit before this one.
     invariant schedule.is_of(nest, price_before(prices, at), price)
 
     proof next_pit_is_ordered(nest, at, blocks_of(schedule.digs))
-    schedule.dig(pushback(nest, best_from))
-    proof only_one_schedule(
-      nest,
-      best_from,
-      price,
-      schedule,
-      Schedule.of_pit(nest, best_from, price),
-    )
-    found.push(Candidate { best_from, totals: schedule.totals() })
+    schedule.dig(pushback(nest, best_at))
+    proof only_one_schedule(nest, best_at, price, schedule, Schedule.of_pit(nest, best_at, price))
+    found.push(Candidate { best_at, totals: schedule.totals() })
   }
 
   found
@@ -55,12 +50,12 @@ pub fn most_valuable(pits: [Candidate]) -> Size? {
 }
 
 // The number of the pit that's best at a price, counting from 1. It's 0 for the empty pit.
-pub fn pit_number(nest: Nest, price: Price) -> Size {
+pub fn pit_number(nest: Nest, best_at: Price) -> Size {
   claim result <= pit_prices(nest).size
-  claim nest.pit_at(price) == nest.pit_at(price_before(pit_prices(nest), result))
+  claim nest.pit_at(best_at) == nest.pit_at(price_before(pit_prices(nest), result))
 
   prices = pit_prices(nest)
-  number = prices.find_where(from => from > price) else prices.size
-  proof same_pit_since(nest, number, price)
+  number = prices.find_where(from => from > best_at) else prices.size
+  proof same_pit_since(nest, number, best_at)
   number
 }

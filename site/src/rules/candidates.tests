@@ -14,7 +14,7 @@ test "each row has the figures of its pit, when that's planned by itself" (
   mine = random_mine(seed, 24, 6, terms)
   nest = Nest(mine)
   for pit in compare_pits(nest, price) {
-    years = models.years_by_trying(nest, pit.best_from, price)
+    years = models.years_by_trying(nest, pit.best_at, price)
     blocks = years.flat_map(year => year)
     ore_blocks = blocks.count(block => models.is_milled(mine, block, price))
     cash = years.map(year => year.sum(block => models.value_in_cents(mine, block, price)))
@@ -42,7 +42,7 @@ test "there's a row for each price that digs more rock than a dollar less does" 
     expect pit_number(nest, Price(price)) == prices.size
   }
 
-  expect prices.size > 1 and pits.map(pit => pit.best_from) == prices
+  expect prices.size > 1 and pits.map(pit => pit.best_at) == prices
 }
 
 test "a slice that's never worth digging has no rows" {
@@ -51,7 +51,7 @@ test "a slice that's never worth digging has no rows" {
 
 fn marked(present_values: [Int]) -> Size? {
   most_valuable(present_values.map(present_value => Candidate {
-    best_from: 1,
+    best_at: 1,
     totals: Totals { ore_blocks: 1, waste_blocks: 0, cash: 1, years: 1, present_value },
   }))
 }

@@ -107,9 +107,9 @@ pub fn is_milled(mine: Mine, block: Block, price: Int) -> Bool {
   value_in_cents(mine, block, price) > value_in_cents(mine, block, 0)
 }
 
-// The blocks of each year, for the pit that's best at `pit_price`.
-pub fn years_by_trying(nest: Nest, pit_price: Price, price: Price) -> List<List<Block>> {
-  (mine, pit) = (nest.mine, nest.pit_at(pit_price))
+// The blocks of each year, for the pit that's best at `best_at`.
+pub fn years_by_trying(nest: Nest, best_at: Price, price: Price) -> List<List<Block>> {
+  (mine, pit) = (nest.mine, nest.pit_at(best_at))
   order = rock_blocks(mine)
     .filter(block => pit.has(block))
     .sorted_by(block => (nest.join_price(block) else panic("it's dug"), block.row, block.column))

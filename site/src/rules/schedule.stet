@@ -42,9 +42,9 @@ pub fn Schedule.new(take mine: Mine, price: Price) -> Schedule {
   Schedule { factors: [Factor(mine.terms.discount)], mine, price, digs: [], years: [] }
 }
 
-// For the pit that's best at `pit_price`, when copper sells for `price`.
-pub fn Schedule.of_pit(nest: Nest, pit_price: Price, price: Price) -> Schedule {
-  claim result.is_of(nest, pit_price, price)
+// For the pit that's best at `best_at`, when copper sells for `price`.
+pub fn Schedule.of_pit(nest: Nest, best_at: Price, price: Price) -> Schedule {
+  claim result.is_of(nest, best_at, price)
 
   var schedule = Schedule(nest.mine, price)
   prices = pit_prices(nest)
@@ -52,8 +52,8 @@ pub fn Schedule.of_pit(nest: Nest, pit_price: Price, price: Price) -> Schedule {
   for at, joins_at in prices {
     invariant schedule.is_of(nest, price_before(prices, at), price)
 
-    if joins_at > pit_price {
-      proof same_pit_since(nest, at, pit_price)
+    if joins_at > best_at {
+      proof same_pit_since(nest, at, best_at)
       return schedule
     }
 
@@ -61,15 +61,15 @@ pub fn Schedule.of_pit(nest: Nest, pit_price: Price, price: Price) -> Schedule {
     schedule.dig(pushback(nest, joins_at))
   }
 
-  proof same_pit_since(nest, prices.size, pit_price)
+  proof same_pit_since(nest, prices.size, best_at)
   schedule
 }
 
-pub spec fn Schedule.is_of(self, nest: Nest, pit_price: Price, price: Price) -> Bool {
+pub spec fn Schedule.is_of(self, nest: Nest, best_at: Price, price: Price) -> Bool {
   identical(@mine, nest.mine)
     and @price == price
-    and is_order(nest, pit_price, blocks_of(@digs))
-    and adds_up_to(nest.mine, blocks_of(@digs), nest.pit_at(pit_price))
+    and is_order(nest, best_at, blocks_of(@digs))
+    and adds_up_to(nest.mine, blocks_of(@digs), nest.pit_at(best_at))
 }
 
 // Digs some more blocks. A block's year depends only on those before it in the order, so none of

@@ -56,9 +56,9 @@ test "the years are the model's" (
 ) {
   terms = Terms { ..paced(rock, ore, rate, rise), keeps_digging: each(false, true) }
   mine = random_mine(seed, 30, 7, terms)
-  (nest, pit_price) = (Nest(mine), Price(each(5000, 20_000)))
-  schedule = Schedule.of_pit(nest, pit_price, price)
-  expect blocks_by_year(schedule) == models.years_by_trying(nest, pit_price, price)
+  (nest, best_at) = (Nest(mine), Price(each(5000, 20_000)))
+  schedule = Schedule.of_pit(nest, best_at, price)
+  expect blocks_by_year(schedule) == models.years_by_trying(nest, best_at, price)
   var so_far = 0
   for at, year in schedule.years {
     blocks = year.blocks

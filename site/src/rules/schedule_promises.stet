@@ -19,12 +19,12 @@ import ./years { Dig }
 pub proof fn never_undercuts(
   schedule: Schedule,
   nest: Nest,
-  pit_price: Price,
+  best_at: Price,
   year: Int,
   block: Block,
   other: Block,
 ) {
-  require schedule.is_of(nest, pit_price, schedule.price)
+  require schedule.is_of(nest, best_at, schedule.price)
 
   require 0 <= year <= schedule.years.size
 
@@ -37,18 +37,17 @@ pub proof fn never_undercuts(
     dug.has(other)
   }
 
-  prove blocks_of(schedule.digs).has(block)
-    and spec.is_dug(nest.mine, nest.pit_at(pit_price), block)
+  prove blocks_of(schedule.digs).has(block) and spec.is_dug(nest.mine, nest.pit_at(best_at), block)
   if is_rock(nest.mine, other)
       and spec.requires(block, other, nest.mine.terms.rise)
       and other != block {
-    wedge_goes_first(nest, pit_price, block, other)
+    wedge_goes_first(nest, best_at, block, other)
     prove blocks_of(schedule.digs).has(other)
   }
 }
 
-proof fn wedge_goes_first(nest: Nest, pit_price: Price, block: Block, other: Block) {
-  require spec.is_dug(nest.mine, nest.pit_at(pit_price), block), nest.mine.ground.has(other)
+proof fn wedge_goes_first(nest: Nest, best_at: Price, block: Block, other: Block) {
+  require spec.is_dug(nest.mine, nest.pit_at(best_at), block), nest.mine.ground.has(other)
   require spec.requires(block, other, nest.mine.terms.rise), other != block
   claim goes_first(nest, other, block)
 
@@ -59,11 +58,11 @@ proof fn wedge_goes_first(nest: Nest, pit_price: Price, block: Block, other: Blo
 pub proof fn never_outlines_undug_rock(
   schedule: Schedule,
   nest: Nest,
-  pit_price: Price,
+  best_at: Price,
   year: Int,
   block: Block,
 ) {
-  require schedule.is_of(nest, pit_price, schedule.price)
+  require schedule.is_of(nest, best_at, schedule.price)
 
   require 1 <= year <= schedule.years.size, is_rock(nest.mine, block)
 
@@ -71,20 +70,15 @@ pub proof fn never_outlines_undug_rock(
 
   depth = schedule.pit_after(year).depths[block.column]
   if block.row < depth {
-    never_undercuts(schedule, nest, pit_price, year, Block { ..block, row: depth - 1 }, block)
+    never_undercuts(schedule, nest, best_at, year, Block { ..block, row: depth - 1 }, block)
   }
 }
 
 // Each block of the pit is dug in exactly one year, and no other block is dug at all.
-pub proof fn never_skips_or_repeats(
-  schedule: Schedule,
-  nest: Nest,
-  pit_price: Price,
-  block: Block,
-) {
-  require schedule.is_of(nest, pit_price, schedule.price)
+pub proof fn never_skips_or_repeats(schedule: Schedule, nest: Nest, best_at: Price, block: Block) {
+  require schedule.is_of(nest, best_at, schedule.price)
   claim schedule.years.sum(year => year.blocks.count(dug => dug == block))
-    == Int(is_rock(nest.mine, block) and nest.pit_at(pit_price).has(block))
+    == Int(is_rock(nest.mine, block) and nest.pit_at(best_at).has(block))
 
   years_cover(schedule, block, schedule.years.size)
   listed_once(blocks_of(schedule.digs), block)
@@ -158,14 +152,13 @@ pub proof fn never_ends_a_year_early(schedule: Schedule, at: Int) {
 }
 
 // The years' cash adds up exactly to the pit's value, and their ore and waste to its ledger's.
-pub proof fn never_loses_a_cent(schedule: Schedule, nest: Nest, pit_price: Price, ledger: Ledger) {
+pub proof fn never_loses_a_cent(schedule: Schedule, nest: Nest, best_at: Price, ledger: Ledger) {
   spec price = schedule.price
 
-  require schedule.is_of(nest, pit_price, price)
-  require ledger == Ledger.of_pit(nest.mine, nest.pit_at(pit_price), price)
+  require schedule.is_of(nest, best_at, price)
+  require ledger == Ledger.of_pit(nest.mine, nest.pit_at(best_at), price)
 
-  claim schedule.years.sum(year => year.cash)
-    == spec.value(nest.mine, price, nest.pit_at(pit_price))
+  claim schedule.years.sum(year => year.cash) == spec.value(nest.mine, price, nest.pit_at(best_at))
   claim schedule.totals().cash == ledger.value()
   claim schedule.totals().ore_blocks == ledger.ore_blocks
   claim schedule.totals().waste_blocks == ledger.waste_blocks

@@ -99,14 +99,8 @@ pub proof fn years_add_up(mine: Mine, price: Price, digs: [Dig], years: [Year], 
 }
 
 // The rules leave no choice, so a pit has the same schedule however it's reached.
-pub proof fn only_one_schedule(
-  nest: Nest,
-  pit_price: Price,
-  price: Price,
-  a: Schedule,
-  b: Schedule,
-) {
-  require a.is_of(nest, pit_price, price), b.is_of(nest, pit_price, price)
+pub proof fn only_one_schedule(nest: Nest, best_at: Price, price: Price, a: Schedule, b: Schedule) {
+  require a.is_of(nest, best_at, price), b.is_of(nest, best_at, price)
   claim a.digs == b.digs and a.years == b.years
 
   same_members_sorted(blocks_of(a.digs), blocks_of(b.digs), (x, y) => goes_first(nest, x, y))

@@ -35,10 +35,10 @@ pub spec fn goes_first(nest: Nest, a: Block, b: Block) -> Bool {
     and (first < second or (first == second and is_higher(a, b)))
 }
 
-// The blocks are all the rock of the best pit at `pit_price`, in the order that it's taken.
-pub spec fn is_order(nest: Nest, pit_price: Price, blocks: [Block]) -> Bool {
+// The blocks are all the rock of the best pit at `best_at`, in the order that it's taken.
+pub spec fn is_order(nest: Nest, best_at: Price, blocks: [Block]) -> Bool {
   (every block: Block {
-    blocks.has(block) == (is_rock(nest.mine, block) and nest.pit_at(pit_price).has(block))
+    blocks.has(block) == (is_rock(nest.mine, block) and nest.pit_at(best_at).has(block))
   })
     and every later in 0..blocks.size {
       every earlier in 0..later { goes_first(nest, blocks[earlier], blocks[later]) }

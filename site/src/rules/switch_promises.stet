@@ -24,13 +24,13 @@ spec fn is_switched(off: Mine, on: Mine) -> Bool {
 pub proof fn never_delays_a_block(
   off: Nest,
   on: Nest,
-  pit_price: Price,
+  best_at: Price,
   price: Price,
   before: Schedule,
   after: Schedule,
 ) {
   require is_switched(off.mine, on.mine)
-  require before.is_of(off, pit_price, price), after.is_of(on, pit_price, price)
+  require before.is_of(off, best_at, price), after.is_of(on, best_at, price)
   claim after.digs.size == before.digs.size
   claim every at, dig in after.digs {
     dig.block == before.digs[at].block and dig.year <= before.digs[at].year
@@ -40,20 +40,20 @@ pub proof fn never_delays_a_block(
   claim after.totals().waste_blocks == before.totals().waste_blocks
   claim after.totals().cash == before.totals().cash
 
-  same_order(off, on, pit_price, blocks_of(before.digs), blocks_of(after.digs))
+  same_order(off, on, best_at, blocks_of(before.digs), blocks_of(after.digs))
   none_is_later(off.mine, on.mine, price, before.digs, after.digs, before.digs.size)
 }
 
-proof fn same_order(off: Nest, on: Nest, pit_price: Price, a: [Block], b: [Block]) {
-  require is_switched(off.mine, on.mine), is_order(off, pit_price, a), is_order(on, pit_price, b)
+proof fn same_order(off: Nest, on: Nest, best_at: Price, a: [Block], b: [Block]) {
+  require is_switched(off.mine, on.mine), is_order(off, best_at, a), is_order(on, best_at, b)
   claim a == b
 
-  pace_never_moves_a_pit(off, on, pit_price)
+  pace_never_moves_a_pit(off, on, best_at)
   prove every block in b { off.join_price(block) == on.join_price(block) } by {
     same_join_price(off, on, block)
   }
 
-  prove is_order(off, pit_price, b)
+  prove is_order(off, best_at, b)
   same_members_sorted(a, b, (x, y) => goes_first(off, x, y))
 }
 

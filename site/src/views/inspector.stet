@@ -28,7 +28,7 @@ live obstacles = @wedge.filter(block => project.mine.ground.at(block) == :protec
 live years = on_show.now.schedule.years_by_block()
 
 pub view Wedge() {
-  <g class.strong={painter.held.tool == :inspect}>
+  <g class.strong={painter.brush.tool == :inspect}>
     <path class="wedge" d={shapes.area(@wedge)}/>
     <path class="obstacles" d={shapes.area(@obstacles)}/>
   </g>

@@ -12,7 +12,7 @@ import ../rules/terms { Cents, Price, max_price }
 // `ore` and `waste` are in blocks.
 data Row {
   number: Int,
-  best_from: Price,
+  best_at: Price,
   ore: Int,
   waste: Int,
   value: Cents,
@@ -25,7 +25,7 @@ pub Row is fields.Fields
 live columns = [
   data_table.column("number", "Pit"),
   data_table.column("hold", "Hold", has_data: false),
-  data_table.column("best_from", "Best from"),
+  data_table.column("best_at", "Best from"),
   data_table.column("ore", "Ore"),
   data_table.column("waste", "Waste"),
   data_table.column("value", "Value"),
@@ -74,7 +74,7 @@ view Cell(row: Row, field: Text) {
   match field {
     "number" => <Number number={row.number}/>
     "hold" => <HoldButton row={row}/>
-    "best_from" => "{figures.dollars(row.best_from)}"
+    "best_at" => "{figures.dollars(row.best_at)}"
     "ore" => "{figures.megatonnes(row.ore)}"
     "waste" => "{figures.megatonnes(row.waste)}"
     "value" => "{figures.money(row.value)}"
@@ -104,7 +104,7 @@ view HoldButton(row: Row) {
     class="small"
     class.primary={@is_held}
     aria-label={if @is_held { "Let go of pit {row.number}" } else { "Hold pit {row.number}" }}
-    on.click={if @is_held { project.hold.let_go() } else { project.hold.choose(row.best_from) }}
+    on.click={if @is_held { project.hold.let_go() } else { project.hold.choose(row.best_at) }}
   >
     if @is_held { "Let go" } else { "Hold" }
   </button>
@@ -114,7 +114,7 @@ fn row_of(position: Int) -> Row {
   pit = @pits[position]
   Row {
     number: position + 1,
-    best_from: pit.best_from,
+    best_at: pit.best_at,
     ore: pit.totals.ore_blocks,
     waste: pit.totals.waste_blocks,
     value: pit.totals.cash,

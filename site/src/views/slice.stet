@@ -50,7 +50,7 @@ pub view Slice() {
         if picture.shown == :this_pit { <Truck ground={@ground} pit={on_show.now.pit}/> }
         <Wedge/>
         if painter.cursor is some(block) {
-          <path class="brush" d={shapes.area(painter.held.footprint(@ground, block))}/>
+          <path class="brush" d={shapes.area(painter.brush.footprint(@ground, block))}/>
         }
       </svg>
       <SliceTags/>

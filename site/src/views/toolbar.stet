@@ -28,8 +28,8 @@ pub view Toolbar() {
           class="ghost icon"
           aria-label={tip.label}
           data-tip={tip.label}
-          aria-pressed={painter.held.tip == tip}
-          disabled={painter.held.tool is not :paint(_)}
+          aria-pressed={painter.brush.tip == tip}
+          disabled={painter.brush.tool is not :paint(_)}
           on.click={painter.pick_tip(tip)}
         >
           <span class="tip" style.width="{3 + tip.width * 3}px"></span>
@@ -42,7 +42,7 @@ pub view Toolbar() {
 view ToolButton(tool: Tool, children: view(), ...button) {
   <button
     class="ghost"
-    aria-pressed={painter.held.tool == tool}
+    aria-pressed={painter.brush.tool == tool}
     on.click={painter.pick_tool(tool)}
     ...
   >
