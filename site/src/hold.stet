@@ -3,14 +3,15 @@ import storage
 import ./rules/choice { Choice }
 import ./rules/nest { Nest }
 import ./rules/terms { Price }
+import ./save { Update }
 
 // `settled` has the pits of the mine that's saved.
 pub helper held_pit(settled: Nest) {
   // A price at which the held pit is best, in the mine that's saved.
-  live saved = storage.slot<Price?>("ore-pit.hold", none, on.outside_change: choose_saved())
+  live slot = storage.slot<Price?>("ore-pit.hold", none, on.outside_change: choose_saved(settled))
 
   // Each tab has its own, which a change that's made in that tab leaves alone.
-  var chosen: Choice? = @saved.value.map(price => Choice(settled, price))
+  var chosen: Choice? = @slot.value.map(best_at => Choice(settled, best_at))
 
   // A price at which the held pit is best in a nest, or none if nothing is held.
   pub fn best_at_in(nest: Nest) -> Price? {
@@ -22,24 +23,26 @@ pub helper held_pit(settled: Nest) {
 
   pub fn choose(best_at: Price?) {
     @chosen = best_at.map(price => Choice(settled, price))
-    @saved.set(best_at)
+    @slot.set(best_at)
   }
 
   pub fn let_go() { choose(none) }
 
-  // The mine has been saved, and the held pit may be best at another price in it.
-  pub fn save() {
-    best_at = best_at_in(settled)
-    if best_at != @saved.value { @saved.set(best_at) }
+  // Keeps the hold and its saved price in step with the saved mine.
+  pub fn follow(update: Update) {
+    known = copy @slot.value
+    @slot.read_again()
+    match update {
+      // The pit that another tab has left on show counts here as the chosen one.
+      :outside(_) => choose_saved(settled)
+      :own(before, is_stored) => {
+        // A tab that was frozen may have missed another's choice, and mustn't write over it.
+        if @slot.value != known { choose_saved(Nest(before)) }
+        best_at = best_at_in(settled)
+        if is_stored and best_at != @slot.value { @slot.set(best_at) }
+      }
+    }
   }
 
-  // The pit that another tab has left on show counts here as the chosen one.
-  pub fn choose_saved() { @chosen = @saved.value.map(price => Choice(settled, price)) }
-
-  // A tab that was frozen may have missed another's choice, and mustn't write over it.
-  pub fn catch_up() {
-    known = copy @saved.value
-    @saved.read_again()
-    if @saved.value != known { choose_saved() }
-  }
+  fn choose_saved(nest: Nest) { @chosen = @slot.value.map(best_at => Choice(nest, best_at)) }
 }

@@ -36,8 +36,8 @@ pub fn press(event: KeyEvent) {
   match order {
     :pick(tool) => painter.pick_tool(tool)
     :next_tip => painter.pick_tip(Tip.all[(Int(painter.brush.tip) + 1) % Tip.all.size])
-    :undo => project.step_back()
-    :redo => project.step_forward()
+    :undo => project.step(:back)
+    :redo => project.step(:forward)
     :toggle(choice) => picture.toggle(choice)
     :toggle_sweep => market.toggle_sweep()
     :help => help.open()

@@ -89,6 +89,6 @@ pub fn dab_at_cursor() {
 
 fn paint(from: Block, to: Block) {
   var mine = project.mine
-  @brush.drag(edit mine.ground, project.kept.ground, from, to)
+  @brush.drag(edit mine.ground, project.saved.mine.ground, from, to)
   project.preview(mine)
 }

@@ -5,6 +5,8 @@ import ./helpers {
   click_block, copied_address, enter, open_deposit, paint_middle, pit_value, places_of,
   point_at_block, set_wall, shows_twins,
 }
+import ./deposits { Deposit }
+import ./document { Document }
 
 with test_tabs
 

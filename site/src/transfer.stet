@@ -76,7 +76,7 @@ task follow_link {
   if @fragment.is_empty() { return }
   @offered = Link.from_fragment(@fragment)
   if @offered is some(link) {
-    if not project.has_own_work or link.document.mine() == project.mine { accept_link() }
+    if not project.saved.has_own_work or link.document.mine() == project.mine { accept_link() }
   } else {
     toasts.show("That link is damaged or cut short, so it couldn't be opened.", kind: :error)
   }

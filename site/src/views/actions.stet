@@ -13,13 +13,13 @@ pub view Actions() {
       label="Undo"
       icon={icons.undo_2}
       disabled={not project.can_undo}
-      on.click={project.step_back()}
+      on.click={project.step(:back)}
     />
     <IconButton
       label="Redo"
       icon={icons.redo_2}
       disabled={not project.can_redo}
-      on.click={project.step_forward()}
+      on.click={project.step(:forward)}
     />
     <IconButton
       label="Copy a link to this slice"
