@@ -1,6 +1,7 @@
 // The keyboard's shortcuts.
 import widgets/shortcuts { Command }
 import ./brush { Tip, Tool }
+import ./drag
 import ./market
 import ./painter
 import ./picture { Picture }
@@ -30,9 +31,9 @@ pub live commands: List<Command<Order>> = [
 var listener = shortcuts.Listener()
 
 pub fn press(event: KeyEvent) {
-  if event.key == "Escape" { return painter.abandon() }
+  if event.key == "Escape" { return drag.take_back(:slice) }
   order = @listener.press(event, @commands) else return
-  if order is :undo | :redo { painter.finish() }
+  if order is :undo | :redo { drag.keep(:slice) }
   match order {
     :pick(tool) => painter.pick_tool(tool)
     :next_tip => painter.pick_tip(Tip.all[(Int(painter.brush.tip) + 1) % Tip.all.size])

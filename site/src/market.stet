@@ -4,29 +4,18 @@ import ./rules/terms { Price, max_price }
 
 const sweep_seconds = 10.0
 
-live chosen = storage.slot("ore-pit.price", Price(9000))
+live slot = storage.slot("ore-pit.price", Price(9000))
 
 // The price that a sweep has reached. When one runs to its end, the chosen price comes back.
 var swept: Price = 0
 
-// The price that was chosen when the latest press began a drag, if it did.
-var before_drag: Price? = none
-
+pub live chosen_price = @slot.value
 pub live is_sweeping = sweep.running
-pub live price = if @is_sweeping { @swept } else { @chosen.value }
+pub live price = if @is_sweeping { @swept } else { @chosen_price }
 
 pub fn set_price(new_price: Price) {
   sweep.stop()
-  @chosen.set(new_price)
-}
-
-pub fn begin_drag() { @before_drag = @chosen.value }
-
-pub fn end_drag() { @before_drag = none }
-
-// A second finger has come, or the browser has taken the pointer over, most often to scroll.
-pub fn cancel_drag() {
-  if @before_drag.take() is some(before) { set_price(before) }
+  @slot.set(new_price)
 }
 
 pub fn toggle_sweep() {

@@ -1,12 +1,9 @@
 // A touch that a second finger joins is a pinch, wherever the fingers are. It's left to the
 // browser, and what the first finger began is taken back.
 import browser
-import ./market
-import ./painter
-import ./project
+import ./drag
 
-// This lasts until every finger has lifted. The browser still moves a slider that's under one, so a
-// slider has to ask.
+// This lasts until every finger has lifted.
 pub var is_on = false
 
 // These hear each event before any control does.
@@ -29,14 +26,12 @@ pub fn watch(page: HTMLElement) {
 
 fn begin() {
   @is_on = true
-  painter.take_back_touch()
-  project.discard()
-  market.cancel_drag()
+  drag.take_all_back()
 }
 
 fn start_afresh() {
   @is_on = false
-  market.end_drag()
+  drag.note_press()
 }
 
 fn lift(touch: TouchEvent) {

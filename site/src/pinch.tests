@@ -44,3 +44,12 @@ test "a touch that a second finger joins changes nothing, wherever the two of th
   for slider in ["Price slider", "Steepest wall"] { tab.press_in(slider, "end") }
   expect tab.value("Copper price") == "20,000" and tab.texts(css(".walls output")) == ["70°"]
 }
+
+test "the price's slider stays where it was while two fingers are down" {
+  tab = open_on_phone()
+  tab.resize(390, 2000)
+  tab.finger_down("Price slider", 100, 8)
+  tab.finger_down(css(".results"), 250, 8, finger: 2)
+  tab.finger_move("Price slider", 60, 8)
+  expect tab.value("Price slider") == "9000"
+}

@@ -1,4 +1,5 @@
 // What the block under the cursor is worth, and all that has to come off to reach it.
+import ../cursor
 import ../figures
 import ../market
 import ../on_show
@@ -10,7 +11,7 @@ import ../rules/pockets { outlook }
 import ../rules/terms { max_price }
 import ../shapes
 
-live inspected = if painter.cursor is some(block) and project.mine.ground.at(block) != :air {
+live inspected = if cursor.block is some(block) and project.mine.ground.at(block) != :air {
   block
 } else {
   none

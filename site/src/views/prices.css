@@ -34,7 +34,7 @@ stop { stop-color: var(--band); }
 .joins span { position: absolute; bottom: 0.2rem; translate: -50%; line-height: 0; }
 
 /* The slider is wider than the charts by its thumb, so that the thumb stays on the line. */
-input[type="range"] { position: relative; z-index: 1; display: block; width: calc(100% + 16px); max-width: none; margin: 0 -8px; }
+input.slider { position: relative; z-index: 1; display: block; width: calc(100% + 16px); max-width: none; margin: 0 -8px; }
 
 .ticks { position: relative; height: 0.9rem; margin-top: 0.2rem; }
 .ticks span { translate: -50%; }

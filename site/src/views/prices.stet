@@ -2,16 +2,17 @@
 import icons { Icon }
 import ../bands { band_prices }
 import ../curves { chart_height, size_curve, value_curve }
+import ../drag
 import ../entries
 import ../figures
 import ../market
 import ../on_show
-import ../pinch
 import ../project
 import ../rules/terms { Price, block_tonnes, max_price }
 import ../tags
 import ./field { Field, refuse }
 import ./pocket_tags { Letter }
+import ./slider { Slider }
 
 const slider_step = 50
 
@@ -34,17 +35,16 @@ pub view Prices() {
     </button>
   </header>
   <div class="scale">
-    <input
-      type="range"
+    <Slider
+      control={:price_slider}
+      class="slider"
       aria-label="Price slider"
       aria-valuetext={figures.dollars(market.price)}
       min="0"
       max={max_price}
       step={slider_step}
-      value={market.price}
-      on.input={if not pinch.is_on { market.set_price(value) }}
-      on.pointerdown={market.begin_drag()}
-      on.pointercancel={market.cancel_drag()}
+      position={market.price}
+      on.slide={market.set_price(Price(value))}
     />
     <Charts/>
     <div class="ticks" aria-hidden="true">
@@ -58,21 +58,16 @@ pub view Prices() {
 view Charts() {
   live worth = value_curve(project.nest)
   live size = size_curve(project.nest)
-  var is_dragging = false
 
   <div
     class="charts"
     on.pointerdown={
-      if not @is_dragging { market.begin_drag() }
-      @is_dragging = event.button == 0
-      if @is_dragging { market.set_price(price_under(event)) }
+      if not drag.is_on(:charts) { drag.begin(:charts, event.id) }
+      if event.button == 0 { market.set_price(price_under(event)) } else { drag.keep(:charts) }
     }
-    on.pointermove={if @is_dragging { market.set_price(price_under(event)) }}
-    on.pointerup={@is_dragging = false}
-    on.pointercancel={
-      @is_dragging = false
-      market.cancel_drag()
-    }
+    on.pointermove={if drag.is_on(:charts) { market.set_price(price_under(event)) }}
+    on.pointerup={drag.keep(:charts)}
+    on.pointercancel={drag.take_back(:charts)}
   >
     <Chart title="Value of the pit" top="${@worth.top / 1_000_000}M">
       <path class="worth" d={@worth.path}/>

@@ -1,5 +1,7 @@
 // The picture of the slice and its pit.
+import ../cursor
 import ../deposits { slice_height, slice_width }
+import ../drag
 import ../figures
 import ../on_show
 import ../painter
@@ -32,10 +34,10 @@ pub view Slice() {
           if event.button == 0 and not event.ctrl { painter.press(event.id, block_under(event)) }
         }
         on.pointermove={painter.move(event.id, block_under(event))}
-        on.pointerup={painter.release(event.id)}
-        on.pointercancel={painter.lose(event.id)}
-        on.pointerleave={if not event.touch { painter.hide_cursor() }}
-        on.blur={painter.look_away()}
+        on.pointerup={if drag.pointer_on(:slice) == event.id { drag.keep(:slice) }}
+        on.pointercancel={if drag.pointer_on(:slice) == event.id { drag.take_back(:slice) }}
+        on.pointerleave={if not event.touch { cursor.hide() }}
+        on.blur={look_away()}
         on.keydown={steer(event)}
       >
         <Patterns/>
@@ -49,7 +51,7 @@ pub view Slice() {
         <Scenery ground={@ground}/>
         if picture.shown == :this_pit { <Truck ground={@ground} pit={on_show.now.pit}/> }
         <Wedge/>
-        if painter.cursor is some(block) {
+        if cursor.block is some(block) {
           <path class="brush" d={shapes.area(painter.brush.footprint(@ground, block))}/>
         }
       </svg>
@@ -67,13 +69,19 @@ fn block_under(event: PointerEvent) -> Block {
   }
 }
 
+// The slice has lost the focus, perhaps to another window, so it may never hear a stroke end.
+fn look_away() {
+  cursor.hide()
+  drag.keep(:slice)
+}
+
 fn steer(event: KeyEvent) {
   if event.ctrl or event.meta or event.alt { return }
   match event.key {
-    "ArrowLeft" => painter.nudge(-1, 0)
-    "ArrowRight" => painter.nudge(1, 0)
-    "ArrowUp" => painter.nudge(0, -1)
-    "ArrowDown" => painter.nudge(0, 1)
+    "ArrowLeft" => cursor.nudge(-1, 0)
+    "ArrowRight" => cursor.nudge(1, 0)
+    "ArrowUp" => cursor.nudge(0, -1)
+    "ArrowDown" => cursor.nudge(0, 1)
     " " | "Enter" => painter.dab_at_cursor()
     else => return
   }

@@ -3,7 +3,7 @@ h2 { margin: 0.9rem 0 0.3rem; font-size: 1.05rem; }
 .walls { display: flex; justify-content: space-between; margin-top: 0; }
 .walls output { color: var(--primary-text); }
 
-input[type="range"] { display: block; width: 100%; }
+input.slider { display: block; width: 100%; }
 small { display: block; color: var(--muted-foreground); }
 
 .switch {

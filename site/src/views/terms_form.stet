@@ -1,12 +1,13 @@
 // The fields for the walls, the costs, the grades and the schedule.
+import ../drag
 import ../entries
 import ../figures
-import ../pinch
 import ../project
 import ../rules/ground { Rock, block_size }
 import ../rules/mine { Mine }
 import ../rules/terms { Capacity, Discount, Grade, Rate, Recovery, Terms, max_rise, min_rise }
 import ./field { Field, refuse }
+import ./slider { Slider }
 
 live current = project.mine.terms
 
@@ -61,24 +62,19 @@ pub view TermsForm() {
   <small>"That resets the schedule's terms too."</small>
 }
 
-// A drag that ends where it began sends no `change`, though the wall may have been saved at another
-// angle meanwhile, by Redo's keys or by another tab.
+// The keys move the slider with no pointer to lift, so `change` keeps their step.
 view Walls() {
   <h2 class="walls">"Steepest wall " <output>{figures.angle(@current.rise)}</output></h2>
-  <input
-    type="range"
+  <Slider
+    control={:wall}
+    class="slider"
     aria-label="Steepest wall"
     aria-valuetext={figures.angle(@current.rise)}
     min={min_rise}
     max={max_rise}
-    value={@current.rise}
-    on.input={
-      if pinch.is_on { return }
-      project.preview(Mine { ..project.mine, terms: Terms { ..@current, rise: value } })
-    }
-    on.change={project.commit()}
-    on.pointerup={project.commit()}
-    on.pointercancel={project.discard()}
+    position={@current.rise}
+    on.slide={project.preview(Mine { ..project.mine, terms: Terms { ..@current, rise: value } })}
+    on.change={drag.keep(:wall)}
   />
   <small>"{@current.rise} m down for every {block_size} m across"</small>
 }
