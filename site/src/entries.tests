@@ -4,12 +4,10 @@ type Number = Int where 0 <= it <= 20
 // The number that a field takes a text for, in hundredths.
 fn taken(kind: Kind, typed: Str) -> Int? {
   match kind {
-    :price => price(typed) * 100
-    :rate => rate(typed).units
-    :grade => grade(typed).units
-    :recovery => recovery(typed) * 100
-  } catch _ {
-    none
+    :price => (try price.read(typed)) * 100
+    :rate => rate.read(typed)?.units
+    :grade => grade.read(typed)?.units
+    :recovery => (try recovery.read(typed)) * 100
   }
 }
 

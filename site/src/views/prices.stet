@@ -10,7 +10,7 @@ import ../on_show
 import ../project
 import ../rules/terms { Price, block_tonnes, max_price }
 import ../tags
-import ./field { Field, refuse }
+import ./field { Field }
 import ./pocket_tags { Letter }
 import ./slider { Slider }
 
@@ -20,9 +20,9 @@ pub view Prices() {
   <header>
     <Field
       label="Copper price"
-      unit="$/t"
+      entry={entries.price}
       text={market.price.with_commas()}
-      on.enter={market.set_price(entries.price(value) catch e { return refuse("Copper price", e) })}
+      on.set={market.set_price(value)}
     >
       <h2>"Copper price"</h2>
     </Field>

@@ -5,8 +5,8 @@ import ../figures
 import ../project
 import ../rules/ground { Rock, block_size }
 import ../rules/mine { Mine }
-import ../rules/terms { Capacity, Discount, Grade, Rate, Recovery, Terms, max_rise, min_rise }
-import ./field { Field, refuse }
+import ../rules/terms { Grade, Terms, max_rise, min_rise }
+import ./field { Field }
 import ./slider { Slider }
 
 live current = project.mine.terms
@@ -14,19 +14,22 @@ live current = project.mine.terms
 pub view TermsForm() {
   <Walls/>
   <h2>"Costs, for a tonne of rock"</h2>
-  <RateField
+  <Field
     label="Digging"
-    rate={@current.mining}
+    entry={entries.rate}
+    text="{@current.mining}"
     on.set={project.set_terms(Terms { ..@current, mining: value })}
   />
-  <RateField
+  <Field
     label="Extra per {block_size} m of depth"
-    rate={@current.hauling}
+    entry={entries.rate}
+    text="{@current.hauling}"
     on.set={project.set_terms(Terms { ..@current, hauling: value })}
   />
-  <RateField
+  <Field
     label="Milling"
-    rate={@current.processing}
+    entry={entries.rate}
+    text="{@current.processing}"
     on.set={project.set_terms(Terms { ..@current, processing: value })}
   />
   <h2>"Copper in the ore"</h2>
@@ -34,19 +37,31 @@ pub view TermsForm() {
   <GradeField rock={:medium} on.set={project.set_terms(Terms { ..@current, medium: value })}/>
   <GradeField rock={:high} on.set={project.set_terms(Terms { ..@current, high: value })}/>
   <GradeField rock={:bonanza} on.set={project.set_terms(Terms { ..@current, bonanza: value })}/>
-  <RecoveryField on.set={project.set_terms(Terms { ..@current, recovery: value })}/>
+  <Field
+    label="Recovered by the mill"
+    entry={entries.recovery}
+    text="{@current.recovery}"
+    on.set={project.set_terms(Terms { ..@current, recovery: value })}
+  />
   <h2>"The schedule"</h2>
-  <CapacityField
+  <Field
     label="Rock dug a year"
-    capacity={@current.rock_a_year}
+    entry={entries.capacity}
+    text="{@current.rock_a_year}"
     on.set={project.set_terms(Terms { ..@current, rock_a_year: value })}
   />
-  <CapacityField
+  <Field
     label="Ore milled a year"
-    capacity={@current.ore_a_year}
+    entry={entries.capacity}
+    text="{@current.ore_a_year}"
     on.set={project.set_terms(Terms { ..@current, ore_a_year: value })}
   />
-  <DiscountField on.set={project.set_terms(Terms { ..@current, discount: value })}/>
+  <Field
+    label="Discount rate"
+    entry={entries.discount}
+    text="{@current.discount}"
+    on.set={project.set_terms(Terms { ..@current, discount: value })}
+  />
   <label class="switch">
     "Keep digging when the mill is full"
     <input
@@ -79,64 +94,15 @@ view Walls() {
   <small>"{@current.rise} m down for every {block_size} m across"</small>
 }
 
-view RateField(label: Str, rate: Rate, on.set: Rate) {
-  <Field
-    label={label}
-    unit="$/t"
-    text="{rate}"
-    on.enter={on.set(entries.rate(value) catch e { return refuse(label, e) })}
-  >
-    {label}
-  </Field>
-}
-
+// A grade's field has its rock's name and color.
 view GradeField(rock: Rock, on.set: Grade) {
-  live label = "Copper in {rock.label}"
-
   <Field
-    label={@label}
-    unit="%"
+    label="Copper in {rock.label}"
+    entry={entries.grade}
     text="{@current.grade(rock)}"
-    on.enter={on.set(entries.grade(value) catch e { return refuse(@label, e) })}
+    on.set={on.set(value)}
   >
     <span class="swatch" data-rock={rock}></span>
     {rock.label}
-  </Field>
-}
-
-view RecoveryField(on.set: Recovery) {
-  label = "Recovered by the mill"
-
-  <Field
-    label={label}
-    unit="%"
-    text="{@current.recovery}"
-    on.enter={on.set(entries.recovery(value) catch e { return refuse(label, e) })}
-  >
-    {label}
-  </Field>
-}
-
-view CapacityField(label: Str, capacity: Capacity, on.set: Capacity) {
-  <Field
-    label={label}
-    unit="Mt"
-    text="{capacity}"
-    on.enter={on.set(entries.capacity(value) catch e { return refuse(label, e) })}
-  >
-    {label}
-  </Field>
-}
-
-view DiscountField(on.set: Discount) {
-  label = "Discount rate"
-
-  <Field
-    label={label}
-    unit="%"
-    text="{@current.discount}"
-    on.enter={on.set(entries.discount(value) catch e { return refuse(label, e) })}
-  >
-    {label}
   </Field>
 }
