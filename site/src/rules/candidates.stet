@@ -2,10 +2,9 @@
 import ./nest { Nest }
 import ./pushbacks { pit_prices, pushback }
 import ./schedule { Schedule, Totals }
-import ./schedule_proofs {
-  next_pit_is_ordered, only_one_schedule, price_before, same_pit_since, starts_empty,
-}
+import ./schedule_proofs { next_pit_is_ordered, only_one_schedule, same_pit_since, starts_empty }
 import ./schedule_spec { blocks_of }
+import ./spec { price_of_pit }
 import ./terms { Price }
 
 // `best_at` is the lowest price at which the pit is best.
@@ -24,7 +23,7 @@ pub fn compare_pits(nest: Nest, price: Price) -> List<Candidate> {
   proof starts_empty(nest)
   for at, best_at in prices {
     // So far it's the schedule of the pit before this one.
-    invariant schedule.is_of(nest, price_before(prices, at), price)
+    invariant schedule.is_of(nest, price_of_pit(prices, at), price)
 
     proof next_pit_is_ordered(nest, at, blocks_of(schedule.digs))
     schedule.dig(pushback(nest, best_at))
@@ -52,7 +51,7 @@ pub fn most_valuable(pits: [Candidate]) -> Size? {
 // The number of the pit that's best at a price, counting from 1. It's 0 for the empty pit.
 pub fn pit_number(nest: Nest, best_at: Price) -> Size {
   claim result <= pit_prices(nest).size
-  claim nest.pit_at(best_at) == nest.pit_at(price_before(pit_prices(nest), result))
+  claim nest.pit_at(best_at) == nest.pit_at(price_of_pit(pit_prices(nest), result))
 
   prices = pit_prices(nest)
   number = prices.find_where(from => from > best_at) else prices.size

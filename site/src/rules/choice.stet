@@ -3,8 +3,7 @@ import ./ground { Block }
 import ./mine { Mine, Pit }
 import ./nest { Nest }
 import ./pushbacks { pit_prices }
-import ./schedule_spec { is_rock }
-import ./spec
+import ./spec { is_rock }
 import ./terms { Price, max_price }
 
 // The best pit of a mine at a price. Its depths count air, so its blocks depend on that mine too.

@@ -19,22 +19,28 @@ pub fn Rock.is_ore(self) -> Bool { self is :low | :medium | :high | :bonanza }
 // Columns count from the left, and rows from the top.
 pub data Block { column: Int, row: Int }
 
-pub spec fn comes_before(a: Block, b: Block) -> Bool {
+// From the left column across, and then from the top.
+pub spec fn precedes_by_column(a: Block, b: Block) -> Bool {
   a.column < b.column or (a.column == b.column and a.row < b.row)
+}
+
+// From the top row down, and then from the left.
+pub spec fn precedes_by_row(a: Block, b: Block) -> Bool {
+  a.row < b.row or (a.row == b.row and a.column < b.column)
 }
 
 // The blocks go down each column in turn, from the left, so none is there twice.
 pub spec fn are_in_order(blocks: [Block]) -> Bool {
   every later in 0..blocks.size {
-    every earlier in 0..later { comes_before(blocks[earlier], blocks[later]) }
+    every earlier in 0..later { precedes_by_column(blocks[earlier], blocks[later]) }
   }
 }
 
 pub type Ground { pub readonly height: Size, pub readonly columns: List<List<Rock>> }
   claim @columns.size >= 2
   claim every column in @columns { column.size == @height }
-  // Nobody knows what lies beyond the slice, so its two ends are protected. That keeps every wall
-  // of a pit inside it.
+  // Nobody knows what lies beyond the slice, so its two ends are protected. So no pit digs either,
+  // but a wedge can run out over one that has been cut down, and counts nothing beyond it.
   claim every rock in @columns[0] { rock is :air | :protected }
   claim every rock in @columns[@columns.size - 1] { rock is :air | :protected }
   // Rock never hangs in the air.

@@ -1,5 +1,5 @@
 // What makes some blocks a pocket. None of this runs.
-import ./ground { Block, Ground, comes_before }
+import ./ground { Block, Ground, precedes_by_column }
 
 pub spec fn is_ore(ground: Ground, block: Block) -> Bool {
   ground.has(block) and ground.at(block) is :low | :medium | :high | :bonanza
@@ -29,7 +29,9 @@ pub spec fn is_whole(ground: Ground, blocks: [Block]) -> Bool {
 // The blocks are one whole body of ore, with none twice, and the leftmost comes first.
 pub spec fn is_body(ground: Ground, blocks: [Block]) -> Bool {
   blocks.size > 0
-    and (every block in blocks { is_ore(ground, block) and not comes_before(block, blocks[0]) })
+    and (every block in blocks {
+      is_ore(ground, block) and not precedes_by_column(block, blocks[0])
+    })
     and (every at, block in blocks {
       every earlier in 0..at { blocks[earlier] != block }
     })

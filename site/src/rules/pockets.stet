@@ -3,7 +3,7 @@ import graph
 import ./economics
 import ./floor_proofs { floor_gives_pit, floor_under, pit_gives_floor }
 import ./floors { is_above, lowest_floor, pit_above }
-import ./ground { Block, Ground, comes_before }
+import ./ground { Block, Ground, precedes_by_column }
 import ./mine { Mine, Pit }
 import ./nest { Nest }
 import ./pocket_spec {
@@ -45,7 +45,10 @@ pub fn find_pockets(nest: Nest) -> List<Pocket> {
     result.count(pocket => pocket.blocks.has(block)) == Int(is_ore(nest.mine.ground, block))
   }
 
-  claim every at in 1..result.size { comes_before(result[at - 1].blocks[0], result[at].blocks[0]) }
+  claim every at in 1..result.size {
+    precedes_by_column(result[at - 1].blocks[0], result[at].blocks[0])
+  }
+
   claim every at, pocket in result { place_in_alphabet(pocket.name.bytes) == at + 1 }
   claim every pocket in result {
     pocket.outlook == outlook(nest, pocket.blocks)
@@ -145,7 +148,7 @@ fn ore_bodies(ground: Ground) -> List<List<Block>> {
     result.count(body => body.has(block)) == Int(is_ore(ground, block))
   }
 
-  claim every at in 1..result.size { comes_before(result[at - 1][0], result[at][0]) }
+  claim every at in 1..result.size { precedes_by_column(result[at - 1][0], result[at][0]) }
 
   var bodies = List<List<Block>>(), seen = Set<Block>()
   blocks = ground.blocks()
@@ -162,16 +165,18 @@ fn ore_bodies(ground: Ground) -> List<List<Block>> {
     }
 
     invariant every body in bodies {
-      every next in at..blocks.size { comes_before(body[0], blocks[next]) }
+      every next in at..blocks.size { precedes_by_column(body[0], blocks[next]) }
     }
 
-    invariant every later in 1..bodies.size { comes_before(bodies[later - 1][0], bodies[later][0]) }
+    invariant every later in 1..bodies.size {
+      precedes_by_column(bodies[later - 1][0], bodies[later][0])
+    }
 
     if not ground.at(start).is_ore() or seen.has(start) { continue }
     body = body_from(ground, start)
     proof stays_outside(ground, seen.keys(), body)
     prove every block in body { not seen.has(block) }
-    prove every block in body { not comes_before(block, start) }
+    prove every block in body { not precedes_by_column(block, start) }
     prove is_body(ground, body)
     spec before = seen
     for count, block in body {

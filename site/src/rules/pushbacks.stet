@@ -1,10 +1,10 @@
 // A pit is dug as a run of pushbacks. Each is the rock that joins it at one price.
-import ./ground { Block, are_in_order, comes_before }
+import ./ground { Block, are_in_order, precedes_by_column, precedes_by_row }
 import ./ledger_spec { Line, column_total, total }
 import ./mine { Mine, Pit }
 import ./nest { Nest, pits_nest, shell_starts_new_pit, shells_are_in_order }
-import ./schedule_spec { is_higher, is_rock, sum_of }
-import ./spec
+import ./schedule_spec { sum_of }
+import ./spec { is_rock }
 import ./terms { Price }
 
 // Each price at which the best pit grows, from the lowest.
@@ -31,7 +31,7 @@ pub fn pushback(nest: Nest, price: Price) -> List<Block> {
   }
 
   claim every later in 0..result.size {
-    every earlier in 0..later { is_higher(result[earlier], result[later]) }
+    every earlier in 0..later { precedes_by_row(result[earlier], result[later]) }
   }
 
   claim fills_gap(nest.mine, result, nest.pit_at(price - 1), nest.pit_at(price))
@@ -97,6 +97,6 @@ spec fn is_gathered(mine: Mine, inner: Pit, outer: Pit, blocks: [Block], next: B
       == (is_rock(mine, block)
         and outer.has(block)
         and not inner.has(block)
-        and comes_before(block, next))
+        and precedes_by_column(block, next))
   }
 }

@@ -5,12 +5,13 @@ import ./mine { Mine, Pit }
 import ./nest { Nest }
 import ./pushbacks { pit_prices, pushback }
 import ./schedule_proofs {
-  next_pit_is_ordered, none_later, price_before, same_pit_since, starts_empty, years_add_up,
+  next_pit_is_ordered, none_later, same_pit_since, starts_empty, years_add_up,
 }
 import ./schedule_spec {
   adds_up_to, are_planned, are_tallied, are_totals, blocks_of, dug_by, is_order, is_outline,
   is_schedule,
 }
+import ./spec { price_of_pit }
 import ./terms { Cents, Price }
 import ./years { Dig, Year, are_factors, close_years, place, were_discounted }
 
@@ -50,7 +51,7 @@ pub fn Schedule.of_pit(nest: Nest, best_at: Price, price: Price) -> Schedule {
   prices = pit_prices(nest)
   proof starts_empty(nest)
   for at, joins_at in prices {
-    invariant schedule.is_of(nest, price_before(prices, at), price)
+    invariant schedule.is_of(nest, price_of_pit(prices, at), price)
 
     if joins_at > best_at {
       proof same_pit_since(nest, at, best_at)

@@ -8,10 +8,10 @@ import ./pushbacks { pit_prices, pushback }
 import ./schedule { Schedule }
 import ./schedule_proofs { one_more, splits, years_add_up }
 import ./schedule_spec {
-  blocks_of, cash_of, can_take, dug_by, dug_in, goes_first, is_first_chance, is_rock, keeps_limits,
-  sum_of,
+  blocks_of, cash_of, can_take, dug_by, dug_in, precedes_by_join_price, is_first_chance,
+  keeps_limits, sum_of,
 }
-import ./spec
+import ./spec { is_rock }
 import ./terms { Price, Terms }
 import ./years { Dig }
 
@@ -49,7 +49,7 @@ pub proof fn never_undercuts(
 proof fn wedge_goes_first(nest: Nest, best_at: Price, block: Block, other: Block) {
   require spec.is_dug(nest.mine, nest.pit_at(best_at), block), nest.mine.ground.has(other)
   require spec.requires(block, other, nest.mine.terms.rise), other != block
-  claim goes_first(nest, other, block)
+  claim precedes_by_join_price(nest, other, block)
 
   if nest.join_price(block) is some(from) { prove spec.is_dug(nest.mine, nest.pit_at(from), block) }
 }

@@ -7,16 +7,12 @@ import ./promises { never_digs_for_nothing }
 import ./pushbacks { pit_prices, pushback }
 import ./schedule { Schedule }
 import ./schedule_spec {
-  adds_up_to, are_planned, are_tallied, blocks_of, cash_of, dug_by, dug_in, goes_first, is_order,
-  sum_of,
+  adds_up_to, are_planned, are_tallied, blocks_of, cash_of, dug_by, dug_in, precedes_by_join_price,
+  is_order, sum_of,
 }
+import ./spec { price_of_pit }
 import ./terms { Price }
 import ./years { Dig, Year }
-
-// The price of the pit before the one at this position, which for the first is the empty pit's.
-pub spec fn price_before(prices: [Price], at: Int) -> Price {
-  if at == 0 { 0 } else { prices[at - 1] }
-}
 
 pub proof fn starts_empty(nest: Nest) {
   claim is_order(nest, 0, []) and adds_up_to(nest.mine, [], nest.pit_at(0))
@@ -26,19 +22,19 @@ pub proof fn starts_empty(nest: Nest) {
 
 // The pit stays the same from one of its prices up to the next.
 pub proof fn same_pit_since(nest: Nest, at: Int, price: Price) {
-  require 0 <= at <= pit_prices(nest).size, price_before(pit_prices(nest), at) <= price
+  require 0 <= at <= pit_prices(nest).size, price_of_pit(pit_prices(nest), at) <= price
   require at == pit_prices(nest).size or price < pit_prices(nest)[at]
-  claim nest.pit_at(price) == nest.pit_at(price_before(pit_prices(nest), at))
+  claim nest.pit_at(price) == nest.pit_at(price_of_pit(pit_prices(nest), at))
   decreases price
 
-  if price > price_before(pit_prices(nest), at) { same_pit_since(nest, at, price - 1) }
+  if price > price_of_pit(pit_prices(nest), at) { same_pit_since(nest, at, price - 1) }
 }
 
 // A pit's blocks and the next pushback are the next pit's blocks.
 pub proof fn next_pit_is_ordered(nest: Nest, at: Int, blocks: [Block]) {
   require 0 <= at < pit_prices(nest).size
-  require is_order(nest, price_before(pit_prices(nest), at), blocks)
-  require adds_up_to(nest.mine, blocks, nest.pit_at(price_before(pit_prices(nest), at)))
+  require is_order(nest, price_of_pit(pit_prices(nest), at), blocks)
+  require adds_up_to(nest.mine, blocks, nest.pit_at(price_of_pit(pit_prices(nest), at)))
 
   spec price = pit_prices(nest)[at]
   claim price > 0 and is_order(nest, price, blocks + pushback(nest, price))
@@ -103,7 +99,11 @@ pub proof fn only_one_schedule(nest: Nest, best_at: Price, price: Price, a: Sche
   require a.is_of(nest, best_at, price), b.is_of(nest, best_at, price)
   claim a.digs == b.digs and a.years == b.years
 
-  same_members_sorted(blocks_of(a.digs), blocks_of(b.digs), (x, y) => goes_first(nest, x, y))
+  same_members_sorted(
+    blocks_of(a.digs),
+    blocks_of(b.digs),
+    (x, y) => precedes_by_join_price(nest, x, y),
+  )
   digs_agree(nest.mine, price, a.digs, b.digs, a.digs.size)
   prove a.digs == b.digs
   prove a.years.size == b.years.size by {

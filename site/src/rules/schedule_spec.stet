@@ -1,22 +1,13 @@
 // The rules of a schedule, block by block and year by year. None of this runs.
 import ./discount { is_discounted }
-import ./ground { Block }
+import ./ground { Block, precedes_by_row }
 import ./ledger_spec { Line, entry, total }
 import ./mine { Mine, Pit }
 import ./nest { Nest }
 import ./schedule { Totals }
-import ./spec
+import ./spec { is_rock }
 import ./terms { Price }
 import ./years { Dig, Year }
-
-pub spec fn is_rock(mine: Mine, block: Block) -> Bool {
-  mine.ground.has(block) and mine.ground.at(block) != :air
-}
-
-// From the top row down, and then from the left.
-pub spec fn is_higher(a: Block, b: Block) -> Bool {
-  a.row < b.row or (a.row == b.row and a.column < b.column)
-}
 
 // What some blocks add to one line of a ledger.
 pub spec fn sum_of(mine: Mine, price: Price, blocks: [Block], line: Line) -> Int {
@@ -29,10 +20,10 @@ pub spec fn cash_of(mine: Mine, price: Price, blocks: [Block]) -> Int {
 }
 
 // In order of join price, then from the top row down, and then from the left.
-pub spec fn goes_first(nest: Nest, a: Block, b: Block) -> Bool {
+pub spec fn precedes_by_join_price(nest: Nest, a: Block, b: Block) -> Bool {
   nest.join_price(a) is some(first)
     and nest.join_price(b) is some(second)
-    and (first < second or (first == second and is_higher(a, b)))
+    and (first < second or (first == second and precedes_by_row(a, b)))
 }
 
 // The blocks are all the rock of the best pit at `best_at`, in the order that it's taken.
@@ -41,7 +32,7 @@ pub spec fn is_order(nest: Nest, best_at: Price, blocks: [Block]) -> Bool {
     blocks.has(block) == (is_rock(nest.mine, block) and nest.pit_at(best_at).has(block))
   })
     and every later in 0..blocks.size {
-      every earlier in 0..later { goes_first(nest, blocks[earlier], blocks[later]) }
+      every earlier in 0..later { precedes_by_join_price(nest, blocks[earlier], blocks[later]) }
     }
 }
 

@@ -9,6 +9,10 @@ pub spec fn fits(mine: Mine, pit: Pit) -> Bool {
     and every depth in pit.depths { 0 <= depth <= mine.ground.height }
 }
 
+pub spec fn is_rock(mine: Mine, block: Block) -> Bool {
+  mine.ground.has(block) and mine.ground.at(block) != :air
+}
+
 pub spec fn is_dug(mine: Mine, pit: Pit, block: Block) -> Bool {
   mine.ground.has(block) and pit.has(block)
 }
@@ -81,4 +85,10 @@ pub spec fn is_best(mine: Mine, price: Price, pit: Pit) -> Bool {
   is_allowed(mine, pit) and every other: Pit {
     if is_allowed(mine, other) { beats(mine, price, pit, other) }
   }
+}
+
+// The pits are numbered from 1, in order of the `prices` at which each is first the best. Pit 0 is
+// the empty one, which is best at $0.
+pub spec fn price_of_pit(prices: [Price], number: Int) -> Price {
+  if number == 0 { 0 } else { prices[number - 1] }
 }

@@ -6,8 +6,8 @@ import ./schedule { Schedule }
 import ./schedule_promises { pace_never_moves_a_pit }
 import ./schedule_proofs { one_more, splits }
 import ./schedule_spec {
-  are_planned, blocks_of, can_take, cash_of, dug_by, dug_in, goes_first, is_first_chance, is_order,
-  keeps_limits, sum_of,
+  are_planned, blocks_of, can_take, cash_of, dug_by, dug_in, precedes_by_join_price,
+  is_first_chance, is_order, keeps_limits, sum_of,
 }
 import ./spec
 import ./terms { Price, Terms }
@@ -54,7 +54,7 @@ proof fn same_order(off: Nest, on: Nest, best_at: Price, a: [Block], b: [Block])
   }
 
   prove is_order(off, best_at, b)
-  same_members_sorted(a, b, (x, y) => goes_first(off, x, y))
+  same_members_sorted(a, b, (x, y) => precedes_by_join_price(off, x, y))
 }
 
 proof fn same_join_price(off: Nest, on: Nest, block: Block) {
