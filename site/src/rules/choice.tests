@@ -1,3 +1,4 @@
+import ./ground { Block }
 import ./helpers { mine_of, random_mine }
 import ./models
 import ./terms { Rise, Terms }
