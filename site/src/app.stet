@@ -1,3 +1,4 @@
+// This makes `element` the browser's own, below.
 import browser
 import site
 import widgets/dialog

@@ -1,5 +1,5 @@
 // A slice together with its terms, and the pits that might be dug in it.
-import ./ground { Block, Ground, Rock, are_in_order, block_size }
+import ./ground { Block, Ground, are_in_order, block_size }
 import ./spec
 import ./terms { Cents, Price, Rise, Terms }
 

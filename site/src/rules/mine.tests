@@ -1,6 +1,5 @@
 import ./helpers { mine_of, random_mine }
 import ./models
-import ./terms
 
 // How many blocks of each row are in the wedge above the middle of the last row.
 fn wedge_widths(rise: Rise) -> List<Int> {

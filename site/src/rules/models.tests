@@ -3,7 +3,7 @@
 // too, written from their tickets.
 import big
 import graph
-import ./ground { Block, Rock }
+import ./ground { Block }
 import ./mine { Mine }
 import ./nest { Nest }
 import ./terms { Price }

@@ -1,4 +1,3 @@
-import ./ground { Rock }
 import ./helpers { mine_of, random_mine }
 import ./models
 import ./terms { Rise, Terms }

@@ -1,7 +1,7 @@
 // Why the best pits nest, and why the best floor between two of them is the best of all.
 import ./floor_proofs { floor_gives_pit, floor_under, pit_gives_floor }
 import ./floors { Floor, beats, is_above, is_between, is_floor, pit_above, worth }
-import ./ground { Block, block_size }
+import ./ground { block_size }
 import ./mine { Mine, Pit }
 import ./spec
 import ./terms { Price }

@@ -1,8 +1,8 @@
 // Separate bodies of ore, and the price at which each joins the pit.
 import graph
 import ./economics
-import ./floor_proofs { floor_gives_pit, floor_under, pit_gives_floor }
-import ./floors { is_above, lowest_floor, pit_above }
+import ./floor_proofs { floor_gives_pit, pit_gives_floor }
+import ./floors { lowest_floor, pit_above }
 import ./ground { Block, Ground, precedes_by_column }
 import ./mine { Mine, Pit }
 import ./nest { Nest }

@@ -2,7 +2,7 @@
 import ./ground { Block, are_in_order, precedes_by_column, precedes_by_row }
 import ./ledger_spec { Line, column_total, total }
 import ./mine { Mine, Pit }
-import ./nest { Nest, pits_nest, shell_starts_new_pit, shells_are_in_order }
+import ./nest { Nest, pits_nest, shell_starts_new_pit }
 import ./schedule_spec { sum_of }
 import ./spec { is_rock }
 import ./terms { Price }

@@ -4,9 +4,7 @@ import ./ground { Block }
 import ./mine { Mine, Pit }
 import ./nest { Nest }
 import ./pushbacks { pit_prices, pushback }
-import ./schedule_proofs {
-  next_pit_is_ordered, none_later, same_pit_since, starts_empty, years_add_up,
-}
+import ./schedule_proofs { next_pit_is_ordered, same_pit_since, starts_empty, years_add_up }
 import ./schedule_spec {
   adds_up_to, are_planned, are_tallied, are_totals, blocks_of, dug_by, is_order, is_outline,
   is_schedule,

@@ -4,10 +4,9 @@ import ./mine { Mine }
 import ./nest { Nest }
 import ./schedule { Schedule }
 import ./schedule_promises { pace_never_moves_a_pit }
-import ./schedule_proofs { one_more, splits }
+import ./schedule_proofs { one_more }
 import ./schedule_spec {
-  are_planned, blocks_of, can_take, cash_of, dug_by, dug_in, precedes_by_join_price,
-  is_first_chance, is_order, keeps_limits, sum_of,
+  are_planned, blocks_of, can_take, dug_in, precedes_by_join_price, is_order, keeps_limits, sum_of,
 }
 import ./spec
 import ./terms { Price, Terms }

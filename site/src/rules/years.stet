@@ -5,7 +5,7 @@ import ./mine { Mine, requires }
 import ./schedule_proofs { none_later, one_more, years_add_up }
 import ./schedule_spec {
   are_closed, are_planned, are_tallied, can_take, cash_of, dug_by, dug_in, is_first_chance,
-  keeps_limits, waits_for,
+  waits_for,
 }
 import ./terms { Cents, Price, Terms }
 

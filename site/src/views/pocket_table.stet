@@ -5,7 +5,6 @@ import ../figures
 import ../market
 import ../on_show
 import ../project
-import ../rules/pockets { Outlook, Pocket }
 import ../rules/terms { Hundredths, Price, block_tonnes, max_price }
 import ./pocket_tags { Letter }
 
