@@ -1,6 +1,7 @@
 import test_tabs { BrowserTab, css, open_tab, wait }
 import ./helpers {
-  download, drawn_blocks, open_on_phone, pit_value, ridge, set_wall, thumb_at, totals,
+  click_block, download, drawn_blocks, enter, open_deposit, open_on_phone, pit_value,
+  point_at_block, ridge, set_wall, table_row, thumb_at, totals,
 }
 import ./rules/ground { Rock }
 import ./rules/models
@@ -33,6 +34,26 @@ test "nothing is dug when every pit would lose money" {
   tab.type("Price slider", "3000")
   expect drawn_blocks(tab, ".dug").is_empty() and pit_value(tab) == "$0"
   expect tab.has_text(css(".results"), "the best plan is to dig nothing")
+}
+
+test "README.md's example runs as shown" {
+  tab = open_tab("/")
+  expect pit_value(tab) == "$17,611,000" and tab.is_visible("The best pit at $9,000 a tonne")
+  open_deposit(tab, "Barren ground")
+  tab.click(css(".toolbar button", text: "2.00% ore"))
+  tab.click("Small brush")
+  point_at_block(tab, 32, 8)
+  expect tab.has_text(css(".readout"), "Waste rock, 30 m down.")
+  click_block(tab, 32, 8)
+  expect drawn_blocks(tab, ".dug").size == 16 and pit_value(tab) == "$906,000"
+  expect tab.texts(css(".tag")) == ["A $3,967"]
+  enter(tab, "Rock dug a year", "0.10")
+  expect [1, 2].map(year => table_row(tab, ".years", year)) == [
+    "1 | 0.00 Mt | 0.10 Mt | −$353,000 | −$353,000 | −$320,909.09",
+    "2 | 0.01 Mt | 0.05 Mt | $1,259,000 | $906,000 | $1,040,495.87",
+  ]
+
+  expect tab.has_text(css(".years"), "takes 2 years")
 }
 
 test "the page fits a phone" {
